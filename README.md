@@ -1,0 +1,3 @@
+# beadorder
+
+Reads a staggered (peyote) bead chart, and counts its colors.

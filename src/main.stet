@@ -1,0 +1,34 @@
+// The command: reads a chart from a file or standard input, and prints its sheet.
+import cli
+import io
+import system
+import ./reader
+import ./sheet
+
+// Reads a staggered bead chart, and prints the order in which to pick up its beads.
+data Options {
+  chart: cli.FileOrDash?,  // the chart to read, or else standard input
+}
+
+Options is cli.Cli { chart as "CHART" }
+
+const bad_input: u8 = 2
+const output_lost: u8 = 3
+
+fn read_input(path: Path?) -> List<u8> { io.reader_or_stdin(path).read_all() }
+
+fn report(exit_code: u8, message: Str) -> u8 {
+  io.report(exit_code, "beadorder: {system.unquoted_line(message)}")
+}
+
+fn main() -> u8 {
+  options = cli.read<Options>("beadorder") catch e { return cli.report(e) }
+  input = read_input(options.chart?.path()) catch e { return report(bad_input, "{e}") }
+  chart = reader.read_chart(input) catch e { return report(bad_input, e.message()) }
+  text = sheet.write_sheet(chart)
+  io.with_stdout(add => add(text)) catch e {
+    return report(output_lost, "the sheet is incomplete: {e}")
+  }
+
+  0
+}

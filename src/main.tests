@@ -1,0 +1,43 @@
+// These tests run the real main on a simulated machine.
+import server/scenarios { CommandResult, run_command, start_command }
+
+const band = "R = ruby\nR   B\n  G   R\nR   B\n  G   R\n"
+
+fn with_tool(scene: fn()) {
+  scenarios.run(main, autostart: false, files: [("band", band)], scene)
+}
+
+test "prints the sheet of a file or of standard input" with scenarios {
+  sheet = """
+    8 beads in 4 columns and 4 rows
+
+    Color   Beads
+    B           2
+    G           2
+    R ruby      4
+    Total       8
+
+    """
+  with_tool(() => {
+    expect run_command("band") == CommandResult { stdout: sheet }
+    expect run_command("", input: band) == CommandResult { stdout: sheet }
+    expect run_command("-", input: band) == CommandResult { stdout: sheet }
+  })
+}
+
+test "a chart that can't be read exits with 2, and prints no sheet" with scenarios {
+  with_tool(() => {
+    expect run_command("x")
+      == CommandResult { exit_code: 2, stderr: "beadorder: \"x\": no such file or folder\n" }
+    expect run_command("", input: "\n")
+      == CommandResult { exit_code: 2, stderr: "beadorder: the chart has no beads\n" }
+  })
+}
+
+test "a reader that goes away ends the tool with 141" with scenarios {
+  with_tool(() => {
+    process = start_command("band")
+    process.close_output()
+    expect process.wait_for_exit(1m) == 141
+  })
+}

@@ -1,0 +1,79 @@
+// Reads the text of a chart: its drawing, its color names and its comments.
+import printf
+import ./chart { Chart, Color }
+import ./lattice { Letter, OutOfLine }
+
+pub type ChartError =
+  | not_utf8
+  | no_beads
+  | tab(line: Int)
+  | not_a_letter(line: Int, position: Int, found: Char)
+  | bad_name(line: Int)
+  | named_twice(line: Int, color: Color)
+  | out_of_line(OutOfLine)
+
+pub fn ChartError.message(self) -> Text {
+  match self {
+    :not_utf8 => "the chart isn't UTF-8 text"
+    :no_beads => "the chart has no beads"
+    :tab(line) => "line {line}: line the beads up with spaces, since a tab has no fixed width"
+    :not_a_letter(line, position, found) => "line {line}, character {position}: '{printf.replace_control_chars("{found}")}' isn't a bead. "
+      + "Use A to Z or a to z, and a space or a dot where there's no bead"
+    :bad_name(line) => "line {line}: to name a color, write one letter and its name, as in R = ruby"
+    :named_twice(line, color) => "line {line}: {color} already has a name"
+    :out_of_line(OutOfLine { first, count }) => {
+      others = if count > 1 { ", with {(count - 1).with_noun("other")}" } else { "" }
+      "line {first.line}, character {first.x + 1}: {first.color} is out of line{others}. "
+        + "Each line's letters go halfway between those of the line above"
+    }
+  }
+}
+
+pub fn read_chart(bytes: [u8]) -> Chart {
+  text = bytes.utf8() else fail ChartError.not_utf8
+  var letters = List<Letter>(), names = Map<Color, Text>(), y = 0
+  for index, whole_line in text.lines() {
+    line = index + 1
+    (content, comment) = whole_line.cut('#')
+
+    // Comments and names aren't part of the drawing, so they take up no row. A blank line does.
+    if comment is not none and content.is_blank() { continue }
+    if content.has('=') {
+      (color, name) = read_name(content) else fail ChartError.bad_name(line)
+      if names.has(color) { fail ChartError.named_twice(line, color) }
+      names[color] = name
+    } else {
+      letters.append(read_letters(content.trim_end(), y, line))
+      y += 1
+    }
+  }
+
+  if letters.is_empty() { fail ChartError.no_beads }
+  beads = lattice.staggered(letters) catch e { fail ChartError.out_of_line(e) }
+  Chart { beads, names }
+}
+
+fn is_color(character: Char) -> Bool { character is 'A'..='Z' | 'a'..='z' }
+
+// Reads a line such as "R = ruby red".
+fn read_name(content: Str) -> (Color, Text)? {
+  (key, value) = content.cut('=')
+  name = (try value).trim()
+  [color] = key.trim().char_list() else return none
+  if not is_color(color) or name.is_empty() { return none }
+  (color, printf.replace_control_chars(name))
+}
+
+fn read_letters(content: Str, y: Int, line: Int) -> List<Letter> {
+  var letters = List<Letter>()
+  for x, character in content.char_list() {
+    match character {
+      ' ' | '.' => {}
+      '\t' => fail ChartError.tab(line)
+      _ if is_color(character) => letters.push(Letter { color: character, x, y, line })
+      else => fail ChartError.not_a_letter(line, x + 1, character)
+    }
+  }
+
+  letters
+}

@@ -1,0 +1,85 @@
+// Lists each bead as its color, row and column.
+fn beads_of(text: Str) -> Text {
+  beads = read_chart(text).beads
+  beads.map(bead => "{bead.color}{bead.place.row},{bead.place.column}").join(" ")
+}
+
+fn error_of(text: [u8]) -> Text {
+  _ = read_chart(text) catch e { return e.message() }
+  "no error"
+}
+
+test "the lattice is the same at any spacing and margin" {
+  text = each(
+    "R G\n B\nR g",
+    "R   G\n  B\nR   g\n",
+    "\n\n     R     G\n\n        B\n\n     R     g\n\n",
+    "R.G\n.B.\nR.g",
+    "\u{feff}R G \t\r\n B\r\nR g\r\n",
+    "# A collar\nR G  # the top edge\n  # a note\nB = blue\n B\nR g",
+  )
+  expect beads_of(text) == "R1,1 G1,3 B2,2 R3,1 g3,3"
+}
+
+test "a drawing may be tiny, or have gaps" {
+  expect beads_of("  R") == "R1,1"
+  expect beads_of("R G B") == "R1,1 G1,3 B1,5"
+  expect beads_of("R\n\nG") == "R1,1 G3,1"
+  expect beads_of(" R\nG\n\n\n B") == "R1,2 G2,1 B5,2"
+}
+
+test "colors can have names" {
+  expect read_chart("R = ruby, 8/0 # matte\n b=jet\u{1b}\nR").names
+    == Map.of_pairs([('R', "ruby, 8/0"), ('b', "jet\u{fffd}")])
+}
+
+test "mistakes are reported with their lines" {
+  expect error_of([0xff]) == "the chart isn't UTF-8 text"
+  expect error_of(each("", "# R\n. .\nR = ruby")) == "the chart has no beads"
+  expect error_of("R\n\tR").starts_with("line 2: line the beads up with spaces")
+  expect error_of("R R\n é").starts_with("line 2, character 2: 'é' isn't a bead")
+  expect error_of(each("RR = ruby", "R =", "1 = one")).starts_with("line 1: to name a color")
+  expect error_of("R = ruby\nR = rose\nR") == "line 2: R already has a name"
+  expect error_of("R R R\n R R\nR R R\nG G")
+    .starts_with("line 4, character 1: G is out of line, with 1 other. ")
+}
+
+test "a letter that has slipped sideways is the one that's blamed" {
+  step = each(1..4)
+  row = each(0..4)
+  slipped = each(0..4)
+  slip = each(-1, 1)
+  var text = ""
+  for y in 0..4 {
+    var line = ""
+    for index in 0..4 {
+      x = 1 + step * (2 * index + y % 2)
+      line = if (y, index) == (row, slipped) {
+        line.pad_end(x + slip) + "X"
+      } else {
+        line.pad_end(x) + "R"
+      }
+    }
+
+    text.add("{line}\n")
+  }
+
+  position = 2 + step * (2 * slipped + row % 2) + slip
+  expect error_of(text).starts_with("line {row + 1}, character {position}: X is out of line. ")
+}
+
+table Piece | text: Str {
+  red       | "R"
+  green     | "G"
+  space     | " "
+  spaces    | "   "
+  newline   | "\n"
+}
+
+test "a drawing that's accepted keeps every letter, each in its own place" (pieces: List<Piece>) {
+  text = pieces.map(piece => piece.text).join("")
+  beads = read_chart(text).beads catch :no_beads | :out_of_line(_) { return }
+  expect beads.map(bead => bead.color) == text.char_list().filter(c => c is 'R' | 'G')
+  expect Set.of(beads.map(bead => bead.place)).size == beads.size
+  expect Set.of(beads.map(bead => (bead.place.row + bead.place.column) % 2)).size == 1
+}
