@@ -8,6 +8,20 @@ pub type Color = Char
 pub data Place { row: Int, column: Int }
 pub data Bead { place: Place, color: Color }
 
+Place is Ordered
+Bead is Ordered
+
+// The places that the thread can join to this one. It runs sideways through the beads, so the ones
+// straight above and below aren't among them.
+pub fn Place.neighbors(self) -> [Place; 4] {
+  [
+    Place { row: @row - 1, column: @column - 1 },
+    Place { row: @row - 1, column: @column + 1 },
+    Place { row: @row + 1, column: @column - 1 },
+    Place { row: @row + 1, column: @column + 1 },
+  ]
+}
+
 pub data Chart {
   beads: List<Bead>,
   names: Map<Color, Text> = Map(),  // A color doesn't have to have a name.

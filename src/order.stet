@@ -1,0 +1,49 @@
+// What has to be true of the order in which beads are picked up, however that order was found.
+import ./chart { Bead, Place, color_counts }
+
+pub fn picks_up_each_once(order: [Bead], charted: [Bead]) -> Bool {
+  claim result == is_permutation(order, charted)
+
+  order.sorted() == charted.sorted()
+}
+
+spec fn are_neighbors(a: Place, b: Place) -> Bool {
+  (a.row - b.row).abs() == 1 and (a.column - b.column).abs() == 1
+}
+
+// Whether a bead goes next to one that was picked up before it.
+spec fn is_supported(order: [Bead], index: Int) -> Bool {
+  require 0 <= index < order.size
+
+  any earlier in 0..index { are_neighbors(order[earlier].place, order[index].place) }
+}
+
+// Returns the positions in the order of the beads that have nothing to hold them. The very first
+// bead needs nothing.
+pub fn find_unsupported(order: [Bead]) -> List<Int> {
+  claim every index in result { 0 < index < order.size }
+  claim every index in 1..order.size { result.has(index) == not is_supported(order, index) }
+
+  var in_place = Set<Place>(), unsupported = List<Int>()
+  for index, bead in order {
+    invariant every place: Place {
+      in_place.has(place) == any earlier in 0..index { order[earlier].place == place }
+    }
+
+    invariant every done in unsupported { 0 < done < index }
+    invariant every done in 1..index { unsupported.has(done) == not is_supported(order, done) }
+
+    is_held = has_neighbor(bead.place, in_place)
+    prove is_held == is_supported(order, index)
+    if index > 0 and not is_held { unsupported.push(index) }
+    in_place.add(bead.place)
+  }
+
+  unsupported
+}
+
+fn has_neighbor(place: Place, in_place: Set<Place>) -> Bool {
+  claim result == any other in in_place { are_neighbors(other, place) }
+
+  place.neighbors().any(neighbor => in_place.has(neighbor))
+}
