@@ -18,11 +18,15 @@ spec fn is_supported(order: [Bead], index: Int) -> Bool {
   any earlier in 0..index { are_neighbors(order[earlier].place, order[index].place) }
 }
 
-// Returns the positions in the order of the beads that have nothing to hold them. The very first
-// bead needs nothing.
+// Whether `reported` has the index of every bead with nothing to hold it, and of no other. The very
+// first bead needs nothing.
+pub spec fn reports_unsupported(order: [Bead], reported: [Int]) -> Bool {
+  reported.all(index => 0 < index < order.size)
+    and every index in 1..order.size { reported.has(index) == not is_supported(order, index) }
+}
+
 pub fn find_unsupported(order: [Bead]) -> List<Int> {
-  claim every index in result { 0 < index < order.size }
-  claim every index in 1..order.size { result.has(index) == not is_supported(order, index) }
+  claim reports_unsupported(order, result)
 
   var in_place = Set<Place>(), unsupported = List<Int>()
   for index, bead in order {

@@ -1,0 +1,55 @@
+import ./reader { read_chart }
+
+// Shows each row as its narrowings, its approach and its steps.
+fn rows_of(text: Str) -> List<Text> {
+  plan_panel(read_chart(text)).sections.flat_map(section => section.rows.map(describe))
+}
+
+fn describe(row: Row) -> Text {
+  var words = row.narrowings.map(it => "{it.side}-{it.columns}")
+  match row.approach {
+    none => {}
+    some(:new_thread(at)) => words.push("new@{at.place.row},{at.place.column},{at.side}")
+    some(:weave(at)) => words.push("weave@{at.place.row},{at.place.column},{at.side}")
+    some(other) => words.push("{other}")
+  }
+
+  for step in row.steps {
+    words.push("{step.action}:{step.beads.map(bead => "{bead.color}").join("")}")
+  }
+
+  words.join(" ")
+}
+
+test "an even-count band has only plain turns" {
+  expect rows_of(" A B\nC D\n E F\nG H") == ["string:CADB", "turn stitch:FE", "turn stitch:GH"]
+}
+
+test "an odd-count band has an odd turn at one edge" {
+  expect rows_of("A B\n C\nD E\n F\nG H")
+    == ["string:ACB", "turn stitch:E edge:D", "odd_turn stitch:F", "turn stitch:H edge:G"]
+}
+
+test "a diamond widens, and then narrows" {
+  expect rows_of("  A\n B C\nD E F\n G H\n  I") == [
+    "string:BAC",
+    "turn widen_start:F stitch:E widen_end:D",
+    "odd_turn stitch:GH",
+    "right-1 left-1 weave@4,4,left stitch:I",
+  ]
+}
+
+test "a wide step is strung outward from the finished beads" {
+  expect rows_of("    A\n     B\nC D E F G\n H I J K")
+    == ["string:BA", "turn stitch:E widen_end:F", "turn widen_start:KG stitch:J widen_end:IDHC"]
+}
+
+test "a gap between two finished stretches is bridged" {
+  ring = "  A A A\n B B B B\nC       D\n E     F\nG H I J K\n L M N O"
+  expect rows_of(ring).last() == "odd_turn stitch:L bridge:MIN stitch:O"
+}
+
+test "each separate piece has one unsupported bead" {
+  plan = plan_panel(read_chart("S\n\nR R   G\n R     H\nR R"))
+  expect plan.unsupported.map(index => plan.order[index].color) == ['H', 'S']
+}
