@@ -2,6 +2,7 @@
 import cli
 import io
 import system
+import ./plan
 import ./reader
 import ./sheet
 
@@ -12,6 +13,7 @@ data Options {
 
 Options is cli.Cli { chart as "CHART" }
 
+const has_unsupported: u8 = 1
 const bad_input: u8 = 2
 const output_lost: u8 = 3
 
@@ -25,10 +27,13 @@ fn main() -> u8 {
   options = cli.read<Options>("beadorder") catch e { return cli.report(e) }
   input = read_input(options.chart?.path()) catch e { return report(bad_input, "{e}") }
   chart = reader.read_chart(input) catch e { return report(bad_input, e.message()) }
-  text = sheet.write_sheet(chart)
+  panel = plan.plan_panel(chart)
+  text = sheet.write_sheet(panel)
   io.with_stdout(add => add(text)) catch e {
     return report(output_lost, "the sheet is incomplete: {e}")
   }
 
-  0
+  if panel.unsupported.is_empty() { return 0 }
+  pieces = panel.unsupported.size.with_noun("piece is", "pieces are")
+  report(has_unsupported, "{pieces} not joined to the panel. See UNSUPPORTED on the sheet")
 }

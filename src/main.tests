@@ -1,5 +1,6 @@
 // These tests run the real main on a simulated machine.
 import server/scenarios { CommandResult, run_command, start_command }
+import ./instructions
 
 const band = "R = ruby\nR   B\n  G   R\nR   B\n  G   R\n"
 
@@ -17,11 +18,34 @@ test "prints the sheet of a file or of standard input" with scenarios {
     R ruby      4
     Total       8
 
+    {instructions.key}
+    Part 1: the start, rows 1 to 4, worked downward
+      Rows 1+2  <--  String from column 4: R B G R
+      Row 3     -->  Turn.
+                     Stitch from column 1: R B
+      Row 4     <--  Turn.
+                     Stitch from column 4: R G
+      Fasten off.
+
     """
   with_tool(() => {
     expect run_command("band") == CommandResult { stdout: sheet }
     expect run_command("", input: band) == CommandResult { stdout: sheet }
     expect run_command("-", input: band) == CommandResult { stdout: sheet }
+  })
+}
+
+test "an unsupported bead is reported, still picked up, and makes the exit code 1" with scenarios {
+  with_tool(() => {
+    result = run_command("", input: "R   S\n G")
+    expect result.exit_code == 1
+    expect result.stderr
+      == "beadorder: 1 piece is not joined to the panel. See UNSUPPORTED on the sheet\n"
+    expect result.stdout.contains("separate piece.\n  S at row 1, column 5\n")
+    expect result.stdout.contains("""
+      Part 2: an UNSUPPORTED piece, row 1, worked downward
+        Row 1     -->  String from column 5: S
+      """)
   })
 }
 
