@@ -53,19 +53,12 @@ fn write_sections(chart: Chart, all: [Pass]) -> List<Section> {
     var rows = List<Row>()
     for index in part.passes {
       pass = all[index]
-
-      // A thread only carries on into a pass that builds on the one that it has just finished.
-      needle = if previous is some(last) and pass.parents.has(last) {
-        thread.exit(all[last])
-      } else {
-        none
-      }
-
+      parent = if previous is some(last) and pass.parents.has(last) { all.get(last) } else { none }
       rows.push(Row {
         number: pass.row,
         heading: pass.heading,
         narrowings: narrowings(outline, index, pass.heading),
-        approach: thread.approach(pass, needle, charted),
+        approach: thread.approach(pass, parent, charted),
         steps: thread.steps(pass, charted),
       })
 

@@ -49,6 +49,13 @@ test "a gap between two finished stretches is bridged" {
   expect rows_of(ring).last() == "odd_turn stitch:L bridge:MIN stitch:O"
 }
 
+test "the thread isn't woven across an opening" {
+  ring = "  A A A\n B B B B\nC C   C C\n D     D\nE E   E E\n F F F F\n  G G G"
+  joins = plan_panel(read_chart(ring)).sections.filter(section => section.origin is :join(_))
+  expect joins.map(section => describe(section.rows[0]))
+    == ["right-1 left-1 new@6,8,left stitch:GGG"]
+}
+
 test "each separate piece has one unsupported bead" {
   plan = plan_panel(read_chart("S\n\nR R   G\n R     H\nR R"))
   expect plan.unsupported.map(index => plan.order[index].color) == ['H', 'S']

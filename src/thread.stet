@@ -22,28 +22,25 @@ pub type Action =
 // The beads are in the order in which they're picked up.
 pub data Step { action: Action, beads: List<Bead> }
 
-// Returns none for starting rows, which have no bead to come out of. `needle` is where the pass
-// before left it, or none if that thread can't be used.
-pub fn approach(pass: Pass, needle: Needle?, charted: Set<Place>) -> Approach? {
-  goal = try entry(pass, charted)
-  here = needle else return :new_thread(goal)
-  if here == goal { :turn } else if here.place == goal.place { :odd_turn } else { :weave(goal) }
-}
-
-// Where the needle has to be before it picks up a pass's first bead.
-fn entry(pass: Pass, charted: Set<Place>) -> Needle? {
+// Returns none for starting rows, which have no bead to come out of. `parent` is the pass that was
+// just finished, if this one builds on it.
+pub fn approach(pass: Pass, parent: read Pass?, charted: Set<Place>) -> Approach? {
   cells = in_working_order(pass)
   first = try cells.find_where(cell => not cell.is_new)
   anchor = cells[first].bead.place
-  if first == 0 { return Needle { place: anchor, side: pass.heading } }
+  goal = if first == 0 {
+    Needle { place: anchor, side: pass.heading }
+  } else {
+    place = straight_edge(pass, cells[..first], charted) else anchor
+    Needle { place, side: pass.heading.opposite() }
+  }
 
-  place = straight_edge(pass, cells[..first], charted) else anchor
-  Needle { place, side: pass.heading.opposite() }
-}
+  // If the row begins on the far side of an opening, there are no beads to weave across.
+  previous = parent else return :new_thread(goal)
+  if not previous.cells.any(cell => cell.bead.place == anchor) { return :new_thread(goal) }
 
-// Where a pass leaves the needle.
-pub fn exit(pass: Pass) -> Needle {
-  Needle { place: pass.end(pass.heading).bead.place, side: pass.heading }
+  here = Needle { place: previous.end(previous.heading).bead.place, side: previous.heading }
+  if here == goal { :turn } else if here.place == goal.place { :odd_turn } else { :weave(goal) }
 }
 
 pub fn steps(pass: Pass, charted: Set<Place>) -> List<Step> {
