@@ -24,24 +24,23 @@ pub fn write_instructions(plan: Plan) -> Text {
   var text = ""
   for index, section in plan.sections {
     text.add("\n{wrap(heading(section, index), "", 2)}")
-    for row in section.rows {
+    for position, row in section.rows {
+      var lines = sentences(row)
+      next = section.rows.get(position + 1) else plan.sections.get(index + 1)?.rows.first()
+      if not keeps_thread(next) { lines.push("Fasten off.") }
+
       var margin = "  {label(row).pad_end(label_width)}  {arrow(row.heading)}  "
-      for sentence in sentences(row) {
-        text.add(wrap(sentence, margin, margin.size + 2))
+      for line in lines {
+        text.add(wrap(line, margin, margin.size + 2))
         margin = " ".repeat(margin.size)
       }
     }
-
-    if not keeps_thread(plan.sections.get(index + 1)) { text.add("  Fasten off.\n") }
   }
 
   text
 }
 
-fn keeps_thread(next: read Section?) -> Bool {
-  section = next else return false
-  section.rows[0].approach is some(:turn | :odd_turn | :weave(_))
-}
+fn keeps_thread(next: read Row?) -> Bool { next?.approach is some(:turn | :odd_turn | :weave(_)) }
 
 fn heading(section: Section, index: Int) -> Text {
   shape = if section.is_tip { "a separate point" } else { "a branch" }

@@ -25,7 +25,7 @@ test "prints the sheet of a file or of standard input" with scenarios {
                      Stitch from column 1: R B
       Row 4     <--  Turn.
                      Stitch from column 4: R G
-      Fasten off.
+                     Fasten off.
 
     """
   with_tool(() => {

@@ -1,0 +1,106 @@
+import random
+import ./beader { Spot, follow }
+import ./chart { Chart, Place }
+import ./plan { plan_panel }
+import ./reader { read_chart }
+
+fn touch(a: Spot, b: Spot) -> Bool {
+  (a.row - b.row).abs() == 1 and (a.column - b.column).abs() == 1
+}
+
+fn spot_of(bead: Bead) -> Spot { Spot { row: bead.place.row, column: bead.place.column } }
+
+// Returns the size of each group of beads that hang together, by each bead in it.
+fn group_sizes(spots: [Spot]) -> Map<Spot, Int> {
+  var groups = List<List<Spot>>()
+  for spot in spots {
+    merged = groups.filter(group => group.any(other => touch(spot, other))).join([]) + [spot]
+    groups.retain(group => not merged.has(group[0]))
+    groups.push(merged)
+  }
+
+  Map.of_pairs(groups.flat_map(group => group.map(spot => (spot, group.size))))
+}
+
+fn check_followed(plan: Plan) {
+  drawn = Map.of(plan.chart.beads, bead => (spot_of(bead), bead.color))
+  spots = drawn.keys()
+  made = follow(write_instructions(plan), (spots[0].row + spots[0].column) % 2)
+  expect made.beads == drawn
+  expect made.beads.keys() == plan.order.map(bead => spot_of(bead))
+
+  // The fabric has no slits: the thread joins every two beads that touch.
+  for upper in spots {
+    for lower in spots {
+      if lower.row > upper.row and touch(upper, lower) { expect made.links.has((upper, lower)) }
+    }
+  }
+
+  // Each group is started only once, and all but the largest are reported.
+  sizes = group_sizes(spots)
+  expect made.strands.sum(spot => sizes[spot]) == spots.size
+  expect sizes[made.strands[0]] == sizes.values().max()
+  expect plan.unsupported.map(index => spot_of(plan.order[index])) == made.strands[1..]
+}
+
+// The lattice places of a chart of this size.
+fn places(rows: Int, columns: Int) -> List<Place> {
+  var all = List<Place>()
+  for row in 1..=rows {
+    for column in 1 + row % 2..=columns by 2 { all.push(Place { row, column }) }
+  }
+
+  all
+}
+
+test "following the instructions makes the chart, for every small shape" {
+  set_time_limit(120s)
+  (rows, columns) = each((4, 5), (5, 4), (3, 7))
+  all = places(rows, columns)
+  for shape in 1..1 << all.size {
+    var beads = List<Bead>()
+    for index, place in all {
+      if ((shape >> index) & 1) == 1 { beads.push(Bead { place, color: Char(u8(65 + index)) }) }
+    }
+
+    check_followed(plan_panel(Chart { beads }))
+  }
+}
+
+type Extent = Int where 1 <= it <= 20
+type Percent = Int where 30 <= it <= 100
+
+fn ragged_chart(seed: u64, rows: Extent, columns: Extent, filled: Percent) -> Chart {
+  var rng = random.new(seed), beads = List<Bead>()
+  for place in places(rows, columns + 1) {
+    if beads.is_empty() or rng.below(100) < filled {
+      beads.push(Bead { place, color: Char(u8(65 + rng.below(3))) })
+    }
+  }
+
+  Chart { beads }
+}
+
+test "following the instructions makes the chart, for ragged shapes" (
+  seed: u64,
+  rows: Extent,
+  columns: Extent,
+  filled: Percent,
+) {
+  check_followed(plan_panel(ragged_chart(seed, rows, columns, filled)))
+}
+
+test "following the instructions makes the chart, for large ragged shapes" {
+  set_time_limit(120s)
+  check_followed(plan_panel(ragged_chart(u64(each(0..25)), 20, 20, each(60, 70, 80, 90))))
+}
+
+test "a thread is fastened off when a part's next row begins on other finished work" {
+  check_followed(plan_panel(ragged_chart(12, 5, 20, 87)))
+}
+
+test "a long row is wrapped to fit the page" {
+  plan = plan_panel(read_chart("{"R G ".repeat(30)}\n{" B".repeat(60)}\n{"R G ".repeat(30)}"))
+  expect write_instructions(plan).lines().size > 9
+  check_followed(plan)
+}
