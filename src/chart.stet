@@ -30,10 +30,35 @@ pub data Chart {
 pub fn Chart.width(self) -> Int { @beads.map(bead => bead.place.column).max() else 0 }
 pub fn Chart.height(self) -> Int { @beads.map(bead => bead.place.row).max() else 0 }
 
-pub fn color_counts(beads: [Bead]) -> Map<Color, Int> {
-  claim every color: Color {
-    (result.get(color) else 0) == beads.count(bead => bead.color == color)
+pub fn Bead.mirrored(self, width: Int) -> Bead {
+  Bead { place: Place { row: @place.row, column: width + 1 - @place.column }, color: @color }
+}
+
+pub fn Chart.mirrored(self) -> Chart {
+  // Each bead keeps its color and its row, and is as far from the right edge as it was from the
+  // left.
+  claim result.beads.size == @beads.size
+  claim every index, bead in @beads {
+    image = result.beads[index]
+    image.color == bead.color
+      and image.place.row == bead.place.row
+      and @width() - image.place.column == bead.place.column - 1
   }
+
+  claim every color: Color {
+    count_color(result.beads, color) == count_color(@beads, color)
+  }
+
+  width = @width()
+  Chart { beads: @beads.map(bead => bead.mirrored(width)), names: @names }
+}
+
+pub spec fn count_color(beads: [Bead], color: Color) -> Int {
+  beads.count(bead => bead.color == color)
+}
+
+pub fn color_counts(beads: [Bead]) -> Map<Color, Int> {
+  claim every color: Color { (result.get(color) else 0) == count_color(beads, color) }
 
   var counts = Map<Color, Int>()
   for bead in beads { counts.increment(bead.color) }

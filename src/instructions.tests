@@ -1,7 +1,7 @@
 import random
 import ./beader { Spot, follow }
 import ./chart { Chart, Place }
-import ./plan { plan_panel }
+import ./plan { plan_pair }
 import ./reader { read_chart }
 
 fn touch(a: Spot, b: Spot) -> Bool {
@@ -43,6 +43,17 @@ fn check_followed(plan: Plan) {
   expect plan.unsupported.map(index => spot_of(plan.order[index])) == made.strands[1..]
 }
 
+fn check_pair(chart: Chart) {
+  pair = plan_pair(chart)
+  check_followed(pair.panel)
+  check_followed(pair.partner)
+
+  // The partner picks up the same colors in the same order, from the other side.
+  width = chart.beads.map(bead => bead.place.column).max() else 0
+  expect pair.partner.order.map(bead => (bead.color, bead.place.row, bead.place.column))
+    == pair.panel.order.map(bead => (bead.color, bead.place.row, width + 1 - bead.place.column))
+}
+
 // The lattice places of a chart of this size.
 fn places(rows: Int, columns: Int) -> List<Place> {
   var all = List<Place>()
@@ -63,7 +74,7 @@ test "following the instructions makes the chart, for every small shape" {
       if ((shape >> index) & 1) == 1 { beads.push(Bead { place, color: Char(u8(65 + index)) }) }
     }
 
-    check_followed(plan_panel(Chart { beads }))
+    check_pair(Chart { beads })
   }
 }
 
@@ -87,20 +98,20 @@ test "following the instructions makes the chart, for ragged shapes" (
   columns: Extent,
   filled: Percent,
 ) {
-  check_followed(plan_panel(ragged_chart(seed, rows, columns, filled)))
+  check_pair(ragged_chart(seed, rows, columns, filled))
 }
 
 test "following the instructions makes the chart, for large ragged shapes" {
   set_time_limit(120s)
-  check_followed(plan_panel(ragged_chart(u64(each(0..25)), 20, 20, each(60, 70, 80, 90))))
+  check_pair(ragged_chart(u64(each(0..25)), 20, 20, each(60, 70, 80, 90)))
 }
 
 test "a thread is fastened off when a part's next row begins on other finished work" {
-  check_followed(plan_panel(ragged_chart(12, 5, 20, 87)))
+  check_pair(ragged_chart(12, 5, 20, 87))
 }
 
 test "a long row is wrapped to fit the page" {
-  plan = plan_panel(read_chart("{"R G ".repeat(30)}\n{" B".repeat(60)}\n{"R G ".repeat(30)}"))
-  expect write_instructions(plan).lines().size > 9
-  check_followed(plan)
+  chart = read_chart("{"R G ".repeat(30)}\n{" B".repeat(60)}\n{"R G ".repeat(30)}")
+  expect write_instructions(plan_pair(chart).panel).lines().size > 9
+  check_pair(chart)
 }

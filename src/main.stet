@@ -27,13 +27,13 @@ fn main() -> u8 {
   options = cli.read<Options>("beadorder") catch e { return cli.report(e) }
   input = read_input(options.chart?.path()) catch e { return report(bad_input, "{e}") }
   chart = reader.read_chart(input) catch e { return report(bad_input, e.message()) }
-  panel = plan.plan_panel(chart)
-  text = sheet.write_sheet(panel)
+  pair = plan.plan_pair(chart)
+  text = sheet.write_sheet(pair)
   io.with_stdout(add => add(text)) catch e {
     return report(output_lost, "the sheet is incomplete: {e}")
   }
 
-  if panel.unsupported.is_empty() { return 0 }
-  pieces = panel.unsupported.size.with_noun("piece is", "pieces are")
+  if pair.panel.unsupported.is_empty() { return 0 }
+  pieces = pair.panel.unsupported.size.with_noun("piece is", "pieces are")
   report(has_unsupported, "{pieces} not joined to the panel. See UNSUPPORTED on the sheet")
 }

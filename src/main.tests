@@ -12,19 +12,33 @@ test "prints the sheet of a file or of standard input" with scenarios {
   sheet = """
     8 beads in 4 columns and 4 rows
 
-    Color   Beads
-    B           2
-    G           2
-    R ruby      4
-    Total       8
+    Color   Panel  Partner  Both
+    B           2        2     4
+    G           2        2     4
+    R ruby      4        4     8
+    Total       8        8    16
 
     {instructions.key}
+    PANEL
+    =====
+
     Part 1: the start, rows 1 to 4, worked downward
       Rows 1+2  <--  String from column 4: R B G R
       Row 3     -->  Turn.
                      Stitch from column 1: R B
       Row 4     <--  Turn.
                      Stitch from column 4: R G
+                     Fasten off.
+
+    MIRRORED PARTNER
+    ================
+
+    Part 1: the start, rows 1 to 4, worked downward
+      Rows 1+2  -->  String from column 1: R B G R
+      Row 3     <--  Turn.
+                     Stitch from column 4: R B
+      Row 4     -->  Turn.
+                     Stitch from column 1: R G
                      Fasten off.
 
     """
@@ -42,6 +56,7 @@ test "an unsupported bead is reported, still picked up, and makes the exit code 
     expect result.stderr
       == "beadorder: 1 piece is not joined to the panel. See UNSUPPORTED on the sheet\n"
     expect result.stdout.contains("separate piece.\n  S at row 1, column 5\n")
+    expect result.stdout.contains("separate piece.\n  S at row 1, column 1\n")  // The partner's.
     expect result.stdout.contains("""
       Part 2: an UNSUPPORTED piece, row 1, worked downward
         Row 1     -->  String from column 5: S

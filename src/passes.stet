@@ -44,6 +44,11 @@ pub fn Pass.end(self, side: Side) -> Cell {
 
 pub fn Pass.edge(self, side: Side) -> Int { @end(side).bead.place.column }
 
+pub fn Pass.mirrored(self, width: Int) -> Pass {
+  cells = @cells.reversed().map(cell => Cell { ..cell, bead: cell.bead.mirrored(width) })
+  Pass { ..self, heading: @heading.opposite(), cells }
+}
+
 // Returns the passes sweep by sweep, with the panel's before those of any separate piece.
 pub fn find_passes(chart: Chart) -> List<Pass> {
   var tracer = Tracer { colors: Map.of(chart.beads, bead => (bead.place, bead.color)) }

@@ -1,5 +1,5 @@
 // Puts a chart's passes together into the rows that a beader works.
-import ./chart { Bead, Chart, Place }
+import ./chart { Bead, Chart, Color, count_color }
 import ./order { find_unsupported, picks_up_each_once }
 import ./parts { Origin, Outline }
 import ./passes { Growth, Pass, Side, find_passes }
@@ -34,7 +34,23 @@ pub type Plan {
   claim is_permutation(@order, @chart.beads)
   claim order.reports_unsupported(@order, @unsupported)
 
-pub fn plan_panel(chart: Chart) -> Plan { assemble(chart, find_passes(chart)) }
+pub data Pair { panel: Plan, partner: Plan }
+
+pub fn plan_pair(chart: Chart) -> Pair {
+  claim identical(result.panel.chart, chart), identical(result.partner.chart, chart.mirrored())
+  claim every color: Color {
+    count_color(result.panel.order, color) == count_color(chart.beads, color)
+      and count_color(result.partner.order, color) == count_color(chart.beads, color)
+  }
+
+  // The partner isn't planned afresh, so that both sides are worked alike, row for row.
+  all = find_passes(chart)
+  width = chart.width()
+  Pair {
+    panel: assemble(chart, all),
+    partner: assemble(chart.mirrored(), all.map(pass => pass.mirrored(width))),
+  }
+}
 
 fn assemble(chart: Chart, all: [Pass]) -> Plan {
   claim identical(result.chart, chart)

@@ -1,8 +1,10 @@
 import ./reader { read_chart }
 
+fn panel_of(text: Str) -> Plan { plan_pair(read_chart(text)).panel }
+
 // Shows each row as its narrowings, its approach and its steps.
 fn rows_of(text: Str) -> List<Text> {
-  plan_panel(read_chart(text)).sections.flat_map(section => section.rows.map(describe))
+  panel_of(text).sections.flat_map(section => section.rows.map(describe))
 }
 
 fn describe(row: Row) -> Text {
@@ -51,12 +53,20 @@ test "a gap between two finished stretches is bridged" {
 
 test "the thread isn't woven across an opening" {
   ring = "  A A A\n B B B B\nC C   C C\n D     D\nE E   E E\n F F F F\n  G G G"
-  joins = plan_panel(read_chart(ring)).sections.filter(section => section.origin is :join(_))
+  joins = panel_of(ring).sections.filter(section => section.origin is :join(_))
   expect joins.map(section => describe(section.rows[0]))
     == ["right-1 left-1 new@6,8,left stitch:GGG"]
 }
 
 test "each separate piece has one unsupported bead" {
-  plan = plan_panel(read_chart("S\n\nR R   G\n R     H\nR R"))
+  plan = panel_of("S\n\nR R   G\n R     H\nR R")
   expect plan.unsupported.map(index => plan.order[index].color) == ['H', 'S']
+}
+
+test "the partner is the panel's mirror image, even when its pieces tie for size" {
+  pair = plan_pair(read_chart("A   C\n B   D"))
+  expect pair.panel.order.map(bead => (bead.color, bead.place.column))
+    == [('B', 2), ('A', 1), ('D', 6), ('C', 5)]
+  expect pair.partner.order.map(bead => (bead.color, bead.place.column))
+    == [('B', 5), ('A', 6), ('D', 1), ('C', 2)]
 }
