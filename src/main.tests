@@ -22,6 +22,12 @@ test "prints the sheet of a file or of standard input" with scenarios {
     PANEL
     =====
 
+          1 2 3 4
+      1   R   B
+      2     G   R
+      3   R   B
+      4     G   R
+
     Part 1: the start, rows 1 to 4, worked downward
       Rows 1+2  <--  String from column 4: R B G R
       Row 3     -->  Turn.
@@ -32,6 +38,12 @@ test "prints the sheet of a file or of standard input" with scenarios {
 
     MIRRORED PARTNER
     ================
+
+          1 2 3 4
+      1     B   R
+      2   R   G
+      3     B   R
+      4   R   G
 
     Part 1: the start, rows 1 to 4, worked downward
       Rows 1+2  -->  String from column 1: R B G R

@@ -1,6 +1,7 @@
 // Writes the sheet that a beader works from.
 import unicode
 import ./chart { Chart, color_counts }
+import ./drawing { draw }
 import ./instructions { write_instructions }
 import ./plan { Pair, Plan }
 
@@ -38,7 +39,8 @@ fn count_line(label: Str, panel: Int, partner: Int) -> List<Text> {
 }
 
 fn write_side(title: Str, plan: Plan) -> Text {
-  "{title}\n{"=".repeat(title.size)}\n{unsupported_list(plan)}{write_instructions(plan)}"
+  heading = "{title}\n{"=".repeat(title.size)}\n\n"
+  heading + draw(plan.chart) + unsupported_list(plan) + write_instructions(plan)
 }
 
 fn unsupported_list(plan: Plan) -> Text {
