@@ -1,7 +1,7 @@
 import random
 import ./beader { Spot, follow }
 import ./chart { Chart, Place }
-import ./plan { plan_pair }
+import ./plan { Pair, plan_pair }
 import ./reader { read_chart }
 
 fn touch(a: Spot, b: Spot) -> Bool {
@@ -43,8 +43,16 @@ fn check_followed(plan: Plan) {
   expect plan.unsupported.map(index => spot_of(plan.order[index])) == made.strands[1..]
 }
 
-fn check_pair(chart: Chart) {
-  pair = plan_pair(chart)
+// Tries the usual start, and one from a row of the panel that `choice` picks.
+fn check_chart(chart: Chart, choice: Size = 1) {
+  usual = plan_pair(chart)
+  check_pair(chart, usual)
+
+  panel = usual.panel.order[..usual.panel.unsupported.first() else chart.beads.size]
+  check_pair(chart, plan_pair(chart, panel[choice % panel.size].place.row))
+}
+
+fn check_pair(chart: Chart, pair: Pair) {
   check_followed(pair.panel)
   check_followed(pair.partner)
 
@@ -74,7 +82,7 @@ test "following the instructions makes the chart, for every small shape" {
       if ((shape >> index) & 1) == 1 { beads.push(Bead { place, color: Char(u8(65 + index)) }) }
     }
 
-    check_pair(Chart { beads })
+    check_chart(Chart { beads }, shape)
   }
 }
 
@@ -97,21 +105,22 @@ test "following the instructions makes the chart, for ragged shapes" (
   rows: Extent,
   columns: Extent,
   filled: Percent,
+  start: Size,
 ) {
-  check_pair(ragged_chart(seed, rows, columns, filled))
+  check_chart(ragged_chart(seed, rows, columns, filled), start)
 }
 
 test "following the instructions makes the chart, for large ragged shapes" {
   set_time_limit(120s)
-  check_pair(ragged_chart(u64(each(0..25)), 20, 20, each(60, 70, 80, 90)))
+  check_chart(ragged_chart(u64(each(0..25)), 20, 20, each(60, 70, 80, 90)), 50)
 }
 
 test "a thread is fastened off when a part's next row begins on other finished work" {
-  check_pair(ragged_chart(12, 5, 20, 87))
+  check_chart(ragged_chart(12, 5, 20, 87))
 }
 
 test "a long row is wrapped to fit the page" {
   chart = read_chart("{"R G ".repeat(30)}\n{" B".repeat(60)}\n{"R G ".repeat(30)}")
   expect write_instructions(plan_pair(chart).panel).lines().size > 9
-  check_pair(chart)
+  check_chart(chart)
 }

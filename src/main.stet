@@ -9,9 +9,10 @@ import ./sheet
 // Reads a staggered bead chart, and prints the order in which to pick up its beads.
 data Options {
   chart: cli.FileOrDash?,  // the chart to read, or else standard input
+  start: Int?,  // start from this row, work down, and then work up (default: the top row)
 }
 
-Options is cli.Cli { chart as "CHART" }
+Options is cli.Cli { chart as "CHART", start as "--start ROW" }
 
 const has_unsupported: u8 = 1
 const bad_input: u8 = 2
@@ -27,7 +28,10 @@ fn main() -> u8 {
   options = cli.read<Options>("beadorder") catch e { return cli.report(e) }
   input = read_input(options.chart?.path()) catch e { return report(bad_input, "{e}") }
   chart = reader.read_chart(input) catch e { return report(bad_input, e.message()) }
-  pair = plan.plan_pair(chart)
+  pair = plan.plan_pair(chart, options.start) catch e {
+    return report(bad_input, "--start has to be a row of the panel, from {e.top} to {e.bottom}")
+  }
+
   text = sheet.write_sheet(pair)
   io.with_stdout(add => add(text)) catch e {
     return report(output_lost, "the sheet is incomplete: {e}")

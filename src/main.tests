@@ -76,6 +76,16 @@ test "an unsupported bead is reported, still picked up, and makes the exit code 
   })
 }
 
+test "--start chooses the starting rows" with scenarios {
+  with_tool(() => {
+    expect run_command("band --start 3").stdout.contains("Rows 3+4")
+    expect run_command("band --start 5") == CommandResult {
+      exit_code: 2,
+      stderr: "beadorder: --start has to be a row of the panel, from 1 to 4\n",
+    }
+  })
+}
+
 test "a chart that can't be read exits with 2, and prints no sheet" with scenarios {
   with_tool(() => {
     expect run_command("x")

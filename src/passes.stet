@@ -49,11 +49,26 @@ pub fn Pass.mirrored(self, width: Int) -> Pass {
   Pass { ..self, heading: @heading.opposite(), cells }
 }
 
-// Returns the passes sweep by sweep, with the panel's before those of any separate piece.
-pub fn find_passes(chart: Chart) -> List<Pass> {
+// The rows that the panel has, when it was asked to start from another.
+pub data NoSuchRow { top: Int, bottom: Int }
+
+// Returns the passes sweep by sweep, with the panel's before those of any separate piece. The panel
+// starts from `start_row`, or else from its top, as the other pieces do.
+pub fn find_passes(chart: Chart, start_row: Int? = none) -> List<Pass> {
   var tracer = Tracer { colors: Map.of(chart.beads, bead => (bead.place, bead.color)) }
-  for piece in find_pieces(chart) { tracer.add_piece(piece, piece[0].place.row) }
+  for index, piece in find_pieces(chart) {
+    tracer.add_piece(piece, upper_starting_row(piece, if index == 0 { start_row } else { none }))
+  }
+
   tracer.passes
+}
+
+// A row is strung with the one below it, except that the last row is strung with the one above.
+fn upper_starting_row(piece: [Bead], wanted: Int?) -> Int {
+  (top, bottom) = (piece[0].place.row, piece[piece.size - 1].place.row)
+  row = wanted else return top
+  if not (top <= row <= bottom) { fail NoSuchRow { top, bottom } }
+  if row == bottom and row > top { row - 1 } else { row }
 }
 
 type Tracer {

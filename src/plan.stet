@@ -36,15 +36,20 @@ pub type Plan {
 
 pub data Pair { panel: Plan, partner: Plan }
 
-pub fn plan_pair(chart: Chart) -> Pair {
-  claim identical(result.panel.chart, chart), identical(result.partner.chart, chart.mirrored())
-  claim every color: Color {
-    count_color(result.panel.order, color) == count_color(chart.beads, color)
-      and count_color(result.partner.order, color) == count_color(chart.beads, color)
+pub fn plan_pair(chart: Chart, start_row: Int? = none) -> Pair {
+  claim if succeeds {
+    identical(result.panel.chart, chart) and identical(result.partner.chart, chart.mirrored())
+  }
+
+  claim if succeeds {
+    every color: Color {
+      count_color(result.panel.order, color) == count_color(chart.beads, color)
+        and count_color(result.partner.order, color) == count_color(chart.beads, color)
+    }
   }
 
   // The partner isn't planned afresh, so that both sides are worked alike, row for row.
-  all = find_passes(chart)
+  all = find_passes(chart, start_row)
   width = chart.width()
   Pair {
     panel: assemble(chart, all),
