@@ -11,14 +11,30 @@ pub data OutOfLine { first: Letter, count: Int }
 // The distance on the page from one column to the next, and from one row to the next.
 data Spacing { x: Int, y: Int }
 
-// Places the letters of a staggered drawing, which have to be in reading order.
-pub fn staggered(letters: [Letter]) -> List<Bead> {
-  require letters.size > 0
+// A dot holds a place where there's no bead.
+pub const dot: Char = '.'
 
-  widest = Spacing {
-    x: common_step(letters.map(letter => letter.x)),
-    y: common_step(letters.map(letter => letter.y)),
-  }
+// Whether the first column of a packed drawing stands half a bead above or below the second.
+pub type FirstColumn = high | low
+
+// Places the letters of a drawing that has a bead of every column on each line. Its dots count
+// toward the spacing, and toward which column is the first.
+pub fn packed(marks: [Letter], first_column: FirstColumn) -> List<Bead> {
+  left = marks.map(mark => mark.x).min() else return []
+  spacing = widest_spacing(marks)
+  shifted = marks.filter(mark => mark.color != dot).map(letter => {
+    column = (letter.x - left) / spacing.x
+    is_low = (column % 2 == 0) == (first_column is :low)
+    Letter { ..letter, x: column, y: letter.y / spacing.y * 2 + Int(is_low) }
+  })
+
+  place(shifted, Spacing { x: 1, y: 1 })
+}
+
+// Places the letters of a staggered drawing, which have to be in reading order.
+pub fn staggered(marks: [Letter]) -> List<Bead> {
+  letters = marks.filter(mark => mark.color != dot)
+  widest = widest_spacing(letters)
 
   // The widest spacing is too wide for a drawing that skips every other row, such as a single line.
   for spacing in [widest, Spacing { x: 1, y: 1 }] {
@@ -30,6 +46,13 @@ pub fn staggered(letters: [Letter]) -> List<Bead> {
   misfits = strays(letters, usual)
   if misfits.first() is some(first) { fail OutOfLine { first, count: misfits.size } }
   place(letters, usual)
+}
+
+fn widest_spacing(letters: [Letter]) -> Spacing {
+  Spacing {
+    x: common_step(letters.map(letter => letter.x)),
+    y: common_step(letters.map(letter => letter.y)),
+  }
 }
 
 // Returns the largest step that reaches all of the positions.
@@ -75,7 +98,7 @@ fn most_common(values: [Int]) -> Int? {
 
 fn place(letters: [Letter], spacing: Spacing) -> List<Bead> {
   left = letters.map(letter => letter.x).min() else return []
-  top = letters[0].y
+  top = letters.map(letter => letter.y).min() else return []
   letters.map(letter => Bead {
     place: Place {
       row: (letter.y - top) / spacing.y + 1,

@@ -28,6 +28,23 @@ test "a drawing may be tiny, or have gaps" {
   expect beads_of(" R\nG\n\n\n B") == "R1,2 G2,1 B5,2"
 }
 
+test "a packed drawing has every column on each line" {
+  drawing = each("ABC\nD.E", "  A B C\n  D . E", "ABC\n\nD E")
+  expect beads_of("packed: first column high\n{drawing}") == "A1,1 B2,2 C1,3 D3,1 E3,3"
+  expect beads_of("{drawing}\npacked: first column low") == "A2,1 B1,2 C2,3 D4,1 E4,3"
+}
+
+test "a packed drawing's first column may be all dots" {
+  expect beads_of("packed: first column high\n.AB\n.C.") == "A2,1 B1,2 C4,1"
+}
+
+test "a packed drawing isn't guessed at" {
+  expect error_of(each("ABC\nDEF", "A B C\nD E F")).contains("add 'packed: first column high'")
+  expect error_of("packed: yes\nA").starts_with("line 1: a chart may have one layout line")
+  expect error_of("packed: first column low\n".repeat(2)).starts_with("line 2: a chart may have")
+  expect error_of("packed: first column low\n..") == "the chart has no beads"
+}
+
 test "colors can have names" {
   expect read_chart("R = ruby, 8/0 # matte\n b=jet\u{1b}\nR").names
     == Map.of_pairs([('R', "ruby, 8/0"), ('b', "jet\u{fffd}")])
@@ -73,13 +90,18 @@ table Piece | text: Str {
   green     | "G"
   space     | " "
   spaces    | "   "
+  dot       | "."
   newline   | "\n"
 }
 
-test "a drawing that's accepted keeps every letter, each in its own place" (pieces: List<Piece>) {
-  text = pieces.map(piece => piece.text).join("")
-  beads = read_chart(text).beads catch :no_beads | :out_of_line(_) { return }
-  expect beads.map(bead => bead.color) == text.char_list().filter(c => c is 'R' | 'G')
+test "a drawing that's accepted keeps every letter, each in its own place" (
+  pieces: List<Piece>,
+  packing: FirstColumn?,
+) {
+  drawing = pieces.map(piece => piece.text).join("")
+  layout = if packing is some(first) { "packed: first column {first.name}\n" } else { "" }
+  beads = read_chart(layout + drawing).beads catch :no_beads | :out_of_line(_) { return }
+  expect beads.map(bead => bead.color) == drawing.char_list().filter(c => c is 'R' | 'G')
   expect Set.of(beads.map(bead => bead.place)).size == beads.size
   expect Set.of(beads.map(bead => (bead.place.row + bead.place.column) % 2)).size == 1
 }
