@@ -44,7 +44,8 @@ pub fn read_chart(bytes: [u8]) -> Chart {
     // Only the drawing's own lines take up a row, and that includes blank ones.
     if comment is not none and content.is_blank() { continue }
     if content.has('=') {
-      (color, name) = read_name(content) else fail ChartError.bad_name(line)
+      // A name runs to the end of its line, since catalog numbers are written with a #.
+      (color, name) = read_name(whole_line) else fail ChartError.bad_name(line)
       if names.has(color) { fail ChartError.named_twice(line, color) }
       names[color] = name
     } else if content.has(':') {

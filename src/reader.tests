@@ -46,8 +46,8 @@ test "a packed drawing isn't guessed at" {
 }
 
 test "colors can have names" {
-  expect read_chart("R = ruby, 8/0 # matte\n b=jet\u{1b}\nR").names
-    == Map.of_pairs([('R', "ruby, 8/0"), ('b', "jet\u{fffd}")])
+  expect read_chart("R = ruby, 8/0 #401\n b=jet\u{1b}\nR").names
+    == Map.of_pairs([('R', "ruby, 8/0 #401"), ('b', "jet\u{fffd}")])
 }
 
 test "mistakes are reported with their lines" {
