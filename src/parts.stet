@@ -78,8 +78,10 @@ pub fn Outline.narrowing(self, index: Int, side: Side) -> Int {
   max(@reach(parent, side) - @reach(index, side), 0)
 }
 
+// A pass's parents and children are in order across the row, so only the two ends need a look.
 fn Outline.outermost(self, indexes: [Int], side: Side) -> Int? {
-  indexes.max_by(index => @reach(index, side))
+  ends = [try indexes.first(), try indexes.last()]
+  ends.max_by(index => @reach(index, side))
 }
 
 // This is larger for a pass that goes further to that side.

@@ -1,0 +1,40 @@
+#!/bin/sh
+# Runs charts far larger than any costume through the built program, $PROGRAM.
+set -e
+
+# Draws a chart of $1 rows and $2 columns, with a bead wherever the awk condition $3 holds.
+draw() {
+  awk "BEGIN {
+    srand(1)
+    for (row = 0; row < $1; row++) {
+      for (column = 0; column < $2; column++)
+        printf \"%s\", (row + column) % 2 == 0 && ($3) ? substr(\"RGB\", 1 + int(rand() * 3), 1) : \" \"
+      print \"\"
+    }
+  }" > chart
+}
+
+# Checks the exit code, and that the two sides' instructions pick up twice the chart's beads.
+check() {
+  code=0
+  "$PROGRAM" chart > sheet 2> errors || code=$?
+  [ "$code" = "$2" ] || { echo "$1: exit code $code: $(cat errors)"; exit 1; }
+
+  charted=$(tr -cd RGB < chart | wc -c)
+  picked=$(awk '/^[A-Z]+( [A-Z]+)?$/ { listing = 0 } /^Part / { listing = 1 }
+    listing { for (i = 1; i <= NF; i++) if ($i ~ /^[0-9]*[RGB]$/) total += length($i) > 1 ? $i + 0 : 1 }
+    END { print total }' sheet)
+  [ "$picked" -eq $((2 * charted)) ] || { echo "$1: $charted charted, but $picked picked up"; exit 1; }
+}
+
+draw 1000 1000 1
+check "a solid panel" 0
+
+draw 600 600 'rand() < 0.65'
+check "a ragged panel" 1
+
+draw 6 200000 'row < 2 || row > 3 || column % 6 < 3'
+check "a row of many openings" 0
+
+draw 500 1000 'column % 6 < 3 || (row < 2 && column % 12 < 6) || (row > 497 && column % 12 >= 6)'
+check "a snake that winds up and down" 0
