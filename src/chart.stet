@@ -27,7 +27,13 @@ pub data Chart {
   names: Map<Color, Text> = Map(),  // A color doesn't have to have a name.
 }
 
-pub fn Chart.width(self) -> Int { @beads.map(bead => bead.place.column).max() else 0 }
+pub fn Chart.width(self) -> Int {
+  claim every bead in @beads { bead.place.column <= result }
+  claim @beads.is_empty() or any bead in @beads { bead.place.column == result }
+
+  @beads.map(bead => bead.place.column).max() else 0
+}
+
 pub fn Chart.height(self) -> Int { @beads.map(bead => bead.place.row).max() else 0 }
 
 pub fn Bead.mirrored(self, width: Int) -> Bead {

@@ -1,5 +1,5 @@
 // What has to be true of the order in which beads are picked up, however that order was found.
-import ./chart { Bead, Place, color_counts }
+import ./chart { Bead, Place }
 
 pub fn picks_up_each_once(order: [Bead], charted: [Bead]) -> Bool {
   claim result == is_permutation(order, charted)

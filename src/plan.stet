@@ -37,6 +37,8 @@ pub type Plan {
 pub data Pair { panel: Plan, partner: Plan }
 
 pub fn plan_pair(chart: Chart, start_row: Int? = none) -> Pair {
+  // No shape is refused.
+  claim if start_row is none { succeeds }
   claim if succeeds {
     identical(result.panel.chart, chart) and identical(result.partner.chart, chart.mirrored())
   }
