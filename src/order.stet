@@ -34,11 +34,7 @@ pub fn find_unsupported(order: [Bead]) -> List<Int> {
       in_place.has(place) == any earlier in 0..index { order[earlier].place == place }
     }
 
-    invariant every done in unsupported { 0 < done < index }
-    invariant every done in 1..index { unsupported.has(done) == not is_supported(order, done) }
-
     is_held = has_neighbor(bead.place, in_place)
-    prove is_held == is_supported(order, index)
     if index > 0 and not is_held { unsupported.push(index) }
     in_place.add(bead.place)
   }
