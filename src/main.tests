@@ -95,6 +95,69 @@ test "a chart that can't be read exits with 2, and prints no sheet" with scenari
   })
 }
 
+const keep_straight = "Keep the columns straight, with the same spacing on every line"
+
+const keep_staggered = "Each line's letters go halfway between those of the line above. "
+  + "If each line has every column, add 'packed: first column high' (or low)"
+
+test "a slipped letter is pointed out, and there's no sheet" with scenarios {
+  (chart, message) = each(
+    (
+      "packed: first column high\nR G R G\nG R G R\nR G R  B\nG R G R\n",
+      "line 4, character 8: B is out of line. {keep_straight}",
+    ),
+    (
+      "packed: first column high\nR G R G R\nG RB  R G\nR G R G R\nG R G R G\n",
+      "line 3, character 4: B is out of line. {keep_straight}",
+    ),
+    (
+      "packed: first column low\nR G R G R\nG R G R G\nR G R  B B\nG R G R G\nR G R G R\n",
+      "line 4, character 8: B is out of line, with 1 other. {keep_straight}",
+    ),
+    (
+      "R     R     R     R\n   G       B   G\nR     R     R     R\n"
+        + "   G     G     G\nR     R     R     R\n",
+      "line 2, character 12: B is out of line. {keep_staggered}",
+    ),
+    (
+      "R   R   R   R\n\n  G   G   G\n\nR   R     B R\n\n  G   G   G\n\nR   R   R   R\n",
+      "line 5, character 11: B is out of line. {keep_staggered}",
+    ),
+  )
+  with_tool(() => {
+    expect run_command("", input: chart)
+      == CommandResult { exit_code: 2, stderr: "beadorder: {message}\n" }
+  })
+}
+
+test "a chart that keeps to its spacing gets its sheet, even with a loose bead" with scenarios {
+  (chart, exit_code, size, line) = each(
+    (
+      "packed: first column high\nR G R G\nG R G R\nR G R B\nG R G R\n",
+      0,
+      "16 beads in 4 columns and 8 rows",
+      "  6     G   B",
+    ),
+    (
+      "packed: first column high\nRGR\nGBG\nRGR\n",
+      0,
+      "9 beads in 3 columns and 6 rows",
+      "  4     B",
+    ),
+    (
+      "R     R           B\n   G\nR     R\n",
+      1,
+      "6 beads in 7 columns and 3 rows",
+      "  B at row 1, column 7",
+    ),
+  )
+  with_tool(() => {
+    result = run_command("", input: chart)
+    expect Int(result.exit_code) == exit_code
+    expect result.stdout.starts_with("{size}\n") and result.stdout.contains("\n{line}\n")
+  })
+}
+
 test "a reader that goes away ends the tool with 141" with scenarios {
   with_tool(() => {
     process = start_command("band")
