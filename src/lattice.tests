@@ -1,0 +1,122 @@
+// Draws known shapes in every layout and spacing, and checks what's made of them.
+import ./chart { Chart }
+import ./pieces { find_pieces }
+
+// A chart is staggered if it has no packing.
+data Style { packing: FirstColumn?, across: Int, down: Int }
+
+// A bead's column and line in a drawing, counting from 0.
+data Cell { column: Int, line: Int }
+
+fn any_style(widths: [Int]) -> Style {
+  packings: [FirstColumn?; 3] = [none, :high, :low]
+  Style { packing: each(packings), across: each(widths), down: each(1, 2) }
+}
+
+fn Style.cells(self, columns: Int, lines: Int) -> List<Cell> {
+  List
+    .filled_by(columns * lines, index => Cell { column: index % columns, line: index / columns })
+    .filter(cell => @packing is not none or (cell.column + cell.line) % 2 == 0)
+}
+
+fn Style.draw(self, cells: [Cell]) -> List<Letter> {
+  cells.map(cell => {
+    y = cell.line * @down
+    Letter { color: 'R', x: 9 + cell.column * @across, y, line: y + 1 }
+  })
+}
+
+fn Style.read(self, letters: [Letter]) -> List<Bead> {
+  match @packing {
+    some(first_column) => packed(letters, first_column)
+    none => staggered(letters)
+  }
+}
+
+// The beads that the cells stand for, if the first column and the first line have one.
+fn Style.meant(self, cells: [Cell]) -> List<Bead> {
+  rows = cells.map(cell => match @packing {
+    none => cell.line
+    some(:high) => 2 * cell.line + cell.column % 2
+    some(:low) => 2 * cell.line + 1 - cell.column % 2
+  })
+
+  top = rows.min() else 0
+  List.filled_by(cells.size, index => Bead {
+    place: Place { row: rows[index] - top + 1, column: cells[index].column + 1 },
+    color: 'R',
+  })
+}
+
+fn check_blamed(style: Style, letters: [Letter], slipped: [Letter]) {
+  _ = style.read(letters) catch e {
+    expect (e.first, e.count) == (slipped[0], slipped.size)
+    return
+  }
+
+  panic("a slip was accepted")
+}
+
+test "whatever slips off its spacing is blamed, and nothing else is" {
+  style = any_style([1, 2, 3, 4, 6])
+  drawn = style.draw(style.cells(each(5, 6), lines: each(4, 5)))
+  gap = if style.packing is none { 2 * style.across } else { style.across }
+  for start in drawn {
+    for slip in 1 - gap..gap {
+      if slip == 0 { continue }
+
+      // The letter slips alone, or a stray space takes the rest of its line along.
+      for last in [start.x, Int.max_value()] {
+        var letters = copy drawn, slipped = List<Letter>()
+        for edit letter in letters {
+          if letter.y == start.y and start.x <= letter.x <= last {
+            letter.x += slip
+            slipped.push(letter)
+          }
+        }
+
+        if letters.all(letter => letter.x >= 0) { check_blamed(style, letters, slipped) }
+      }
+    }
+  }
+}
+
+test "a shape that's all one piece is read as it's drawn" {
+  style = any_style([1, 3])
+  (columns, lines) = if style.packing is none { each((7, 3), (4, 5)) } else { each((6, 2), (4, 3)) }
+  all = style.cells(columns, lines)
+  for shape in 1..1 << all.size {
+    cells = List
+      .filled_by(all.size, index => index)
+      .filter_map(index => if (shape >> index) % 2 == 1 { all[index] } else { none })
+    if cells.first()?.line != 0 or cells.all(cell => cell.column > 0) { continue }
+
+    beads = style.meant(cells)
+    if find_pieces(Chart { beads }).size == 1 { expect style.read(style.draw(cells)) == beads }
+  }
+}
+
+// These beads are loose, though they're regular enough to pass for a wider spacing.
+test "a band with a long fringe, or with spangles below it, is read as it's drawn" {
+  style = any_style([1, 2, 3])
+  every_nth = each(2..=4)
+  band = each(2, 3)
+  is_spangled = each(false, true)
+  cells = style.cells(columns: 17, lines: 16).filter(cell => {
+    shift = if is_spangled { cell.line } else { 0 }
+    cell.line < band or (cell.column + shift) % every_nth == 0
+  })
+
+  expect style.read(style.draw(cells)) == style.meant(cells)
+}
+
+type Bits = u32 where it < 1 << 24
+
+test "a panel with loose beads scattered beside it is read as it's drawn" (scatter: Bits) {
+  style = any_style([1, 2, 3])
+  cells = style.cells(columns: 12, lines: 4).filter(cell => {
+    cell.column < 6 or (scatter >> (cell.line * 6 + cell.column - 6)) % 2 == 1
+  })
+
+  expect style.read(style.draw(cells)) == style.meant(cells)
+}
