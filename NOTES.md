@@ -2,13 +2,9 @@
 
 ## Open questions about the spec
 
-- **How does the workroom type a chart?** The spec shows none. A chart is read as it looks: each
-  line is half a bead lower than the one before, so its letters sit between those above them.
-  In case they type a plain grid, that's read too, if the chart says which columns are high.
-- **Does a bead count as "next to" the one straight above it?** Here it doesn't. The thread runs
-  sideways through the beads, so only a bead in the next column, half a bead up or down, can hold it.
-- **Is an unsupported bead still picked up?** Here it is, since every charted bead has to be. It
-  starts a separate piece, which has its own instructions and is included in the counts.
+- **Should a packed chart be refused when only a dot has slipped?** Here it isn't, since its letters
+  all keep to their spacing. Its dots count toward the spacing, so it's read with more columns and
+  with loose beads, and nothing points to the dot.
 
 ## Rules that must always hold
 
@@ -19,13 +15,21 @@
 4. The color counts are those of my chart, and the mirrored partner takes exactly as many of each.
 5. If I follow the sheet, with each row running opposite to the one before, I get the panel that I
    drew, and then its mirror image.
-6. A letter that's out of line is pointed out, and never moved or dropped.
+6. A letter that's out of line is pointed out, and never moved or dropped. It doesn't change how the
+   rest of my chart is read.
+7. A chart whose beads all join into one piece is never refused for a slip.
 
 ## Other rules
 
 - Row 1 and column 1 are the first that have a bead. The partner's columns count from its own left.
-- The spacing is the widest that fits every letter, so a double-spaced chart reads the same. Other
-  than that, a blank line is an empty row. Comments, names and the layout line take up no row.
+- Unless a letter has slipped, the spacing is the widest that fits every letter, so a double-spaced
+  chart reads the same. Other than that, a blank line is an empty row. Comments, names and the
+  layout line take up no row.
+- Dots that were pushed along with a slipped letter aren't named or counted in the message.
+- A bead is held only by one in the next column, half a bead up or down, and not by the one straight
+  above it.
+- An unsupported bead is still picked up and counted. It starts a separate piece, which has its own
+  instructions.
 - A tab inside the drawing, any other character that isn't a bead, and a second name for one letter
   are refused. A name runs to the end of its line, even past a `#`.
 - The panel is the chart's largest piece, or the first of equals. Each other piece is reported by

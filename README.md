@@ -53,6 +53,24 @@ stands half a bead `high` or `low` of the second. This is the same diamond:
     GGRGG
     ..G..
 
+## Letters that are out of line
+
+A chart with a slipped letter is refused. The message gives the first such letter's line and
+character, and how many others there are. A staggered chart that no spacing fits is always refused.
+
+Otherwise, a drawing can't always show whether a letter has slipped or its bead is meant to be
+loose, so one rule decides. The usual spacing is the commonest one between neighboring letters.
+Letters that are off it have slipped if the chart as typed is in pieces, and they don't outnumber
+the beads that join another at the usual spacing. But if two or more are squeezed in between letters
+that are already neighbors, as in a solid band above a fringe, a narrower spacing is taken as meant.
+
+The rule has limits:
+- It misses a slip that lands where a bead could be, that leaves the chart in one piece, or that
+  moves about half of a small chart. It looks only for letters that have slipped sideways, and not
+  for a slipped dot or a missing blank line.
+- It can refuse a chart that's mostly loose beads, if most of them happen to keep a wider spacing.
+  To have that read as it is, draw it packed, with a dot in every empty place.
+
 ## How sure it is
 
 **Proved,** for the order that's planned from a chart once it has been read:
@@ -64,8 +82,9 @@ stands half a bead `high` or `low` of the second. This is the same diamond:
 **Checked on every run,** by a check that's proved right: each side picks up every charted bead
 exactly once, and no other. If a plan failed it, the program would stop and print no sheet.
 
-**Only tested:** reading the chart and recovering its lattice; that planning never fails that check;
-that a bead is unsupported only if nothing could join it to the panel; and the rows, turns, edge
-changes and wording of the sheet. A simulated needle follows the printed instructions for every
-small shape and many ragged ones, and has to make the chart, with the thread joining every two beads
-that touch. Nobody has yet tried a sheet with real beads.
+**Only tested:** reading the chart, recovering its lattice and finding slipped letters; that a chart
+in one piece is never refused for a slip; that planning never fails that check; that a bead is
+unsupported only if nothing could join it to the panel; and the rows, turns, edge changes and
+wording of the sheet. A simulated needle follows the printed instructions for every small shape and
+many ragged ones, and has to make the chart, with the thread joining every two beads that touch.
+Nobody has yet tried a sheet with real beads.

@@ -1,12 +1,13 @@
 // Recovers the lattice from where a chart's letters stand on the page.
-import ./chart { Bead, Color, Place }
+import ./chart { Bead, Chart, Color, Place }
+import ./pieces { find_pieces }
 
 // x counts characters from the left margin, and y counts the lines of the drawing. `line` is the
 // line's number in the file.
 pub data Letter { color: Color, x: Int, y: Int, line: Int }
 
 // The first letter that doesn't fit the lattice, and how many there are in all.
-pub data OutOfLine { first: Letter, count: Int }
+pub data OutOfLine { first: Letter, count: Int, is_packed: Bool }
 
 // The distance on the page from one column to the next, and from one row to the next.
 data Spacing { x: Int, y: Int }
@@ -17,35 +18,64 @@ pub const dot: Char = '.'
 // Whether the first column of a packed drawing stands half a bead above or below the second.
 pub type FirstColumn = high | low
 
-// Places the letters of a drawing that has a bead of every column on each line. Its dots count
-// toward the spacing, and toward which column is the first.
+// Places the letters of a drawing that has a bead of every column on each line, and which have to
+// be in reading order. Its dots count toward the spacing, and toward which column is the first.
 pub fn packed(marks: [Letter], first_column: FirstColumn) -> List<Bead> {
-  left = marks.map(mark => mark.x).min() else return []
-  spacing = widest_spacing(marks)
-  shifted = marks.filter(mark => mark.color != dot).map(letter => {
-    column = (letter.x - left) / spacing.x
-    is_low = (column % 2 == 0) == (first_column is :low)
-    Letter { ..letter, x: column, y: letter.y / spacing.y * 2 + Int(is_low) }
-  })
+  widest = widest_spacing(marks)
+  as_typed = place_packed(marks, widest, first_column)
+  usual = Spacing { x: most_common(gaps(marks)) else widest.x, y: widest.y }
+  if usual == widest { return as_typed }
 
-  place(shifted, Spacing { x: 1, y: 1 })
+  (in_line, strays) = split_by_phase(marks, mark => mark.x % usual.x)
+  letters = strays.filter(mark => mark.color != dot)
+  if letters.first() is some(first)
+      and not is_crowded(marks, usual.x)
+      and has_slipped(as_typed, place_packed(in_line, usual, first_column)) {
+    fail OutOfLine { first, count: letters.size, is_packed: true }
+  }
+
+  as_typed
 }
 
 // Places the letters of a staggered drawing, which have to be in reading order.
 pub fn staggered(marks: [Letter]) -> List<Bead> {
   letters = marks.filter(mark => mark.color != dot)
   widest = widest_spacing(letters)
+  usual = Spacing { x: usual_stagger(letters), y: widest.y }
 
   // The widest spacing is too wide for a drawing that skips every other row, such as a single line.
-  for spacing in [widest, Spacing { x: 1, y: 1 }] {
-    if strays(letters, spacing).is_empty() { return place(letters, spacing) }
+  fitting = [widest, Spacing { x: 1, y: 1 }].first_where(spacing => fits(letters, spacing))
+  if not fits(letters, usual) {
+    (in_line, strays) = split_by_phase(letters, letter => phase(letter, usual))
+    out_of_line = OutOfLine { first: strays[0], count: strays.size, is_packed: false }
+    as_typed = place(letters, fitting else fail out_of_line)
+    if not is_crowded(letters, 2 * usual.x) and has_slipped(as_typed, place(in_line, usual)) {
+      fail out_of_line
+    }
   }
 
-  // One slip spoils the common step, so blame the letters that differ from most of the others.
-  usual = Spacing { x: usual_stagger(letters), y: widest.y }
-  misfits = strays(letters, usual)
-  if misfits.first() is some(first) { fail OutOfLine { first, count: misfits.size } }
-  place(letters, usual)
+  place(letters, fitting else usual)
+}
+
+// Letters that are off the usual spacing may still fit a narrower one. They're taken for slips if
+// that leaves the chart in pieces, and they don't outnumber the beads that join at the usual one.
+fn has_slipped(as_typed: [Bead], in_line: [Bead]) -> Bool {
+  joined = piece_sizes(in_line).filter(size => size > 1).sum()
+  joined >= as_typed.size - in_line.size and piece_sizes(as_typed).size > 1
+}
+
+fn piece_sizes(beads: [Bead]) -> List<Int> { find_pieces(Chart { beads }).map(piece => piece.size) }
+
+// Whether several letters are squeezed between two that are no more than the usual gap apart. They
+// have no place to have slipped from, so a narrower spacing is meant, as in a band above a fringe.
+fn is_crowded(letters: [Letter], usual_gap: Int) -> Bool {
+  var squeezed = 0
+  for index in 2..letters.size {
+    (left, right) = (letters[index - 2], letters[index])
+    if left.y == right.y and right.x - left.x <= usual_gap { squeezed += 1 }
+  }
+
+  squeezed > 1
 }
 
 fn widest_spacing(letters: [Letter]) -> Spacing {
@@ -62,6 +92,17 @@ fn common_step(positions: [Int]) -> Int {
   max(step, 1)
 }
 
+// Returns the distance from each letter to the next one on its line.
+fn gaps(letters: [Letter]) -> List<Int> {
+  var distances = List<Int>()
+  for index in 1..letters.size {
+    (left, right) = (letters[index - 1], letters[index])
+    if left.y == right.y { distances.push(right.x - left.x) }
+  }
+
+  distances
+}
+
 // Returns how far sideways most letters are from the nearest one on the next line.
 fn usual_stagger(letters: [Letter]) -> Int {
   lines = letters.chunks_by(letter => letter.y)
@@ -70,19 +111,35 @@ fn usual_stagger(letters: [Letter]) -> Int {
     below = lines[index]
     for letter in lines[index - 1] {
       at = below.partition_point(other => other.x < letter.x)
-      nearby = below[max(at - 1, 0)..].first_items(3).map(other => (other.x - letter.x).abs())
-      if nearby.filter(distance => distance > 0).min() is some(nearest) { distances.push(nearest) }
+      nearby = below[max(at - 1, 0)..].first_items(2).map(other => (other.x - letter.x).abs())
+
+      // A letter that's straight above another isn't staggered at all.
+      if nearby.min() is some(nearest) and nearest > 0 { distances.push(nearest) }
     }
+  }
+
+  // A stray space shifts its line against two others, but keeps the gaps along it, which are two
+  // columns wide.
+  for gap in gaps(letters) {
+    if gap % 2 == 0 { distances.push(gap / 2) }
   }
 
   most_common(distances) else 1
 }
 
+// Returns the letters that have the commonest phase, and then the rest.
+fn split_by_phase(letters: [Letter], phase_of: fn(Letter) -> Int) -> (List<Letter>, List<Letter>) {
+  usual = most_common(letters.map(letter => phase_of(letter)))
+  (
+    letters.filter(letter => phase_of(letter) == usual),
+    letters.filter(letter => phase_of(letter) != usual),
+  )
+}
+
 // On a lattice, each row is shifted by one column and repeats every two, so all of its letters have
-// the same phase. Returns those that don't have the commonest one.
-fn strays(letters: [Letter], spacing: Spacing) -> List<Letter> {
-  usual = most_common(letters.map(letter => phase(letter, spacing)))
-  letters.filter(letter => phase(letter, spacing) != usual)
+// the same phase.
+fn fits(letters: [Letter], spacing: Spacing) -> Bool {
+  letters.all(letter => phase(letter, spacing) == phase(letters[0], spacing))
 }
 
 fn phase(letter: Letter, spacing: Spacing) -> Int {
@@ -94,6 +151,17 @@ fn most_common(values: [Int]) -> Int? {
   var votes = Map<Int, Int>()
   for value in values { votes.increment(value) }
   votes.keys().max_by(value => votes[value])
+}
+
+fn place_packed(marks: [Letter], spacing: Spacing, first_column: FirstColumn) -> List<Bead> {
+  left = marks.map(mark => mark.x).min() else return []
+  shifted = marks.filter(mark => mark.color != dot).map(letter => {
+    column = (letter.x - left) / spacing.x
+    is_low = (column % 2 == 0) == (first_column is :low)
+    Letter { ..letter, x: column, y: letter.y / spacing.y * 2 + Int(is_low) }
+  })
+
+  place(shifted, Spacing { x: 1, y: 1 })
 }
 
 fn place(letters: [Letter], spacing: Spacing) -> List<Bead> {

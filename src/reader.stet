@@ -24,11 +24,16 @@ pub fn ChartError.message(self) -> Text {
     :named_twice(line, color) => "line {line}: {color} already has a name"
     :bad_layout(line) => "line {line}: a chart may have one layout line, which is "
       + "'packed: first column high' or 'packed: first column low'"
-    :out_of_line(OutOfLine { first, count }) => {
+    :out_of_line(OutOfLine { first, count, is_packed }) => {
       others = if count > 1 { ", with {(count - 1).with_noun("other")}" } else { "" }
-      "line {first.line}, character {first.x + 1}: {first.color} is out of line{others}. "
-        + "Each line's letters go halfway between those of the line above. "
-        + "If each line has every column, add 'packed: first column high' (or low)"
+      advice = if is_packed {
+        "Keep the columns straight, with the same spacing on every line"
+      } else {
+        "Each line's letters go halfway between those of the line above. "
+          + "If each line has every column, add 'packed: first column high' (or low)"
+      }
+
+      "line {first.line}, character {first.x + 1}: {first.color} is out of line{others}. {advice}"
     }
   }
 }
@@ -59,7 +64,9 @@ pub fn read_chart(bytes: [u8]) -> Chart {
 
   beads = match packing {
     some(first_column) => lattice.packed(letters, first_column)
-    none => lattice.staggered(letters) catch e { fail ChartError.out_of_line(e) }
+    none => lattice.staggered(letters)
+  } catch e {
+    fail ChartError.out_of_line(e)
   }
 
   if beads.is_empty() { fail ChartError.no_beads }

@@ -85,6 +85,30 @@ test "a letter that has slipped sideways is the one that's blamed" {
   expect error_of(text).starts_with("line {row + 1}, character {position}: X is out of line. ")
 }
 
+test "a packed drawing's dots help to find a slip, but only letters are blamed" {
+  layout = "packed: first column high"
+  expect error_of("{layout}\n. . R . .\n.  . B G .\n. . R R .")
+    .starts_with("line 3, character 6: B is out of line, with 1 other. ")
+  expect beads_of("{layout}\nA B C\nD E  .") == "A1,1 B1,3 C1,5 D3,1 E3,3"
+}
+
+test "a letter that's typed in place of a space is out of line" {
+  expect error_of("packed: first column high\nR G R G\nG RBG R\nR G R G")
+    .starts_with("line 3, character 4: B is out of line. ")
+}
+
+test "dots in a packed drawing's empty places show that its beads are meant to be loose" {
+  layout = "packed: first column high"
+  expect error_of("{layout}\nA B C\nD E  F").contains("F is out of line")
+  expect beads_of("{layout}\nA.B.C.\nD.E..F") == "A1,1 B1,3 C1,5 D3,1 E3,3 F4,6"
+}
+
+test "loose beads haven't slipped if the usual spacing wouldn't join them either" {
+  expect beads_of("A   B   C D") == "A1,1 B1,5 C1,9 D1,11"
+  expect beads_of("A B\n\nC D\n\nE F") == "A1,1 B1,3 C3,1 D3,3 E5,1 F5,3"
+  expect beads_of("A   B   C\n D   E") == "A1,1 B1,5 C1,9 D2,2 E2,6"
+}
+
 table Piece | text: Str {
   red       | "R"
   green     | "G"

@@ -38,3 +38,11 @@ check "a row of many openings" 0
 
 draw 500 1000 'column % 6 < 3 || (row < 2 && column % 12 < 6) || (row > 497 && column % 12 >= 6)'
 check "a snake that winds up and down" 0
+
+# Spaces out a solid panel, and types two spaces too many halfway along one line.
+draw 1000 1000 1
+awk '{ gsub(/./, "&  "); print NR == 501 ? substr($0, 1, 1500) "  " substr($0, 1501) : $0 }' chart > slipped
+code=0
+"$PROGRAM" slipped > sheet 2> errors || code=$?
+[ "$code" = 2 ] && [ ! -s sheet ] && grep -q 'line 501, character 1503: . is out of line, with 249 others' errors ||
+  { echo "a slip: exit code $code: $(cat errors)"; exit 1; }
