@@ -11,9 +11,19 @@ pub data Bead { place: Place, color: Color }
 Place is Ordered
 Bead is Ordered
 
+pub spec fn are_neighbors(a: Place, b: Place) -> Bool {
+  (a.row - b.row).abs() == 1 and (a.column - b.column).abs() == 1
+}
+
+pub spec fn has_bead_at(beads: [Bead], place: Place) -> Bool {
+  any bead in beads { bead.place == place }
+}
+
 // The places that the thread can join to this one. It runs sideways through the beads, so the ones
 // straight above and below aren't among them.
 pub fn Place.neighbors(self) -> [Place; 4] {
+  claim every place: Place { result.has(place) == are_neighbors(self, place) }
+
   [
     Place { row: @row - 1, column: @column - 1 },
     Place { row: @row - 1, column: @column + 1 },

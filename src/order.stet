@@ -1,14 +1,10 @@
 // What has to be true of the order in which beads are picked up, however that order was found.
-import ./chart { Bead, Place }
+import ./chart { Bead, Place, are_neighbors }
 
 pub fn picks_up_each_once(order: [Bead], charted: [Bead]) -> Bool {
   claim result == is_permutation(order, charted)
 
   order.sorted() == charted.sorted()
-}
-
-spec fn are_neighbors(a: Place, b: Place) -> Bool {
-  (a.row - b.row).abs() == 1 and (a.column - b.column).abs() == 1
 }
 
 // Whether a bead goes next to one that was picked up before it.
