@@ -32,6 +32,24 @@ pub fn Place.neighbors(self) -> [Place; 4] {
   ]
 }
 
+// Whether each bead has a place of its own, in a numbered row and column.
+pub spec fn have_own_places(beads: [Bead]) -> Bool {
+  beads.all_distinct(bead => bead.place)
+    and every bead in beads { bead.place.row >= 1 and bead.place.column >= 1 }
+}
+
+// Whether those places are staggered, and are numbered from the first row and column with a bead.
+pub spec fn is_lattice(beads: [Bead]) -> Bool {
+  have_own_places(beads)
+    and (beads.size == 0 or any bead in beads { bead.place.row == 1 })
+    and (beads.size == 0 or any bead in beads { bead.place.column == 1 })
+    and every a in beads {
+      every b in beads {
+        (a.place.row + a.place.column) % 2 == (b.place.row + b.place.column) % 2
+      }
+    }
+}
+
 pub data Chart {
   beads: List<Bead>,
   names: Map<Color, Text> = Map(),  // A color doesn't have to have a name.

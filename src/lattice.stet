@@ -1,5 +1,7 @@
 // Recovers the lattice from where a chart's letters stand on the page.
-import ./chart { Bead, Chart, Color, Place }
+part proofs/lattice
+
+import ./chart { Bead, Chart, Color, Place, is_lattice }
 import ./pieces { find_pieces }
 
 // x counts characters from the left margin, and y counts the lines of the drawing. `line` is the
@@ -10,7 +12,8 @@ pub data Letter { color: Color, x: Int, y: Int, line: Int }
 pub data OutOfLine { first: Letter, count: Int, is_packed: Bool }
 
 // The distance on the page from one column to the next, and from one row to the next.
-data Spacing { x: Int, y: Int }
+pub data Spacing { x: Distance, y: Distance }
+pub type Distance = Int where it > 0
 
 // A dot holds a place where there's no bead.
 pub const dot: Char = '.'
@@ -18,9 +21,69 @@ pub const dot: Char = '.'
 // Whether the first column of a packed drawing stands half a bead above or below the second.
 pub type FirstColumn = high | low
 
+// Whether each mark has a spot of its own on the page.
+pub spec fn are_on_page(marks: [Letter]) -> Bool {
+  marks.all_distinct(mark => (mark.x, mark.y))
+    and every mark in marks { mark.x >= 0 and mark.y >= 0 }
+}
+
+// Whether the marks are a drawing of the beads at this spacing: each letter is one bead of its
+// color, and any two beads are as many columns and rows apart as their letters are.
+pub spec fn is_drawing_of(
+  marks: [Letter],
+  packing: FirstColumn?,
+  spacing: Spacing,
+  beads: [Bead],
+) -> Bool {
+  letters = marks.filter(mark => mark.color != dot)
+  keeps_spacing(if packing is none { letters } else { marks }, spacing)
+    and beads.size == letters.size
+    and (every i in 0..beads.size { beads[i].color == letters[i].color })
+    and every i in 0..beads.size {
+      every j in 0..beads.size {
+        beads[i].place.column - beads[j].place.column
+            == across(letters[i], spacing) - across(letters[j], spacing)
+          and beads[i].place.row - beads[j].place.row
+            == level(letters[i], left_edge(marks), packing, spacing)
+              - level(letters[j], left_edge(marks), packing, spacing)
+      }
+    }
+}
+
+spec fn keeps_spacing(marks: [Letter], spacing: Spacing) -> Bool {
+  every a in marks {
+    every b in marks {
+      a.x % spacing.x == b.x % spacing.x and a.y % spacing.y == b.y % spacing.y
+    }
+  }
+}
+
+spec fn left_edge(marks: [Letter]) -> Int { marks.map(mark => mark.x).min() else 0 }
+
+// How many spacings a mark is from the page's left edge, and from its top.
+spec fn across(mark: Letter, spacing: Spacing) -> Int { mark.x / spacing.x }
+
+spec fn down(mark: Letter, spacing: Spacing) -> Int { mark.y / spacing.y }
+
+// How many half beads a letter's bead is from the top of the page.
+spec fn level(letter: Letter, left: Int, packing: FirstColumn?, spacing: Spacing) -> Int {
+  from_first = across(letter, spacing) - left / spacing.x
+  match packing {
+    none => down(letter, spacing)
+    some(:high) => 2 * down(letter, spacing) + from_first % 2
+    some(:low) => 2 * down(letter, spacing) + 1 - from_first % 2
+  }
+}
+
 // Places the letters of a drawing that has a bead of every column on each line, and which have to
 // be in reading order. Its dots count toward the spacing, and toward which column is the first.
 pub fn packed(marks: [Letter], first_column: FirstColumn) -> List<Bead> {
+  proved require are_on_page(marks)
+  claim if succeeds {
+    is_lattice(result)
+      and any spacing: Spacing { is_drawing_of(marks, first_column, spacing, result) }
+  }
+
   widest = widest_spacing(marks)
   as_typed = place_packed(marks, widest, first_column)
   usual = Spacing { x: most_common(gaps(marks)) else widest.x, y: widest.y }
@@ -39,7 +102,13 @@ pub fn packed(marks: [Letter], first_column: FirstColumn) -> List<Bead> {
 
 // Places the letters of a staggered drawing, which have to be in reading order.
 pub fn staggered(marks: [Letter]) -> List<Bead> {
+  proved require are_on_page(marks)
+  claim if succeeds {
+    is_lattice(result) and any spacing: Spacing { is_drawing_of(marks, none, spacing, result) }
+  }
+
   letters = marks.filter(mark => mark.color != dot)
+  proof letters_are_on_page(marks)
   widest = widest_spacing(letters)
   usual = Spacing { x: usual_stagger(letters), y: widest.y }
 
@@ -54,7 +123,12 @@ pub fn staggered(marks: [Letter]) -> List<Bead> {
     }
   }
 
-  place(letters, fitting else usual)
+  spacing = fitting else usual
+  prove is_in_phase(letters, spacing)
+  proof in_phase_is_staggered(letters, spacing)
+  beads = place(letters, spacing)
+  prove is_drawing_of(marks, none, spacing, beads)
+  beads
 }
 
 // Letters that are off the usual spacing may still fit a narrower one. They're taken for slips if
@@ -79,6 +153,9 @@ fn is_crowded(letters: [Letter], usual_gap: Int) -> Bool {
 }
 
 fn widest_spacing(letters: [Letter]) -> Spacing {
+  proved require are_on_page(letters)
+  claim keeps_spacing(letters, result)
+
   Spacing {
     x: common_step(letters.map(letter => letter.x)),
     y: common_step(letters.map(letter => letter.y)),
@@ -86,9 +163,27 @@ fn widest_spacing(letters: [Letter]) -> Spacing {
 }
 
 // Returns the largest step that reaches all of the positions.
-fn common_step(positions: [Int]) -> Int {
+fn common_step(positions: [Int]) -> Distance {
+  proved require every position in positions { position >= 0 }
+  claim every position in positions { position % result == positions[0] % result }
+
   var step = 0
-  for position in positions { step = step.gcd(position - positions[0]) }
+  for at, position in positions {
+    invariant step >= 0
+    invariant every i in 0..at { divides(step, positions[i] - positions[0]) }
+
+    spec wider = step
+    step = step.gcd(position - positions[0])
+    prove divides(step, wider) and divides(step, position - positions[0])
+    prove every i in 0..at { divides(step, positions[i] - positions[0]) } by {
+      divides_in_turn(step, wider, positions[i] - positions[0])
+    }
+  }
+
+  prove every position in positions { position % max(step, 1) == positions[0] % max(step, 1) } by {
+    same_remainder(position, positions[0], max(step, 1))
+  }
+
   max(step, 1)
 }
 
@@ -139,10 +234,14 @@ fn split_by_phase(letters: [Letter], phase_of: fn(Letter) -> Int) -> (List<Lette
 // On a lattice, each row is shifted by one column and repeats every two, so all of its letters have
 // the same phase.
 fn fits(letters: [Letter], spacing: Spacing) -> Bool {
+  claim result == is_in_phase(letters, spacing)
+
   letters.all(letter => phase(letter, spacing) == phase(letters[0], spacing))
 }
 
 fn phase(letter: Letter, spacing: Spacing) -> Int {
+  claim result == exact_phase(letter, spacing)
+
   (letter.x + letter.y / spacing.y * spacing.x) % (2 * spacing.x)
 }
 
@@ -154,24 +253,62 @@ fn most_common(values: [Int]) -> Int? {
 }
 
 fn place_packed(marks: [Letter], spacing: Spacing, first_column: FirstColumn) -> List<Bead> {
+  claim if are_on_page(marks) and keeps_spacing(marks, spacing) {
+    is_lattice(result) and is_drawing_of(marks, first_column, spacing, result)
+  }
+
   left = marks.map(mark => mark.x).min() else return []
-  shifted = marks.filter(mark => mark.color != dot).map(letter => {
-    column = (letter.x - left) / spacing.x
-    is_low = (column % 2 == 0) == (first_column is :low)
-    Letter { ..letter, x: column, y: letter.y / spacing.y * 2 + Int(is_low) }
-  })
+  letters = marks.filter(mark => mark.color != dot)
+  shifted = letters.map(letter => unpack(letter, left, spacing, first_column))
+  prove if are_on_page(marks) and keeps_spacing(marks, spacing) {
+    is_unpacking(letters, left, first_column, spacing, shifted)
+  }
+
+  prove if are_on_page(marks) and keeps_spacing(marks, spacing) {
+    are_on_page(shifted) and is_staggered(shifted, Spacing { x: 1, y: 1 })
+  } by {
+    letters_are_on_page(marks)
+    unpacked_is_staggered(letters, left, first_column, spacing, shifted)
+  }
 
   place(shifted, Spacing { x: 1, y: 1 })
 }
 
+// Moves a packed letter to where the narrowest staggered drawing would have it.
+fn unpack(letter: Letter, left: Int, spacing: Spacing, first_column: FirstColumn) -> Letter {
+  claim result.color == letter.color
+  claim if 0 <= left <= letter.x and left % spacing.x == letter.x % spacing.x {
+    result.x == across(letter, spacing) - left / spacing.x
+      and result.x >= 0
+      and result.y == level(letter, left, first_column, spacing)
+  }
+
+  proof steps_between(left, letter.x, spacing.x)
+  column = (letter.x - left) / spacing.x
+  is_low = (column % 2 == 0) == (first_column is :low)
+  Letter { ..letter, x: column, y: letter.y / spacing.y * 2 + Int(is_low) }
+}
+
 fn place(letters: [Letter], spacing: Spacing) -> List<Bead> {
+  claim if are_on_page(letters) and is_staggered(letters, spacing) {
+    is_lattice(result) and is_placing(letters, spacing, result)
+  }
+
   left = letters.map(letter => letter.x).min() else return []
   top = letters.map(letter => letter.y).min() else return []
-  letters.map(letter => Bead {
+  beads = letters.map(letter => Bead {
     place: Place {
       row: (letter.y - top) / spacing.y + 1,
       column: (letter.x - left) / spacing.x + 1,
     },
     color: letter.color,
   })
+
+  prove if are_on_page(letters) and is_staggered(letters, spacing) {
+    is_lattice(beads) and is_placing(letters, spacing, beads)
+  } by {
+    counted_from_corner(letters, spacing, left, top, beads)
+  }
+
+  beads
 }

@@ -1,7 +1,7 @@
 // Reads the text of a chart: its drawing, its layout, its color names and its comments.
 import printf
-import ./chart { Chart, Color }
-import ./lattice { FirstColumn, Letter, OutOfLine, dot }
+import ./chart { Chart, Color, is_lattice }
+import ./lattice { FirstColumn, Letter, OutOfLine, Spacing, are_on_page, dot, is_drawing_of }
 
 pub type ChartError =
   | not_utf8
@@ -39,14 +39,86 @@ pub fn ChartError.message(self) -> Text {
 }
 
 pub fn read_chart(bytes: [u8]) -> Chart {
+  // Each bead has a place of its own on one lattice.
+  claim if succeeds { result.beads.size > 0 and is_lattice(result.beads) }
+  claim if succeeds {
+    every bead in result.beads { is_color(bead.color) }
+  }
+
+  // No letter is dropped, added, recolored or moved.
+  claim if succeeds and read_page(bytes) returns page {
+    any spacing: Spacing {
+      is_drawing_of(page.marks, page.packing, spacing, result.beads)
+    }
+  }
+
+  page = read_page(bytes)
+  beads = match page.packing {
+    some(first_column) => lattice.packed(page.marks, first_column)
+    none => lattice.staggered(page.marks)
+  } catch e {
+    fail ChartError.out_of_line(e)
+  }
+
+  if beads.is_empty() { fail ChartError.no_beads }
+  Chart { beads, names: page.names }
+}
+
+// A chart as it's typed, before its lattice is known. The marks are its letters and its dots.
+data Page { marks: List<Letter>, names: Map<Color, Text>, packing: FirstColumn? }
+
+// Only the drawing's own lines take up a row, and that includes blank ones.
+spec fn is_drawing_line(line: [u8]) -> Bool {
+  (content, comment) = line.cut('#')
+  is_only_comment = comment is not none and every n in utf8_chars(content) { is_blank_char(n) }
+  not (is_only_comment or content.has('=') or content.has(':'))
+}
+
+spec fn drawn_characters(line: [u8]) -> [Int] {
+  opaque
+  if is_drawing_line(line) { utf8_chars(line.cut('#').0.trim_end()) } else { [] }
+}
+
+// Whether the drawing has this mark, just where the mark says.
+spec fn is_typed(mark: Letter, lines: [Str]) -> Bool {
+  1 <= mark.line <= lines.size
+    and drawn_characters(lines[mark.line - 1]).get(mark.x) == Int(mark.color)
+    and mark.y == lines[..mark.line - 1].count(line => is_drawing_line(line))
+}
+
+spec fn has_marks_of(marks: [Letter], characters: [Int], line: Int) -> Bool {
+  every x, character in characters {
+    character == ' ' or any mark in marks { mark.line == line and mark.x == x }
+  }
+}
+
+fn read_page(bytes: [u8]) -> Page {
+  // The marks are all of the drawing's characters but its spaces, and no others.
+  claim if succeeds and bytes.utf8() is some(text) {
+    lines = text.lines()
+    (every mark in result.marks { is_typed(mark, lines) }) and every index, line in lines {
+      has_marks_of(result.marks, drawn_characters(line), index + 1)
+    }
+  }
+
+  claim if succeeds { are_on_page(result.marks) }
+  claim if succeeds {
+    every mark in result.marks { is_color(mark.color) or mark.color == dot }
+  }
+
   text = bytes.utf8() else fail ChartError.not_utf8
-  var letters = List<Letter>(), names = Map<Color, Text>(), y = 0
+  lines = text.lines()
+  var marks = List<Letter>(), names = Map<Color, Text>(), y = 0
   var packing: FirstColumn? = none
-  for index, whole_line in text.lines() {
+  for index, whole_line in lines {
+    invariant y == lines[..index].count(line => is_drawing_line(line))
+    invariant are_on_page(marks)
+    invariant every mark in marks { mark.y < y and (is_color(mark.color) or mark.color == dot) }
+    invariant every mark in marks { is_typed(mark, lines) }
+    invariant every i in 0..index { has_marks_of(marks, drawn_characters(lines[i]), i + 1) }
+
     line = index + 1
     (content, comment) = whole_line.cut('#')
-
-    // Only the drawing's own lines take up a row, and that includes blank ones.
     if comment is not none and content.is_blank() { continue }
     if content.has('=') {
       // A name runs to the end of its line, since catalog numbers are written with a #.
@@ -57,20 +129,14 @@ pub fn read_chart(bytes: [u8]) -> Chart {
       if packing is not none { fail ChartError.bad_layout(line) }
       packing = read_packing(content) else fail ChartError.bad_layout(line)
     } else {
-      letters.append(read_letters(content.trim_end(), y, line))
+      prove is_drawing_line(whole_line)
+      prove drawn_characters(whole_line) == utf8_chars(content.trim_end())
+      marks.append(read_letters(content.trim_end(), y, line))
       y += 1
     }
   }
 
-  beads = match packing {
-    some(first_column) => lattice.packed(letters, first_column)
-    none => lattice.staggered(letters)
-  } catch e {
-    fail ChartError.out_of_line(e)
-  }
-
-  if beads.is_empty() { fail ChartError.no_beads }
-  Chart { beads, names }
+  Page { marks, names, packing }
 }
 
 fn is_color(character: Char) -> Bool { character is 'A'..='Z' | 'a'..='z' }
@@ -89,9 +155,30 @@ fn read_packing(content: Str) -> FirstColumn? {
   FirstColumn.from_name(height)
 }
 
+spec fn is_on_line(mark: Letter, characters: [Int], y: Int, line: Int) -> Bool {
+  characters.get(mark.x) == Int(mark.color)
+    and mark.y == y
+    and mark.line == line
+    and (is_color(mark.color) or mark.color == dot)
+}
+
 fn read_letters(content: Str, y: Int, line: Int) -> List<Letter> {
+  claim if succeeds { has_marks_of(result, utf8_chars(content), line) }
+  claim if succeeds { result.all_distinct(mark => mark.x) }
+  claim if succeeds {
+    every mark in result { is_on_line(mark, utf8_chars(content), y, line) }
+  }
+
   var letters = List<Letter>()
-  for x, character in content.char_list() {
+  characters = content.char_list()
+  for x, character in characters {
+    invariant has_marks_of(letters, utf8_chars(content)[..x], line)
+    invariant letters.all_distinct(mark => mark.x)
+    invariant every mark in letters {
+      mark.x < x and is_on_line(mark, utf8_chars(content), y, line)
+    }
+
+    prove utf8_chars(content)[x] == Int(character)
     match character {
       ' ' => {}
       '\t' => fail ChartError.tab(line)

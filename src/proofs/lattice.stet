@@ -1,0 +1,201 @@
+// The arithmetic of spacings.
+part of lattice
+
+spec fn divides(step: Int, distance: Int) -> Bool {
+  if step == 0 { distance == 0 } else { distance % step == 0 }
+}
+
+proof fn multiple_divides(step: Int, times: Int) {
+  require step > 0
+  claim (times * step) % step == 0
+
+  division_is_unique(times.abs() * step, step, times.abs(), 0)
+}
+
+proof fn divides_in_turn(a: Int, b: Int, c: Int) {
+  require a >= 0, b >= 0, divides(a, b), divides(b, c)
+  claim divides(a, c)
+
+  if a > 0 and b > 0 {
+    multiply_both_sides(b, b / a * a, c / b)
+    prove c == (c / b) * (b / a) * a
+    multiple_divides(a, (c / b) * (b / a))
+  }
+}
+
+proof fn same_remainder(a: Int, b: Int, step: Int) {
+  require a >= 0, b >= 0, step > 0
+  claim (a % step == b % step) == divides(step, a - b)
+
+  if a % step == b % step {
+    prove a - b == (a / step - b / step) * step
+    multiple_divides(step, a / step - b / step)
+  } else if divides(step, a - b) {
+    division_is_unique(a, step, (a - b) / step + b / step, b % step)
+  }
+}
+
+proof fn steps_between(from: Int, to: Int, step: Int) {
+  require step > 0
+  claim if 0 <= from <= to and from % step == to % step {
+    (to - from) / step == to / step - from / step and to / step >= from / step
+  }
+
+  if 0 <= from <= to and from % step == to % step {
+    division_is_unique(to - from, step, to / step - from / step, 0)
+  }
+}
+
+spec fn exact_phase(letter: Letter, spacing: Spacing) -> Int {
+  opaque
+  (letter.x + down(letter, spacing) * spacing.x) % (2 * spacing.x)
+}
+
+spec fn is_in_phase(letters: [Letter], spacing: Spacing) -> Bool {
+  every letter in letters {
+    exact_phase(letter, spacing) == exact_phase(letters[0], spacing)
+  }
+}
+
+// Which of a checkerboard's two colors a letter is on.
+spec fn shade(letter: Letter, spacing: Spacing) -> Int {
+  (across(letter, spacing) + down(letter, spacing)) % 2
+}
+
+spec fn is_staggered(letters: [Letter], spacing: Spacing) -> Bool {
+  keeps_spacing(letters, spacing) and every a in letters {
+    every b in letters { shade(a, spacing) == shade(b, spacing) }
+  }
+}
+
+proof fn phase_parts(letter: Letter, spacing: Spacing) {
+  require letter.x >= 0, letter.y >= 0
+  claim 0 <= letter.x % spacing.x < spacing.x and 0 <= shade(letter, spacing) <= 1
+  claim exact_phase(letter, spacing)
+    == letter.x % spacing.x + if shade(letter, spacing) == 0 { 0 } else { spacing.x }
+
+  steps = across(letter, spacing) + down(letter, spacing)
+  multiply_both_sides(steps, steps / 2 * 2 + steps % 2, spacing.x)
+  division_is_unique(
+    letter.x + down(letter, spacing) * spacing.x,
+    2 * spacing.x,
+    steps / 2,
+    letter.x % spacing.x + if steps % 2 == 0 { 0 } else { spacing.x },
+  )
+}
+
+proof fn in_phase_is_staggered(letters: [Letter], spacing: Spacing) {
+  require are_on_page(letters)
+  require every a in letters {
+    every b in letters { a.y % spacing.y == b.y % spacing.y }
+  }
+
+  claim is_in_phase(letters, spacing) == is_staggered(letters, spacing)
+
+  prove every letter in letters {
+    (exact_phase(letter, spacing) == exact_phase(letters[0], spacing))
+      == (letter.x % spacing.x == letters[0].x % spacing.x
+        and shade(letter, spacing) == shade(letters[0], spacing))
+  } by {
+    phase_parts(letter, spacing)
+    phase_parts(letters[0], spacing)
+  }
+}
+
+proof fn letters_are_on_page(marks: [Letter]) {
+  require are_on_page(marks)
+  claim are_on_page(marks.filter(mark => mark.color != dot))
+}
+
+proof fn own_cells(a: Letter, b: Letter, spacing: Spacing) {
+  require a.x != b.x or a.y != b.y
+  require a.x % spacing.x == b.x % spacing.x, a.y % spacing.y == b.y % spacing.y
+  claim across(a, spacing) != across(b, spacing) or down(a, spacing) != down(b, spacing)
+}
+
+spec fn is_placing(letters: [Letter], spacing: Spacing, beads: [Bead]) -> Bool {
+  beads.size == letters.size
+    and (every i in 0..beads.size { beads[i].color == letters[i].color })
+    and every i in 0..beads.size {
+      every j in 0..beads.size {
+        beads[i].place.column - beads[j].place.column
+            == across(letters[i], spacing) - across(letters[j], spacing)
+          and beads[i].place.row - beads[j].place.row
+            == down(letters[i], spacing) - down(letters[j], spacing)
+      }
+    }
+}
+
+proof fn counted_from_corner(
+  letters: [Letter],
+  spacing: Spacing,
+  left: Int,
+  top: Int,
+  beads: [Bead],
+) {
+  require are_on_page(letters), is_staggered(letters, spacing), beads.size == letters.size
+  require any letter in letters { letter.x == left }
+  require any letter in letters { letter.y == top }
+  require every i, letter in letters {
+    left <= letter.x
+      and top <= letter.y
+      and beads[i].color == letter.color
+      and beads[i].place.column == (letter.x - left) / spacing.x + 1
+      and beads[i].place.row == (letter.y - top) / spacing.y + 1
+  }
+
+  claim is_lattice(beads) and is_placing(letters, spacing, beads)
+
+  prove every i, bead in beads {
+    bead.place.column == across(letters[i], spacing) - left / spacing.x + 1
+      and bead.place.row == down(letters[i], spacing) - top / spacing.y + 1
+      and bead.place.column >= 1
+      and bead.place.row >= 1
+  } by {
+    steps_between(left, letters[i].x, spacing.x)
+    steps_between(top, letters[i].y, spacing.y)
+  }
+
+  prove every i in 0..beads.size {
+    every j in 0..i { beads[i].place != beads[j].place }
+  } by {
+    own_cells(letters[i], letters[j], spacing)
+  }
+}
+
+spec fn is_unpacking(
+  letters: [Letter],
+  left: Int,
+  first_column: FirstColumn,
+  spacing: Spacing,
+  shifted: [Letter],
+) -> Bool {
+  shifted.size == letters.size and every i, moved in shifted {
+    moved.color == letters[i].color
+      and moved.x >= 0
+      and moved.x == across(letters[i], spacing) - left / spacing.x
+      and moved.y == level(letters[i], left, first_column, spacing)
+  }
+}
+
+proof fn unpacked_is_staggered(
+  letters: [Letter],
+  left: Int,
+  first_column: FirstColumn,
+  spacing: Spacing,
+  shifted: [Letter],
+) {
+  require are_on_page(letters), keeps_spacing(letters, spacing)
+  require is_unpacking(letters, left, first_column, spacing, shifted)
+  claim are_on_page(shifted) and is_staggered(shifted, Spacing { x: 1, y: 1 })
+
+  prove every moved in shifted {
+    moved.y >= 0 and shade(moved, Spacing { x: 1, y: 1 }) == Int(first_column is :low)
+  }
+
+  prove every i in 0..shifted.size {
+    every j in 0..i { shifted[i].x != shifted[j].x or shifted[i].y != shifted[j].y }
+  } by {
+    own_cells(letters[i], letters[j], spacing)
+  }
+}
