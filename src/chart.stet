@@ -50,6 +50,15 @@ pub spec fn is_lattice(beads: [Bead]) -> Bool {
     }
 }
 
+// Whether two lists have the same beads, but for where their rows and columns are counted from.
+pub spec fn is_same_shape(a: [Bead], b: [Bead]) -> Bool {
+  a.size == b.size and every i in 0..a.size {
+    a[i].color == b[i].color
+      and a[i].place.row - b[i].place.row == a[0].place.row - b[0].place.row
+      and a[i].place.column - b[i].place.column == a[0].place.column - b[0].place.column
+  }
+}
+
 pub data Chart {
   beads: List<Bead>,
   names: Map<Color, Text> = Map(),  // A color doesn't have to have a name.

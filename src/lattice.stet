@@ -1,8 +1,8 @@
 // Recovers the lattice from where a chart's letters stand on the page.
 part proofs/lattice
 
-import ./chart { Bead, Chart, Color, Place, is_lattice }
-import ./pieces { find_pieces }
+import ./chart { Bead, Chart, Color, Place, are_neighbors, is_lattice, is_same_shape }
+import ./pieces { find_pieces, is_one_piece }
 
 // x counts characters from the left margin, and y counts the lines of the drawing. `line` is the
 // line's number in the file.
@@ -84,8 +84,17 @@ pub fn packed(marks: [Letter], first_column: FirstColumn) -> List<Bead> {
       and any spacing: Spacing { is_drawing_of(marks, first_column, spacing, result) }
   }
 
+  claim every spacing: Spacing {
+    every meant: List<Bead> {
+      if is_drawing_of(marks, first_column, spacing, meant) and is_one_piece(meant) {
+        succeeds and is_same_shape(result, meant)
+      }
+    }
+  }
+
   widest = widest_spacing(marks)
   as_typed = place_packed(marks, widest, first_column)
+  proof one_piece_is_as_meant(marks, first_column, widest, as_typed)
   usual = Spacing { x: most_common(gaps(marks)) else widest.x, y: widest.y }
   if usual == widest { return as_typed }
 
@@ -107,6 +116,14 @@ pub fn staggered(marks: [Letter]) -> List<Bead> {
     is_lattice(result) and any spacing: Spacing { is_drawing_of(marks, none, spacing, result) }
   }
 
+  claim every spacing: Spacing {
+    every meant: List<Bead> {
+      if is_drawing_of(marks, none, spacing, meant) and is_one_piece(meant) {
+        succeeds and is_same_shape(result, meant)
+      }
+    }
+  }
+
   letters = marks.filter(mark => mark.color != dot)
   proof letters_are_on_page(marks)
   widest = widest_spacing(letters)
@@ -114,10 +131,16 @@ pub fn staggered(marks: [Letter]) -> List<Bead> {
 
   // The widest spacing is too wide for a drawing that skips every other row, such as a single line.
   fitting = [widest, Spacing { x: 1, y: 1 }].first_where(spacing => fits(letters, spacing))
+  proof one_piece_fits_widest(marks, widest)
+  prove if is_whole(marks, none) { fitting == widest }
   if not fits(letters, usual) {
     (in_line, strays) = split_by_phase(letters, letter => phase(letter, usual))
     out_of_line = OutOfLine { first: strays[0], count: strays.size, is_packed: false }
     as_typed = place(letters, fitting else fail out_of_line)
+    prove if is_whole(marks, none) { is_one_piece(as_typed) } by {
+      one_piece_is_as_meant(marks, none, widest, as_typed)
+    }
+
     if not is_crowded(letters, 2 * usual.x) and has_slipped(as_typed, place(in_line, usual)) {
       fail out_of_line
     }
@@ -128,12 +151,18 @@ pub fn staggered(marks: [Letter]) -> List<Bead> {
   proof in_phase_is_staggered(letters, spacing)
   beads = place(letters, spacing)
   prove is_drawing_of(marks, none, spacing, beads)
+  prove if is_whole(marks, none) { is_as_meant(marks, none, beads) } by {
+    one_piece_is_as_meant(marks, none, widest, beads)
+  }
+
   beads
 }
 
 // Letters that are off the usual spacing may still fit a narrower one. They're taken for slips if
 // that leaves the chart in pieces, and they don't outnumber the beads that join at the usual one.
 fn has_slipped(as_typed: [Bead], in_line: [Bead]) -> Bool {
+  claim if is_one_piece(as_typed) { not result }
+
   joined = piece_sizes(in_line).filter(size => size > 1).sum()
   joined >= as_typed.size - in_line.size and piece_sizes(as_typed).size > 1
 }
@@ -154,7 +183,7 @@ fn is_crowded(letters: [Letter], usual_gap: Int) -> Bool {
 
 fn widest_spacing(letters: [Letter]) -> Spacing {
   proved require are_on_page(letters)
-  claim keeps_spacing(letters, result)
+  claim keeps_spacing(letters, result) and is_widest(letters, result)
 
   Spacing {
     x: common_step(letters.map(letter => letter.x)),
@@ -166,11 +195,23 @@ fn widest_spacing(letters: [Letter]) -> Spacing {
 fn common_step(positions: [Int]) -> Distance {
   proved require every position in positions { position >= 0 }
   claim every position in positions { position % result == positions[0] % result }
+  claim every distance: Distance {
+    if is_step_of(positions, distance) { result == distance }
+  }
 
   var step = 0
   for at, position in positions {
     invariant step >= 0
     invariant every i in 0..at { divides(step, positions[i] - positions[0]) }
+    invariant every distance: Distance {
+      if is_step_of(positions, distance) { divides(distance, step) }
+    }
+
+    prove every distance: Distance {
+      if is_step_of(positions, distance) { divides(distance, position - positions[0]) }
+    } by {
+      same_remainder(position, positions[0], distance)
+    }
 
     spec wider = step
     step = step.gcd(position - positions[0])
@@ -182,6 +223,12 @@ fn common_step(positions: [Int]) -> Distance {
 
   prove every position in positions { position % max(step, 1) == positions[0] % max(step, 1) } by {
     same_remainder(position, positions[0], max(step, 1))
+  }
+
+  prove every distance: Distance {
+    if is_step_of(positions, distance) { step == distance }
+  } by {
+    only_step(positions, distance, step)
   }
 
   max(step, 1)

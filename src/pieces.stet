@@ -1,7 +1,7 @@
 // Separates a chart into pieces that don't touch each other.
 part proofs/pieces
 
-import ./chart { Bead, Chart, Color, Place, are_neighbors, has_bead_at }
+import ./chart { Bead, Chart, Color, Place, are_neighbors, has_bead_at, is_same_shape }
 import ./reader
 
 // Whether the beads can't be divided into two lots that don't touch.

@@ -1,7 +1,8 @@
 // Reads the text of a chart: its drawing, its layout, its color names and its comments.
 import printf
-import ./chart { Chart, Color, is_lattice }
+import ./chart { Bead, Chart, Color, is_lattice, is_same_shape }
 import ./lattice { FirstColumn, Letter, OutOfLine, Spacing, are_on_page, dot, is_drawing_of }
+import ./pieces { is_one_piece }
 
 pub type ChartError =
   | not_utf8
@@ -49,6 +50,19 @@ pub fn read_chart(bytes: [u8]) -> Chart {
   claim if succeeds and read_page(bytes) returns page {
     any spacing: Spacing {
       is_drawing_of(page.marks, page.packing, spacing, result.beads)
+    }
+  }
+
+  // A drawing of one piece, at any spacing, is never refused for a slip, and is read as that piece.
+  claim if read_page(bytes) returns page {
+    every spacing: Spacing {
+      every meant: List<Bead> {
+        if meant.size > 0
+            and is_one_piece(meant)
+            and is_drawing_of(page.marks, page.packing, spacing, meant) {
+          succeeds and is_same_shape(result.beads, meant)
+        }
+      }
     }
   }
 

@@ -199,3 +199,215 @@ proof fn unpacked_is_staggered(
     own_cells(letters[i], letters[j], spacing)
   }
 }
+
+// Whether the positions are all whole steps apart, and two of them just one.
+spec fn is_step_of(positions: [Int], step: Distance) -> Bool {
+  opaque
+  (every a in positions { a % step == positions[0] % step }) and any a in positions {
+    any b in positions { a - b == step }
+  }
+}
+
+proof fn only_step(positions: [Int], distance: Distance, step: Int) {
+  require is_step_of(positions, distance), step >= 0, divides(distance, step)
+  require every position in positions { position >= 0 and divides(step, position - positions[0]) }
+  claim step == distance
+
+  unfold is_step_of(positions, distance)
+  prove step > 0
+  prove every a in positions {
+    every b in positions {
+      if a - b == distance { divides(step, distance) }
+    }
+  } by {
+    same_remainder(a, positions[0], step)
+    same_remainder(b, positions[0], step)
+    same_remainder(a, b, step)
+  }
+}
+
+spec fn is_widest(marks: [Letter], widest: Spacing) -> Bool {
+  every step: Distance {
+    (if is_step_of(marks.map(mark => mark.x), step) { widest.x == step })
+      and if is_step_of(marks.map(mark => mark.y), step) { widest.y == step }
+  }
+}
+
+spec fn spaced_marks(marks: [Letter], packing: FirstColumn?) -> [Letter] {
+  if packing is none { marks.filter(mark => mark.color != dot) } else { marks }
+}
+
+// Whether the marks are a drawing of one piece, at any spacing.
+spec fn is_whole(marks: [Letter], packing: FirstColumn?) -> Bool {
+  any spacing: Spacing {
+    any meant: List<Bead> {
+      is_drawing_of(marks, packing, spacing, meant) and is_one_piece(meant)
+    }
+  }
+}
+
+spec fn is_as_meant(marks: [Letter], packing: FirstColumn?, beads: [Bead]) -> Bool {
+  every spacing: Spacing {
+    every meant: List<Bead> {
+      if is_drawing_of(marks, packing, spacing, meant) and is_one_piece(meant) {
+        is_same_shape(beads, meant) and is_one_piece(beads)
+      }
+    }
+  }
+}
+
+proof fn one_step_apart(marks: [Letter], spacing: Spacing, widest: Spacing, a: Letter, b: Letter) {
+  require keeps_spacing(marks, spacing), is_widest(marks, widest), marks.has(a), marks.has(b)
+  claim if across(a, spacing) == across(b, spacing) + 1 { widest.x == spacing.x }
+  claim if down(a, spacing) == down(b, spacing) + 1 { widest.y == spacing.y }
+
+  if across(a, spacing) == across(b, spacing) + 1 {
+    multiply_both_sides(across(a, spacing), across(b, spacing) + 1, spacing.x)
+    prove a.x - b.x == spacing.x
+    prove is_step_of(marks.map(mark => mark.x), spacing.x)
+  }
+
+  if down(a, spacing) == down(b, spacing) + 1 {
+    multiply_both_sides(down(a, spacing), down(b, spacing) + 1, spacing.y)
+    prove a.y - b.y == spacing.y
+    prove is_step_of(marks.map(mark => mark.y), spacing.y)
+  }
+}
+
+// Two beads that touch are one column apart, so no wider spacing fits. The same goes for lines.
+proof fn one_piece_has_widest(
+  marks: [Letter],
+  packing: FirstColumn?,
+  spacing: Spacing,
+  widest: Spacing,
+  meant: [Bead],
+) {
+  require are_on_page(marks), is_widest(spaced_marks(marks, packing), widest)
+  require is_drawing_of(marks, packing, spacing, meant), is_one_piece(meant)
+  claim meant.size <= 1 or widest.x == spacing.x
+  claim meant.size <= 1
+    or widest.y == spacing.y
+    or (packing is not none and is_one_line(marks.filter(mark => mark.color != dot)))
+
+  letters = marks.filter(mark => mark.color != dot)
+  spaced = spaced_marks(marks, packing)
+  letters_are_on_page(marks)
+  prove every letter in letters { spaced.has(letter) }
+  prove keeps_spacing(letters, spacing)
+  prove every i in 0..meant.size {
+    every j in 0..i { meant[i].place != meant[j].place }
+  } by {
+    own_cells(letters[i], letters[j], spacing)
+  }
+
+  prove every i in 0..meant.size {
+    every j in 0..meant.size {
+      if are_neighbors(meant[i].place, meant[j].place) {
+        widest.x == spacing.x
+          and (widest.y == spacing.y or (packing is not none and letters[i].y == letters[j].y))
+      }
+    }
+  } by {
+    prove (down(letters[i], spacing) - down(letters[j], spacing)).abs() <= 1 by {
+      next_level(letters[i], letters[j], left_edge(marks), packing, spacing)
+    }
+
+    one_step_apart(spaced, spacing, widest, letters[i], letters[j])
+    one_step_apart(spaced, spacing, widest, letters[j], letters[i])
+  }
+
+  if meant.size > 1 {
+    prove range_list(0, meant.size)[1] == 1
+    pieces.differs_for_neighbors(meant, range_list(0, meant.size))
+  }
+
+  if not is_one_line(letters) {
+    pieces.differs_for_neighbors(meant, letters.map(letter => letter.y))
+  }
+}
+
+proof fn next_level(a: Letter, b: Letter, left: Int, packing: FirstColumn?, spacing: Spacing) {
+  require 0 <= left <= min(a.x, b.x),
+    (level(a, left, packing, spacing) - level(b, left, packing, spacing)).abs() == 1
+  claim (down(a, spacing) - down(b, spacing)).abs() <= 1
+
+  prove left / spacing.x <= across(a, spacing) and left / spacing.x <= across(b, spacing)
+}
+
+spec fn is_one_line(letters: [Letter]) -> Bool {
+  every letter in letters { letter.y == letters[0].y }
+}
+
+proof fn one_piece_fits_widest(marks: [Letter], widest: Spacing) {
+  require are_on_page(marks),
+    is_widest(spaced_marks(marks, none), widest),
+    keeps_spacing(spaced_marks(marks, none), widest)
+  claim if is_whole(marks, none) {
+    is_in_phase(spaced_marks(marks, none), widest)
+      and is_staggered(spaced_marks(marks, none), widest)
+  }
+
+  letters = spaced_marks(marks, none)
+  prove every spacing: Spacing {
+    every meant: List<Bead> {
+      if is_drawing_of(marks, none, spacing, meant) and is_one_piece(meant) {
+        is_staggered(letters, widest)
+      }
+    }
+  } by {
+    one_piece_has_widest(marks, none, spacing, widest, meant)
+    one_piece_has_one_shade(letters, spacing, meant)
+  }
+
+  letters_are_on_page(marks)
+  in_phase_is_staggered(letters, widest)
+}
+
+proof fn one_piece_has_one_shade(letters: [Letter], spacing: Spacing, meant: [Bead]) {
+  require are_on_page(letters),
+    keeps_spacing(letters, spacing),
+    is_placing(letters, spacing, meant),
+    is_one_piece(meant)
+  claim is_staggered(letters, spacing)
+
+  prove every i in 0..meant.size {
+    every j in 0..i { meant[i].place != meant[j].place }
+  } by {
+    own_cells(letters[i], letters[j], spacing)
+  }
+
+  prove every i in 0..meant.size {
+    every j in 0..meant.size {
+      if are_neighbors(meant[i].place, meant[j].place) {
+        shade(letters[i], spacing) == shade(letters[j], spacing)
+      }
+    }
+  }
+
+  if any letter in letters { shade(letter, spacing) != shade(letters[0], spacing) } {
+    pieces.differs_for_neighbors(meant, letters.map(letter => shade(letter, spacing)))
+  }
+}
+
+proof fn one_piece_is_as_meant(
+  marks: [Letter],
+  packing: FirstColumn?,
+  widest: Spacing,
+  beads: [Bead],
+) {
+  require are_on_page(marks), is_widest(spaced_marks(marks, packing), widest)
+  require is_drawing_of(marks, packing, widest, beads)
+  claim is_as_meant(marks, packing, beads)
+
+  prove every spacing: Spacing {
+    every meant: List<Bead> {
+      if is_drawing_of(marks, packing, spacing, meant) and is_one_piece(meant) {
+        is_same_shape(beads, meant) and is_one_piece(beads)
+      }
+    }
+  } by {
+    one_piece_has_widest(marks, packing, spacing, widest, meant)
+    prove is_same_shape(beads, meant)
+    pieces.same_shape_is_one_piece(beads, meant)
+  }
+}

@@ -52,3 +52,53 @@ pub proof fn spreads(beads: [Bead], holds: fn(Place) -> Bool) {
   unfold is_one_piece(beads)
   prove not splits_off(beads, lot)
 }
+
+pub proof fn same_shape_is_one_piece(beads: [Bead], piece: [Bead]) {
+  require is_one_piece(piece), is_same_shape(beads, piece)
+  claim is_one_piece(beads)
+
+  prove every lot: SpecSet<Place> { not splits_off(beads, lot) } by {
+    if splits_off(beads, lot) {
+      prove every i, bead in piece {
+        is_matched(bead.place, piece, beads, lot) == lot.has(beads[i].place)
+      }
+
+      spreads(piece, place => is_matched(place, piece, beads, lot))
+    }
+  }
+}
+
+spec fn is_matched(place: Place, piece: [Bead], beads: [Bead], lot: SpecSet<Place>) -> Bool {
+  opaque
+  any i in 0..min(piece.size, beads.size) { piece[i].place == place and lot.has(beads[i].place) }
+}
+
+// Whatever isn't the same for all the beads of a piece differs for two that touch.
+pub proof fn differs_for_neighbors(piece: [Bead], measures: [Int]) {
+  require is_one_piece(piece), measures.size == piece.size, piece.all_distinct(bead => bead.place)
+  require any measure in measures { measure != measures[0] }
+  claim any i in 0..piece.size {
+    any j in 0..piece.size {
+      are_neighbors(piece[i].place, piece[j].place) and measures[i] != measures[j]
+    }
+  }
+
+  prove every i, bead in piece {
+    is_as_first(bead.place, piece, measures) == (measures[i] == measures[0])
+  }
+
+  if every i in 0..piece.size {
+    every j in 0..piece.size {
+      if are_neighbors(piece[i].place, piece[j].place) { measures[i] == measures[j] }
+    }
+  } {
+    spreads(piece, place => is_as_first(place, piece, measures))
+  }
+}
+
+spec fn is_as_first(place: Place, piece: [Bead], measures: [Int]) -> Bool {
+  opaque
+  any i in 0..min(piece.size, measures.size) {
+    piece[i].place == place and measures[i] == measures[0]
+  }
+}
