@@ -7,8 +7,10 @@
 //
 // A piece is swept downward from its starting rows. Whatever that can't reach, such as the second
 // lobe of a heart, is swept upward from the finished work, and so on until nothing is left.
-import ./chart { Bead, Chart, Color, Place }
-import ./pieces { find_pieces }
+part proofs/passes
+
+import ./chart { Bead, Chart, Color, Place, are_neighbors, has_bead_at, have_own_places }
+import ./pieces { find_pieces, is_one_piece }
 
 pub table Side | step: Int {
   left         | -1
@@ -30,12 +32,26 @@ fn Growth.opposite(self) -> Growth {
 
 pub data Cell { bead: Bead, is_new: Bool }
 
+pub spec fn new_beads(cells: [Cell]) -> [Bead] {
+  cells.filter(cell => cell.is_new).map(cell => cell.bead)
+}
+
+pub spec fn is_unbroken(cells: [Cell]) -> Bool {
+  every index in 1..cells.size {
+    are_neighbors(cells[index - 1].bead.place, cells[index].bead.place)
+  }
+}
+
 pub data Pass {
   row: Int,
   growth: Growth,
   heading: Side,
   cells: List<Cell>,   // One for each column, from left to right.
   parents: List<Int>,  // The passes of the same sweep that this one builds on, by index.
+}
+
+pub spec fn times_picked(passes: [Pass], bead: Bead) -> Int {
+  passes.sum(pass => new_beads(pass.cells).count_of(bead))
 }
 
 pub fn Pass.end(self, side: Side) -> Cell {
@@ -55,9 +71,33 @@ pub data NoSuchRow { top: Int, bottom: Int }
 // Returns the passes sweep by sweep, with the panel's before those of any separate piece. The panel
 // starts from `start_row`, or else from its top, as the other pieces do.
 pub fn find_passes(chart: Chart, start_row: Int? = none) -> List<Pass> {
+  proved require have_own_places(chart.beads)
+  claim if start_row is none { succeeds }
+  claim if succeeds {
+    every bead: Bead { times_picked(result, bead) == chart.beads.count_of(bead) }
+  }
+
   var tracer = Tracer { colors: Map.of(chart.beads, bead => (bead.place, bead.color)) }
-  for index, piece in find_pieces(chart) {
+  spec colors = tracer.colors
+  prove every bead: Bead {
+    chart.beads.has(bead) == (colors.get(bead.place) == bead.color)
+  }
+
+  all = find_pieces(chart)
+  for index, piece in all {
+    invariant tracer.is_sound() and tracer.is_settled() and identical(tracer.colors, colors)
+    invariant every done in 0..index {
+      every bead in all[done] { tracer.picked_by.has(bead.place) }
+    }
+
     tracer.add_piece(piece, upper_starting_row(piece, if index == 0 { start_row } else { none }))
+  }
+
+  prove every bead in chart.beads { tracer.picked_by.has(bead.place) }
+  prove every bead: Bead {
+    times_picked(tracer.passes, bead) == chart.beads.count_of(bead)
+  } by {
+    is_charted_once(chart.beads, bead)
   }
 
   tracer.passes
@@ -65,9 +105,17 @@ pub fn find_passes(chart: Chart, start_row: Int? = none) -> List<Pass> {
 
 // A row is strung with the one below it, except that the last row is strung with the one above.
 fn upper_starting_row(piece: [Bead], wanted: Int?) -> Int {
+  proved require piece.size > 0 and is_one_piece(piece)
+  claim if wanted is none { succeeds }
+  claim if succeeds {
+    any bead in piece { bead.place.row == result }
+  }
+
   (top, bottom) = (piece[0].place.row, piece[piece.size - 1].place.row)
   row = wanted else return top
   if not (top <= row <= bottom) { fail NoSuchRow { top, bottom } }
+  proof has_every_row(piece, row)
+  proof has_every_row(piece, row - 1)
   if row == bottom and row > top { row - 1 } else { row }
 }
 
@@ -78,6 +126,12 @@ type Tracer {
 }
 
 fn Tracer.add_piece(edit self, piece: [Bead], start_row: Int) {
+  proved require @is_sound() and @is_settled()
+  proved require @has_all(piece) and is_one_piece(piece)
+  proved require any bead in piece { bead.place.row == start_row }
+  claim @is_sound() and @is_settled() and @follows(old self)
+  claim every bead in piece { @picked_by.has(bead.place) }
+
   first = @passes.size
   @add(@longest_zigzag(piece, start_row), start_row + 1, :down, first)
   @sweep(:down, first, first)
@@ -85,19 +139,40 @@ fn Tracer.add_piece(edit self, piece: [Bead], start_row: Int) {
   // Only the beads of one sweep can give the next one something new to build on.
   var growth = Growth.up, previous = first
   while previous < @passes.size {
+    invariant @is_sound() and @follows(old self) and first <= previous <= @passes.size
+    invariant any bead in piece { @picked_by.has(bead.place) }
+    invariant every place: Place {
+      if @picked_by.get(place) is some(index) {
+        @is_spent(place, growth.opposite()) and (index >= previous or @is_spent(place, growth))
+      }
+    }
+
     next = @passes.size
     @sweep(growth, previous, next)
     previous = next
     growth = growth.opposite()
   }
 
+  prove @is_settled()
+  proof pieces.spreads(piece, place => @picked_by.has(place))
+  spec traced = @passes
   choose_headings(edit @passes[first..])
+  proof headings_are_ignored(traced, @passes)
 }
 
 // Returns the longest zigzag that a row of the piece makes with the row below it.
 fn Tracer.longest_zigzag(self, piece: [Bead], row: Int) -> List<Cell> {
+  proved require @has_all(piece) and any bead in piece { bead.place.row == row }
+  claim @is_zigzag(result) and any bead in piece { passes_through(result, bead.place) }
+
   var longest = List<Cell>(), reached = 0
-  for bead in piece {
+  for at, bead in piece {
+    invariant if longest.is_empty() {
+      reached == 0 and every index in 0..at { piece[index].place.row != row }
+    } else {
+      @is_zigzag(longest) and any other in piece { passes_through(longest, other.place) }
+    }
+
     if bead.place.row != row or bead.place.column <= reached { continue }
     cells = @zigzag(bead.place, row + 1)
     reached = cells[cells.size - 1].bead.place.column
@@ -110,32 +185,102 @@ fn Tracer.longest_zigzag(self, piece: [Bead], row: Int) -> List<Cell> {
 // Adds every pass that grows one way from the passes since `base`. This sweep's own passes begin at
 // `first`.
 fn Tracer.sweep(edit self, growth: Growth, base: Int, first: Int) {
-  var anchors = Map<Int, List<Place>>()  // By row.
-  for pass in @passes[base..] { add_anchors(edit anchors, pass.cells) }
+  proved require @is_sound() and 0 <= base <= @passes.size
+  claim @is_sound() and @follows(old self)
+  claim every place: Place {
+    if @is_picked_since(place, base) { @is_spent(place, growth) }
+  }
 
+  var anchors = @anchors_since(base)
   var behind = anchors.keys().min_by(row => row * growth.step) else return
   while not anchors.is_empty() {
+    invariant @is_sound() and @follows(old self) and @are_in_place(anchors)
+    invariant every place: Place {
+      if @is_picked_since(place, base) { @is_spent(place, growth) or is_anchor(anchors, place) }
+    }
+
     row = behind + growth.step
-    for anchor in (anchors.swap_remove(behind) else []).sorted() {
-      if not Side.all.any(side => @is_free(Place { row, column: anchor.column + side.step })) {
-        continue
+    spec waiting = anchors
+    in_row = (anchors.swap_remove(behind) else []).sorted()
+    prove every place: Place {
+      in_row.has(place) == (is_anchor(waiting, place) and place.row == behind)
+    }
+
+    for at, anchor in in_row {
+      invariant @is_sound() and @follows(old self) and @are_in_place(anchors)
+      invariant every place in in_row { @picked_by.has(place) }
+      invariant every index in 0..at { @is_spent(in_row[index], growth) }
+      invariant every place: Place {
+        if @is_picked_since(place, base) {
+          @is_spent(place, growth) or is_anchor(anchors, place) or in_row.has(place)
+        }
       }
+
+      if not @has_room_beside(anchor, row) { continue }
 
       cells = @zigzag(anchor, row)
       add_anchors(edit anchors, cells.filter(cell => cell.bead.place.row == row))
+      spec added = cells
       @add(cells, row, growth, first)
+      prove every cell in added {
+        cell.bead.place.row == row or @is_spent(cell.bead.place, growth)
+      }
     }
 
     behind = row
   }
 }
 
-fn add_anchors(edit anchors: Map<Int, List<Place>>, cells: [Cell]) {
-  for cell in cells {
+// Beads in place that a sweep may be able to build on, by row.
+type Anchors = Map<Int, List<Place>>
+
+fn Tracer.anchors_since(self, base: Int) -> Anchors {
+  proved require @is_sound() and 0 <= base <= @passes.size
+  claim @are_in_place(result)
+  claim every place: Place {
+    if @is_picked_since(place, base) { is_anchor(result, place) }
+  }
+
+  var anchors = Anchors()
+  for index in base..@passes.size {
+    invariant @are_in_place(anchors)
+    invariant every place: Place {
+      if @picked_by.get(place) is some(picker) and base <= picker < index {
+        is_anchor(anchors, place)
+      }
+    }
+
+    add_anchors(edit anchors, @passes[index].cells)
+  }
+
+  anchors
+}
+
+fn add_anchors(edit anchors: Anchors, cells: [Cell]) {
+  proved require are_by_row(anchors)
+  claim are_by_row(anchors)
+  claim every place: Place {
+    is_anchor(anchors, place) == (is_anchor(old anchors, place) or picks_up(cells, place))
+  }
+
+  for at, cell in cells {
+    invariant are_by_row(anchors)
+    invariant every place: Place {
+      is_anchor(anchors, place) == (is_anchor(old anchors, place) or picks_up(cells[..at], place))
+    }
+
     if cell.is_new {
       anchors.get_or_insert(cell.bead.place.row, []).push(cell.bead.place)
     }
   }
+}
+
+fn Tracer.has_room_beside(self, anchor: Place, row: Int) -> Bool {
+  claim result or every place: Place {
+    if place.row == row and are_neighbors(anchor, place) { not @is_free(place) }
+  }
+
+  Side.all.any(side => @is_free(Place { row, column: anchor.column + side.step }))
 }
 
 fn Tracer.is_free(self, place: Place) -> Bool { @colors.has(place) and not @picked_by.has(place) }
@@ -143,13 +288,43 @@ fn Tracer.is_free(self, place: Place) -> Bool { @colors.has(place) and not @pick
 // Returns the zigzag through a bead of the row behind `row`. It ends at a gap in either row, or
 // where `row` is already in place.
 fn Tracer.zigzag(self, through: Place, row: Int) -> List<Cell> {
-  places = @follow(through, row, :left).reversed() + [through] + @follow(through, row, :right)
-  places.map(place => Cell { bead: Bead { place, color: @colors[place] }, is_new: @is_free(place) })
+  proved require @colors.has(through) and (through.row - row).abs() == 1
+  claim @is_zigzag(result) and passes_through(result, through)
+  claim every cell in result {
+    cell.bead.place.row == row or cell.bead.place.row == through.row
+  }
+
+  claim every cell in result {
+    every place: Place {
+      if place.row == row and are_neighbors(cell.bead.place, place) and @is_free(place) {
+        passes_through(result, place)
+      }
+    }
+  }
+
+  (left, right) = (@follow(through, row, :left), @follow(through, row, :right))
+  proof arms_make_zigzag(self, through, row, left, right, left.reversed() + [through] + right)
+  places = left.reversed() + [through] + right
+  cells = places.map(place => Cell {
+    bead: Bead { place, color: @colors[place] },
+    is_new: @is_free(place),
+  })
+
+  prove every index, place in places {
+    cells[index].bead.place == place and passes_through(cells, place)
+  }
+
+  cells
 }
 
 fn Tracer.follow(self, from: Place, row: Int, side: Side) -> List<Place> {
+  claim @is_arm(from, row, side, result) and @ends_arm(from, row, side, result.size)
+
   var places = List<Place>(), column = from.column
   loop {
+    invariant @is_arm(from, row, side, places)
+    invariant places.size % 2 == 0 and column == column_along(from, side, places.size)
+
     ahead = Place { row, column: column + side.step }
     if not @is_free(ahead) { return places }
     places.push(ahead)
@@ -162,19 +337,33 @@ fn Tracer.follow(self, from: Place, row: Int, side: Side) -> List<Place> {
 }
 
 fn Tracer.add(edit self, take cells: List<Cell>, row: Int, growth: Growth, first_of_sweep: Int) {
+  proved require @is_sound() and @is_zigzag(cells)
+  claim @is_sound() and @follows(old self)
+  claim every place: Place {
+    @picked_by.has(place) == ((old @picked_by).has(place) or picks_up(old cells, place))
+  }
+
   var parents = cells.filter_map(cell => @picked_by.get(cell.bead.place))
   parents.retain(parent => parent >= first_of_sweep)
   parents.dedup()
-  for cell in cells {
+  for at, cell in cells {
+    invariant every place: Place {
+      @picked_by.get(place)
+        == if picks_up(cells[..at], place) { @passes.size } else { (old @picked_by).get(place) }
+    }
+
     if cell.is_new { @picked_by[cell.bead.place] = @passes.size }
   }
 
   @passes.push(Pass { row, growth, heading: :right, cells, parents })
+  proof adding_is_sound(old self, self, @passes[@passes.size - 1])
 }
 
 // A piece's rows alternate, so its starting rows settle them all. They run whichever way leaves
 // fewer rows ending on a new bead, since that takes an awkward turn. An even-count band has none.
 fn choose_headings(edit passes: [Pass]) {
+  claim differ_in_headings(old passes, passes)
+
   start_row = passes[0].row
   best = [Side.right, Side.left].min_by(start => passes.count(pass => {
     pass.end(heading_of(pass.row, start_row, start)).bead.place.row == pass.row

@@ -1,5 +1,5 @@
 // Puts a chart's passes together into the rows that a beader works.
-import ./chart { Bead, Chart, Color, count_color }
+import ./chart { Bead, Chart, Color, count_color, have_own_places }
 import ./order { find_unsupported, picks_up_each_once }
 import ./parts { Origin, Outline }
 import ./passes { Growth, Pass, Side, find_passes }
@@ -37,6 +37,8 @@ pub type Plan {
 pub data Pair { panel: Plan, partner: Plan }
 
 pub fn plan_pair(chart: Chart, start_row: Int? = none) -> Pair {
+  proved require have_own_places(chart.beads)
+
   // No shape is refused.
   claim if start_row is none { succeeds }
   claim if succeeds {

@@ -1,0 +1,220 @@
+// Why the passes pick up every bead exactly once.
+//
+// Only a free bead is picked up, so none is picked up twice. A piece's sweeps go on until no bead
+// in place has a free neighbor, and since the piece hangs together, none of its beads is left by
+// then.
+part of passes
+
+spec fn passes_through(cells: [Cell], place: Place) -> Bool {
+  any cell in cells { cell.bead.place == place }
+}
+
+pub spec fn picks_up(cells: [Cell], place: Place) -> Bool {
+  any cell in cells { cell.is_new and cell.bead.place == place }
+}
+
+spec fn Tracer.has_all(self, piece: [Bead]) -> Bool {
+  every bead in piece { @colors.has(bead.place) and bead.place.column >= 1 }
+}
+
+spec fn Tracer.is_sound(self) -> Bool {
+  (every place: Place {
+    if @picked_by.get(place) is some(index) { 0 <= index < @passes.size and @colors.has(place) }
+  })
+    and is_indexed(@passes, @picked_by)
+    and is_tallied(@passes, @picked_by, @colors)
+}
+
+spec fn is_indexed(passes: [Pass], picked_by: Map<Place, Int>) -> Bool {
+  opaque
+  every index, pass in passes {
+    every place: Place {
+      picks_up(pass.cells, place) == (picked_by.get(place) == index)
+    }
+  }
+}
+
+spec fn is_tallied(passes: [Pass], picked_by: Map<Place, Int>, colors: Map<Place, Color>) -> Bool {
+  opaque
+  every bead: Bead {
+    times_picked(passes, bead)
+      == Int(picked_by.has(bead.place) and colors.get(bead.place) == bead.color)
+  }
+}
+
+// Whether this is `earlier`, but for passes that have been added since.
+spec fn Tracer.follows(self, earlier: Tracer) -> Bool {
+  identical(@colors, earlier.colors)
+    and @passes.size >= earlier.passes.size
+    and every place: Place {
+      @picked_by.get(place) == earlier.picked_by.get(place)
+        or (not earlier.picked_by.has(place) and @is_picked_since(place, earlier.passes.size))
+    }
+}
+
+spec fn Tracer.is_picked_since(self, place: Place, base: Int) -> Bool {
+  @picked_by.get(place) is some(index) and index >= base
+}
+
+// Whether nothing more can grow that way from a bead.
+spec fn Tracer.is_spent(self, from: Place, growth: Growth) -> Bool {
+  every place: Place {
+    if place.row == from.row + growth.step and are_neighbors(from, place) { not @is_free(place) }
+  }
+}
+
+spec fn Tracer.is_settled(self) -> Bool {
+  every place: Place {
+    if @picked_by.has(place) { @is_spent(place, :down) and @is_spent(place, :up) }
+  }
+}
+
+spec fn is_anchor(anchors: Anchors, place: Place) -> Bool {
+  anchors.get(place.row) is some(places) and places.has(place)
+}
+
+spec fn are_by_row(anchors: Anchors) -> Bool {
+  every row, places in anchors {
+    every place in places { place.row == row }
+  }
+}
+
+spec fn Tracer.are_in_place(self, anchors: Anchors) -> Bool {
+  are_by_row(anchors) and every place: Place {
+    if is_anchor(anchors, place) { @picked_by.has(place) }
+  }
+}
+
+spec fn Tracer.is_zigzag(self, cells: [Cell]) -> Bool {
+  cells.size > 0
+    and is_unbroken(cells)
+    and cells.all_distinct(cell => cell.bead.place)
+    and every cell in cells {
+      @colors.get(cell.bead.place) == cell.bead.color
+        and cell.is_new == not @picked_by.has(cell.bead.place)
+    }
+}
+
+spec fn column_along(from: Place, side: Side, count: Int) -> Int {
+  if side is :left { from.column - count } else { from.column + count }
+}
+
+// An arm is the part of a zigzag on one side of a bead, going outward.
+spec fn Tracer.is_arm(self, from: Place, row: Int, side: Side, arm: [Place]) -> Bool {
+  every index, place in arm {
+    @colors.has(place)
+      and place.column == column_along(from, side, index + 1)
+      and place.row == if index % 2 == 0 { row } else { from.row }
+  }
+}
+
+spec fn Tracer.ends_arm(self, from: Place, row: Int, side: Side, size: Int) -> Bool {
+  size % 2 == 1 or every place: Place {
+    if place.row == row and place.column == column_along(from, side, size + 1) {
+      not @is_free(place)
+    }
+  }
+}
+
+proof fn arms_make_zigzag(
+  tracer: Tracer,
+  from: Place,
+  row: Int,
+  left: [Place],
+  right: [Place],
+  places: [Place],
+) {
+  require tracer.colors.has(from),
+    (from.row - row).abs() == 1,
+    places == left.reversed() + [from] + right
+  require tracer.is_arm(from, row, :left, left), tracer.ends_arm(from, row, :left, left.size)
+  require tracer.is_arm(from, row, :right, right), tracer.ends_arm(from, row, :right, right.size)
+  claim places.has(from) and places.all_distinct(place => place)
+  claim every place in places {
+    tracer.colors.has(place) and (place.row == row or place.row == from.row)
+  }
+
+  claim every index in 1..places.size { are_neighbors(places[index - 1], places[index]) }
+  claim every place in places {
+    every next: Place {
+      if next.row == row and are_neighbors(place, next) and tracer.is_free(next) {
+        places.has(next)
+      }
+    }
+  }
+
+  prove places[left.size] == from
+  prove every index, place in places {
+    tracer.colors.has(place)
+      and place.column == from.column + index - left.size
+      and place.row == if (index + left.size) % 2 == 0 { from.row } else { row }
+  }
+
+  prove every index, place in places {
+    every next: Place {
+      if next.row == row and are_neighbors(place, next) and tracer.is_free(next) {
+        places.get(index + next.column - place.column) == next
+      }
+    }
+  }
+}
+
+proof fn is_charted_once(beads: [Bead], bead: Bead) {
+  require beads.all_distinct(other => other.place)
+  claim beads.count_of(bead) == Int(beads.has(bead))
+}
+
+proof fn is_picked_once(cells: [Cell], bead: Bead) {
+  require cells.all_distinct(cell => cell.bead.place)
+  claim new_beads(cells).count_of(bead)
+    == Int(any cell in cells { cell.is_new and cell.bead == bead })
+
+  is_charted_once(new_beads(cells), bead)
+}
+
+proof fn adding_is_sound(before: Tracer, after: Tracer, pass: Pass) {
+  require before.is_sound(), before.is_zigzag(pass.cells)
+  require identical(after.colors, before.colors), after.passes == before.passes + [pass]
+  require every place: Place {
+    after.picked_by.get(place)
+      == if picks_up(pass.cells, place) { before.passes.size } else { before.picked_by.get(place) }
+  }
+
+  claim after.is_sound()
+
+  unfold is_indexed(before.passes, before.picked_by)
+  prove is_indexed(after.passes, after.picked_by) by {
+    unfold is_indexed(after.passes, after.picked_by)
+  }
+
+  prove every bead: Bead {
+    times_picked(after.passes, bead)
+      == Int(after.picked_by.has(bead.place) and after.colors.get(bead.place) == bead.color)
+  } by {
+    is_picked_once(pass.cells, bead)
+    unfold is_tallied(before.passes, before.picked_by, before.colors)
+    prove times_picked(after.passes, bead)
+      == times_picked(before.passes, bead) + new_beads(pass.cells).count_of(bead)
+  }
+}
+
+spec fn differ_in_headings(a: [Pass], b: [Pass]) -> Bool {
+  a.size == b.size and every index, pass in b { pass == Pass { ..a[index], heading: pass.heading } }
+}
+
+proof fn headings_are_ignored(a: [Pass], b: [Pass]) {
+  require differ_in_headings(a, b)
+  claim every bead: Bead { times_picked(b, bead) == times_picked(a, bead) }
+}
+
+// A piece that skipped a row would come apart there.
+proof fn has_every_row(piece: [Bead], row: Int) {
+  require piece.size > 0, is_one_piece(piece)
+  claim if piece[0].place.row <= row <= piece[piece.size - 1].place.row {
+    any bead in piece { bead.place.row == row }
+  }
+
+  if piece[0].place.row <= row and every bead in piece { bead.place.row != row } {
+    pieces.spreads(piece, place => place.row < row)
+  }
+}
