@@ -1,12 +1,6 @@
 // What has to be true of the order in which beads are picked up, however that order was found.
 import ./chart { Bead, Place, are_neighbors }
 
-pub fn picks_up_each_once(order: [Bead], charted: [Bead]) -> Bool {
-  claim result == is_permutation(order, charted)
-
-  order.sorted() == charted.sorted()
-}
-
 // Whether a bead goes next to one that was picked up before it.
 spec fn is_supported(order: [Bead], index: Int) -> Bool {
   require 0 <= index < order.size

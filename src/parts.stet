@@ -3,7 +3,9 @@
 // A part is a run of passes that neither splits nor joins, such as one point of a hem or one side
 // of an opening. Each is finished before the next is begun, so that a thread lasts as long as it
 // can.
-import ./passes { Pass, Side }
+part proofs/parts
+
+import ./passes { Pass, Side, have_earlier_parents }
 
 // How a part begins. Parts are named by their indexes.
 pub type Origin =
@@ -14,21 +16,52 @@ pub type Origin =
 
 pub data Part { origin: Origin, passes: List<Int>, is_tip: Bool = false }
 
-pub type Outline { passes: [Pass], children: List<List<Int>> }
+pub type Outline { pub readonly passes: [Pass], children: List<List<Int>> }
+  claim have_earlier_parents(@passes) and are_children(@children, @passes, @passes.size)
 
 pub fn Outline.new(passes: [Pass]) -> Outline {
+  proved require have_earlier_parents(passes)
+  claim result.passes == passes
+
   var children = List.filled(passes.size, List<Int>())
   for index, pass in passes {
-    for parent in pass.parents { children[parent].push(index) }
+    invariant are_children(children, passes, index)
+
+    for at, parent in pass.parents {
+      invariant children.size == passes.size
+      invariant every other, listed in children {
+        every child: Int {
+          listed.count_of(child)
+            == if child == index {
+              pass.parents[..at].count_of(other)
+            } else {
+              links(passes, other, child, index)
+            }
+        }
+      }
+
+      children[parent].push(index)
+    }
   }
 
   Outline { passes, children }
 }
 
+pub spec fn is_working_order(order: [Int], passes: [Pass]) -> Bool {
+  is_permutation(order, range_list(0, passes.size))
+}
+
+pub spec fn passes_in(parts: [Part]) -> [Int] { parts.flat_map(part => part.passes) }
+
 // Returns the parts in working order. No pass comes before one that it builds on.
 pub fn Outline.parts(self) -> List<Part> {
+  claim is_working_order(passes_in(result), @passes)
+
   var parts = List<Part>(), part_of = Map<Int, Int>()
-  for index in @working_order() {
+  order = @working_order()
+  for at, index in order {
+    invariant passes_in(parts) == order[..at]
+
     if @origin(index, part_of) is some(origin) { parts.push(Part { origin, passes: [] }) }
     part_of[index] = parts.size - 1
     edit part = parts[parts.size - 1]
@@ -40,24 +73,81 @@ pub fn Outline.parts(self) -> List<Part> {
 }
 
 fn Outline.working_order(self) -> List<Int> {
-  var order = List<Int>(), waiting = @passes.map(pass => pass.parents.size)
+  claim is_working_order(result, @passes)
+
+  var order = List<Int>(), waiting: List<Int> = @passes.map(pass => pass.parents.size)
   for root in 0..@passes.size {
+    invariant counts_unworked_parents(waiting, @passes, order)
+    invariant has_released(order, [], @passes, waiting, root)
+    invariant every index in 0..root { order.has(index) }
+
+    prove waiting[root] == 0
+    prove order.count_of(root) == Int(not @passes[root].parents.is_empty())
     if not @passes[root].parents.is_empty() { continue }
 
     var ready: List<Int> = [root]
     while ready.pop() is some(index) {
-      order.push(index)
+      invariant counts_unworked_parents(waiting, @passes, order)
+      invariant has_released(order, ready, @passes, waiting, root + 1)
+      invariant every earlier in 0..root { order.has(earlier) }
 
-      // The child that's nearest to the needle goes on top, so that it gets the same thread.
-      heading = @passes[index].heading
-      for child in @children[index].sorted_by(child => @reach(child, heading)) {
-        waiting[child] -= 1
-        if waiting[child] == 0 { ready.push(child) }
+      prove 0 <= index < @passes.size and order.count_of(index) == 0
+      prove every pass in @passes {
+        unworked(pass, order + [index]) == unworked(pass, order) - pass.parents.count_of(index)
+      } by {
+        works_one_more(pass, order, index)
       }
+
+      order.push(index)
+      @release_children(index, edit waiting, edit ready)
     }
+
+    prove order.count_of(root) == 1
   }
 
+  prove every pass in @passes { unworked(pass, order) == 0 }
+  proof has_each_index_once(order, @passes.size)
   order
+}
+
+// Counts a pass as worked, and adds the children that were waiting only for it to `ready`.
+fn Outline.release_children(self, index: Int, edit waiting: List<Int>, edit ready: List<Int>) {
+  proved require 0 <= index < @passes.size and waiting.size == @passes.size
+  proved require every child, pass in @passes { waiting[child] >= pass.parents.count_of(index) }
+  claim waiting.size == @passes.size
+  claim every child, pass in @passes {
+    waiting[child] == (old waiting)[child] - pass.parents.count_of(index)
+  }
+
+  claim every child: Int {
+    ready.count_of(child)
+      == (old ready).count_of(child) + Int(stops_waiting(child, old waiting, waiting))
+  }
+
+  // The child that's nearest to the needle goes on top, so that it gets the same thread.
+  heading = @passes[index].heading
+  children = @children[index].sorted_by(child => @reach(child, heading))
+  prove every child, pass in @passes {
+    children.count_of(child) == pass.parents.count_of(index)
+  } by {
+    permutation_count_of(children, @children[index], child)
+  }
+
+  for at, child in children {
+    invariant waiting.size == @passes.size
+    invariant every other in 0..@passes.size {
+      waiting[other] == (old waiting)[other] - children[..at].count_of(other)
+    }
+
+    invariant every other: Int {
+      ready.count_of(other)
+        == (old ready).count_of(other) + Int(stops_waiting(other, old waiting, waiting))
+    }
+
+    prove children[..at].count_of(child) < children.count_of(child)
+    waiting[child] -= 1
+    if waiting[child] == 0 { ready.push(child) }
+  }
 }
 
 // Returns none for a pass that simply carries its parent's part on.

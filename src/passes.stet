@@ -7,7 +7,7 @@
 //
 // A piece is swept downward from its starting rows. Whatever that can't reach, such as the second
 // lobe of a heart, is swept upward from the finished work, and so on until nothing is left.
-part proofs/passes
+part proofs/passes, proofs/mirror
 
 import ./chart { Bead, Chart, Color, Place, are_neighbors, has_bead_at, have_own_places }
 import ./pieces { find_pieces, is_one_piece }
@@ -54,6 +54,18 @@ pub spec fn times_picked(passes: [Pass], bead: Bead) -> Int {
   passes.sum(pass => new_beads(pass.cells).count_of(bead))
 }
 
+pub spec fn have_earlier_parents(passes: [Pass]) -> Bool {
+  every index, pass in passes {
+    every parent in pass.parents { 0 <= parent < index }
+  }
+}
+
+// Whether the passes pick up each of the beads once, and no other.
+pub spec fn are_passes_of(passes: [Pass], beads: [Bead]) -> Bool {
+  have_earlier_parents(passes)
+    and every bead: Bead { times_picked(passes, bead) == beads.count_of(bead) }
+}
+
 pub fn Pass.end(self, side: Side) -> Cell {
   if side is :left { @cells[0] } else { @cells[@cells.size - 1] }
 }
@@ -61,8 +73,20 @@ pub fn Pass.end(self, side: Side) -> Cell {
 pub fn Pass.edge(self, side: Side) -> Int { @end(side).bead.place.column }
 
 pub fn Pass.mirrored(self, width: Int) -> Pass {
+  claim is_mirrored_pass(result, self, width)
+
   cells = @cells.reversed().map(cell => Cell { ..cell, bead: cell.bead.mirrored(width) })
   Pass { ..self, heading: @heading.opposite(), cells }
+}
+
+pub fn mirror_passes(passes: [Pass], chart: Chart) -> List<Pass> {
+  proved require are_passes_of(passes, chart.beads)
+  claim are_passes_of(result, chart.mirrored().beads)
+
+  width = chart.width()
+  images = passes.map(pass => pass.mirrored(width))
+  proof mirroring_keeps_passes(passes, chart.beads, images, chart.mirrored().beads, width)
+  images
 }
 
 // The rows that the panel has, when it was asked to start from another.
@@ -73,9 +97,7 @@ pub data NoSuchRow { top: Int, bottom: Int }
 pub fn find_passes(chart: Chart, start_row: Int? = none) -> List<Pass> {
   proved require have_own_places(chart.beads)
   claim if start_row is none { succeeds }
-  claim if succeeds {
-    every bead: Bead { times_picked(result, bead) == chart.beads.count_of(bead) }
-  }
+  claim if succeeds { are_passes_of(result, chart.beads) }
 
   var tracer = Tracer { colors: Map.of(chart.beads, bead => (bead.place, bead.color)) }
   spec colors = tracer.colors

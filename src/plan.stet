@@ -1,9 +1,11 @@
 // Puts a chart's passes together into the rows that a beader works.
+part proofs/plan
+
 import ./chart { Bead, Chart, Color, count_color, have_own_places }
-import ./order { find_unsupported, picks_up_each_once }
-import ./parts { Origin, Outline }
-import ./passes { Growth, Pass, Side, find_passes }
-import ./thread { Approach, Step }
+import ./order { find_unsupported }
+import ./parts { Origin, Outline, is_working_order, passes_in }
+import ./passes { Growth, Pass, Side, are_passes_of, find_passes, mirror_passes, new_beads }
+import ./thread { Approach, Step, beads_in }
 
 pub data Narrowing { side: Side, columns: Int }
 
@@ -18,11 +20,23 @@ pub data Row {
 // The rows of one part of the outline.
 pub data Section { origin: Origin, growth: Growth, is_tip: Bool, rows: List<Row> }
 
+spec fn beads_in_rows(rows: [Row]) -> [Bead] { rows.flat_map(row => beads_in(row.steps)) }
+
+spec fn beads_in_sections(sections: [Section]) -> [Bead] {
+  sections.flat_map(section => beads_in_rows(section.rows))
+}
+
 pub fn Section.pickups(self) -> List<Bead> {
+  claim result == beads_in_rows(@rows)
+
   @rows.flat_map(row => row.steps.flat_map(step => step.beads))
 }
 
-fn pickups(sections: [Section]) -> List<Bead> { sections.flat_map(section => section.pickups()) }
+fn pickups(sections: [Section]) -> List<Bead> {
+  claim result == beads_in_sections(sections)
+
+  sections.flat_map(section => section.pickups())
+}
 
 pub type Plan {
   pub readonly chart: Chart,
@@ -30,7 +44,7 @@ pub type Plan {
   pub readonly order: List<Bead>,       // Every bead, as it's picked up.
   pub readonly unsupported: List<Int>,  // Indexes into `order`.
 }
-  claim @order == pickups(@sections)
+  claim @order == beads_in_sections(@sections)
   claim is_permutation(@order, @chart.beads)
   claim order.reports_unsupported(@order, @unsupported)
 
@@ -54,29 +68,39 @@ pub fn plan_pair(chart: Chart, start_row: Int? = none) -> Pair {
 
   // The partner isn't planned afresh, so that both sides are worked alike, row for row.
   all = find_passes(chart, start_row)
-  width = chart.width()
   Pair {
     panel: assemble(chart, all),
-    partner: assemble(chart.mirrored(), all.map(pass => pass.mirrored(width))),
+    partner: assemble(chart.mirrored(), mirror_passes(all, chart)),
   }
 }
 
 fn assemble(chart: Chart, all: [Pass]) -> Plan {
+  proved require are_passes_of(all, chart.beads)
   claim identical(result.chart, chart)
 
   sections = write_sections(chart, all)
   picked = pickups(sections)
-  if not picks_up_each_once(picked, chart.beads) { panic("the plan skips or repeats a bead") }
   Plan { chart, sections, order: picked, unsupported: find_unsupported(picked) }
 }
 
 fn write_sections(chart: Chart, all: [Pass]) -> List<Section> {
+  proved require are_passes_of(all, chart.beads)
+  claim is_permutation(beads_in_sections(result), chart.beads)
+
   charted = Set.of(chart.beads.map(bead => bead.place))
   outline = Outline(all)
+  in_order = outline.parts()
   var sections = List<Section>(), previous: Int? = none
-  for part in outline.parts() {
+  for finished, part in in_order {
+    invariant is_work_of(beads_in_sections(sections), passes_in(in_order[..finished]), all)
+
     var rows = List<Row>()
-    for index in part.passes {
+    for at, index in part.passes {
+      spec picked = beads_in_sections(sections) + beads_in_rows(rows)
+      spec worked = passes_in(in_order[..finished]) + part.passes[..at]
+
+      invariant is_work_of(picked, worked, all)
+
       pass = all[index]
       parent = if previous is some(last) and pass.parents.has(last) { all.get(last) } else { none }
       rows.push(Row {
@@ -87,6 +111,7 @@ fn write_sections(chart: Chart, all: [Pass]) -> List<Section> {
         steps: thread.steps(pass, charted),
       })
 
+      proof works_next_pass(picked, worked, all, index, beads_in(rows[rows.size - 1].steps))
       previous = index
     }
 
@@ -94,6 +119,7 @@ fn write_sections(chart: Chart, all: [Pass]) -> List<Section> {
     sections.push(Section { origin: part.origin, growth, is_tip: part.is_tip, rows })
   }
 
+  proof whole_work_is_chart(beads_in_sections(sections), passes_in(in_order), all, chart.beads)
   sections
 }
 

@@ -1,6 +1,6 @@
 // Works out what the needle does in one pass, and how it gets there from the pass before.
 import ./chart { Bead, Place }
-import ./passes { Cell, Pass, Side }
+import ./passes { Cell, Pass, Side, new_beads }
 
 // The bead that the thread comes out of, and on which side.
 pub data Needle { place: Place, side: Side }
@@ -21,6 +21,8 @@ pub type Action =
 
 // The beads are in the order in which they're picked up.
 pub data Step { action: Action, beads: List<Bead> }
+
+pub spec fn beads_in(steps: [Step]) -> [Bead] { steps.flat_map(step => step.beads) }
 
 // Returns none for starting rows, which have no bead to come out of. `parent` is the pass that was
 // just finished, if this one builds on it.
@@ -44,10 +46,23 @@ pub fn approach(pass: Pass, parent: read Pass?, charted: Set<Place>) -> Approach
 }
 
 pub fn steps(pass: Pass, charted: Set<Place>) -> List<Step> {
+  claim every bead: Bead {
+    beads_in(result).count_of(bead) == new_beads(pass.cells).count_of(bead)
+  }
+
   cells = in_working_order(pass)
   runs = cells.chunks_by(cell => cell.is_new)
   var found = List<Step>()
   for index, run in runs {
+    invariant every bead: Bead {
+      beads_in(found).count_of(bead)
+        == new_beads(runs[..index].flat_map(done => done)).count_of(bead)
+    }
+
+    prove every cell in run { cell.is_new == run[0].is_new }
+    prove runs[..index + 1].flat_map(done => done) == runs[..index].flat_map(done => done) + run
+    prove new_beads(runs[..index + 1].flat_map(done => done))
+      == new_beads(runs[..index].flat_map(done => done)) + new_beads(run)
     if not run[0].is_new { continue }
 
     action = action_for(
@@ -57,17 +72,22 @@ pub fn steps(pass: Pass, charted: Set<Place>) -> List<Step> {
       size: run.size,
     )
     beads = run.map(cell => cell.bead)
-    if action is :stitch and edit found.last() is some(step) and step.action is :stitch {
-      step.beads.extend(beads)
-    } else {
-      found.push(Step {
-        action,
-        beads: if action is :widen_start { beads.reversed() } else { beads },
-      })
-    }
+    prove beads == new_beads(run)
+    add_step(edit found, action, if action is :widen_start { beads.reversed() } else { beads })
   }
 
   found
+}
+
+// Stitches that follow one another make one step.
+fn add_step(edit found: List<Step>, action: Action, take beads: List<Bead>) {
+  claim beads_in(found) == beads_in(old found) + old beads
+
+  if action is :stitch and edit found.last() is some(step) and step.action is :stitch {
+    step.beads.extend(beads)
+  } else {
+    found.push(Step { action, beads })
+  }
 }
 
 // How a run of new beads is added, by where it lies in its pass.
@@ -89,5 +109,9 @@ fn straight_edge(pass: Pass, run: [Cell], charted: Set<Place>) -> Place? {
 }
 
 fn in_working_order(pass: Pass) -> List<Cell> {
+  claim every bead: Bead {
+    new_beads(result).count_of(bead) == new_beads(pass.cells).count_of(bead)
+  }
+
   if pass.heading is :right { pass.cells } else { pass.cells.reversed() }
 }

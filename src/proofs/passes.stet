@@ -21,6 +21,7 @@ spec fn Tracer.is_sound(self) -> Bool {
   (every place: Place {
     if @picked_by.get(place) is some(index) { 0 <= index < @passes.size and @colors.has(place) }
   })
+    and have_earlier_parents(@passes)
     and is_indexed(@passes, @picked_by)
     and is_tallied(@passes, @picked_by, @colors)
 }
@@ -180,6 +181,7 @@ proof fn adding_is_sound(before: Tracer, after: Tracer, pass: Pass) {
       == if picks_up(pass.cells, place) { before.passes.size } else { before.picked_by.get(place) }
   }
 
+  require every parent in pass.parents { 0 <= parent < before.passes.size }
   claim after.is_sound()
 
   unfold is_indexed(before.passes, before.picked_by)
