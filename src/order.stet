@@ -1,8 +1,8 @@
 // What has to be true of the order in which beads are picked up, however that order was found.
-import ./chart { Bead, Place, are_neighbors }
+import ./chart { Bead, Place, are_neighbors, has_bead_at }
 
 // Whether a bead goes next to one that was picked up before it.
-spec fn is_supported(order: [Bead], index: Int) -> Bool {
+pub spec fn is_supported(order: [Bead], index: Int) -> Bool {
   require 0 <= index < order.size
 
   any earlier in 0..index { are_neighbors(order[earlier].place, order[index].place) }
@@ -13,6 +13,16 @@ spec fn is_supported(order: [Bead], index: Int) -> Bool {
 pub spec fn reports_unsupported(order: [Bead], reported: [Int]) -> Bool {
   reported.all(index => 0 < index < order.size)
     and every index in 1..order.size { reported.has(index) == not is_supported(order, index) }
+}
+
+// Whether no more of the chart could be joined to the beads that have been picked up.
+pub spec fn is_finished(picked: [Bead], charted: [Bead]) -> Bool {
+  opaque
+  every done in picked {
+    every bead in charted {
+      if are_neighbors(done.place, bead.place) { has_bead_at(picked, bead.place) }
+    }
+  }
 }
 
 pub fn find_unsupported(order: [Bead]) -> List<Int> {

@@ -47,8 +47,27 @@ pub fn Outline.new(passes: [Pass]) -> Outline {
   Outline { passes, children }
 }
 
+// Whether the order has every pass once, and none before its turn.
 pub spec fn is_working_order(order: [Int], passes: [Pass]) -> Bool {
-  is_permutation(order, range_list(0, passes.size))
+  is_permutation(order, range_list(0, passes.size)) and takes_turns(order, passes)
+}
+
+pub spec fn takes_turns(order: [Int], passes: [Pass]) -> Bool {
+  opaque
+  every at, index in order { may_follow(index, order[..at], passes) }
+}
+
+// A pass waits for its parents and for all earlier sweeps. No later sweep gets ahead of a root.
+pub spec fn may_follow(index: Int, worked: [Int], passes: [Pass]) -> Bool {
+  opaque
+  passes.get(index) is some(pass)
+    and (every parent in pass.parents { worked.has(parent) })
+    and (every earlier in 0..pass.sweep { worked.has(earlier) })
+    and (pass.parents.size > 0 or are_swept_before(worked, passes, index))
+}
+
+pub spec fn are_swept_before(worked: [Int], passes: [Pass], end: Int) -> Bool {
+  every index in worked { passes.get(index) is some(pass) and pass.sweep < end }
 }
 
 pub spec fn passes_in(parts: [Part]) -> [Int] { parts.flat_map(part => part.passes) }
@@ -80,6 +99,7 @@ fn Outline.working_order(self) -> List<Int> {
     invariant counts_unworked_parents(waiting, @passes, order)
     invariant has_released(order, [], @passes, waiting, root)
     invariant every index in 0..root { order.has(index) }
+    invariant takes_turns(order, @passes) and are_swept_before(order, @passes, root)
 
     prove waiting[root] == 0
     prove order.count_of(root) == Int(not @passes[root].parents.is_empty())
@@ -90,6 +110,8 @@ fn Outline.working_order(self) -> List<Int> {
       invariant counts_unworked_parents(waiting, @passes, order)
       invariant has_released(order, ready, @passes, waiting, root + 1)
       invariant every earlier in 0..root { order.has(earlier) }
+      invariant takes_turns(order, @passes) and are_swept_before(order, @passes, root + 1)
+      invariant order.has(root) or (ready == [root] and are_swept_before(order, @passes, root))
 
       prove 0 <= index < @passes.size and order.count_of(index) == 0
       prove every pass in @passes {
@@ -98,6 +120,9 @@ fn Outline.working_order(self) -> List<Int> {
         works_one_more(pass, order, index)
       }
 
+      prove unworked(@passes[index], order) == 0
+      prove @passes[index].parents.size > 0 or index == root
+      proof takes_next_turn(order, @passes, index, root)
       order.push(index)
       @release_children(index, edit waiting, edit ready)
     }

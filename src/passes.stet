@@ -42,11 +42,20 @@ pub spec fn is_unbroken(cells: [Cell]) -> Bool {
   }
 }
 
+pub spec fn picks_up(cells: [Cell], place: Place) -> Bool {
+  any cell in cells { cell.is_new and cell.bead.place == place }
+}
+
+pub spec fn is_start(cells: [Cell]) -> Bool {
+  every cell in cells { cell.is_new }
+}
+
 pub data Pass {
   row: Int,
   growth: Growth,
   heading: Side,
   cells: List<Cell>,   // One for each column, from left to right.
+  sweep: Int,          // The index of the first pass of its sweep.
   parents: List<Int>,  // The passes of the same sweep that this one builds on, by index.
 }
 
@@ -54,15 +63,61 @@ pub spec fn times_picked(passes: [Pass], bead: Bead) -> Int {
   passes.sum(pass => new_beads(pass.cells).count_of(bead))
 }
 
+pub spec fn is_one_sweep(passes: [Pass], first: Int, end: Int) -> Bool {
+  0 <= first <= end <= passes.size and every index in first..end { passes[index].sweep == first }
+}
+
 pub spec fn have_earlier_parents(passes: [Pass]) -> Bool {
   every index, pass in passes {
-    every parent in pass.parents { 0 <= parent < index }
+    is_one_sweep(passes, pass.sweep, index)
+      and every parent in pass.parents { pass.sweep <= parent < index }
   }
 }
 
-// Whether the passes pick up each of the beads once, and no other.
+pub spec fn is_picked_before(passes: [Pass], end: Int, place: Place) -> Bool {
+  any index, pass in passes { index < end and picks_up(pass.cells, place) }
+}
+
+// Whether the passes before `end` leave no bead that touches theirs.
+pub spec fn finish_their_pieces(passes: [Pass], end: Int, beads: [Bead]) -> Bool {
+  opaque
+  every a in beads {
+    every b in beads {
+      if are_neighbors(a.place, b.place) and is_picked_before(passes, end, a.place) {
+        is_picked_before(passes, end, b.place)
+      }
+    }
+  }
+}
+
+// Whether each bead that a pass only goes through comes from a parent, or from an earlier sweep.
+pub spec fn builds_on_parents(pass: Pass, passes: [Pass]) -> Bool {
+  opaque
+  every cell in pass.cells {
+    cell.is_new or any index, other in passes {
+      picks_up(other.cells, cell.bead.place) and (index < pass.sweep or pass.parents.has(index))
+    }
+  }
+}
+
+// A pass either builds on earlier ones, or starts a piece once those before it are finished.
+pub spec fn has_footing(pass: Pass, index: Int, passes: [Pass], beads: [Bead]) -> Bool {
+  is_unbroken(pass.cells)
+    and builds_on_parents(pass, passes)
+    and if is_start(pass.cells) {
+      pass.sweep == index and pass.parents.size == 0 and finish_their_pieces(passes, index, beads)
+    }
+}
+
+pub spec fn all_have_footing(passes: [Pass], beads: [Bead]) -> Bool {
+  opaque
+  every index, pass in passes { has_footing(pass, index, passes, beads) }
+}
+
+// Whether the passes pick up each of the beads once, and no other, and each pass has its footing.
 pub spec fn are_passes_of(passes: [Pass], beads: [Bead]) -> Bool {
   have_earlier_parents(passes)
+    and all_have_footing(passes, beads)
     and every bead: Bead { times_picked(passes, bead) == beads.count_of(bead) }
 }
 
@@ -99,7 +154,11 @@ pub fn find_passes(chart: Chart, start_row: Int? = none) -> List<Pass> {
   claim if start_row is none { succeeds }
   claim if succeeds { are_passes_of(result, chart.beads) }
 
-  var tracer = Tracer { colors: Map.of(chart.beads, bead => (bead.place, bead.color)) }
+  var tracer = Tracer {
+    charted: proof_only(chart.beads),
+    colors: Map.of(chart.beads, bead => (bead.place, bead.color)),
+  }
+
   spec colors = tracer.colors
   prove every bead: Bead {
     chart.beads.has(bead) == (colors.get(bead.place) == bead.color)
@@ -108,6 +167,7 @@ pub fn find_passes(chart: Chart, start_row: Int? = none) -> List<Pass> {
   all = find_pieces(chart)
   for index, piece in all {
     invariant tracer.is_sound() and tracer.is_settled() and identical(tracer.colors, colors)
+    invariant tracer.charted == chart.beads
     invariant every done in 0..index {
       every bead in all[done] { tracer.picked_by.has(bead.place) }
     }
@@ -142,6 +202,7 @@ fn upper_starting_row(piece: [Bead], wanted: Int?) -> Int {
 }
 
 type Tracer {
+  charted: ProofOnly<List<Bead>>,
   colors: Map<Place, Color>,
   picked_by: Map<Place, Int> = Map(),  // The index of the pass that picks up each bead.
   passes: List<Pass> = [],
@@ -179,7 +240,7 @@ fn Tracer.add_piece(edit self, piece: [Bead], start_row: Int) {
   proof pieces.spreads(piece, place => @picked_by.has(place))
   spec traced = @passes
   choose_headings(edit @passes[first..])
-  proof headings_are_ignored(traced, @passes)
+  proof headings_are_ignored(traced, @passes, @charted)
 }
 
 // Returns the longest zigzag that a row of the piece makes with the row below it.
@@ -208,6 +269,7 @@ fn Tracer.longest_zigzag(self, piece: [Bead], row: Int) -> List<Cell> {
 // `first`.
 fn Tracer.sweep(edit self, growth: Growth, base: Int, first: Int) {
   proved require @is_sound() and 0 <= base <= @passes.size
+  proved require is_one_sweep(@passes, first, @passes.size)
   claim @is_sound() and @follows(old self)
   claim every place: Place {
     if @is_picked_since(place, base) { @is_spent(place, growth) }
@@ -216,6 +278,7 @@ fn Tracer.sweep(edit self, growth: Growth, base: Int, first: Int) {
   var anchors = @anchors_since(base)
   var behind = anchors.keys().min_by(row => row * growth.step) else return
   while not anchors.is_empty() {
+    invariant is_one_sweep(@passes, first, @passes.size)
     invariant @is_sound() and @follows(old self) and @are_in_place(anchors)
     invariant every place: Place {
       if @is_picked_since(place, base) { @is_spent(place, growth) or is_anchor(anchors, place) }
@@ -229,6 +292,7 @@ fn Tracer.sweep(edit self, growth: Growth, base: Int, first: Int) {
     }
 
     for at, anchor in in_row {
+      invariant is_one_sweep(@passes, first, @passes.size)
       invariant @is_sound() and @follows(old self) and @are_in_place(anchors)
       invariant every place in in_row { @picked_by.has(place) }
       invariant every index in 0..at { @is_spent(in_row[index], growth) }
@@ -360,6 +424,9 @@ fn Tracer.follow(self, from: Place, row: Int, side: Side) -> List<Place> {
 
 fn Tracer.add(edit self, take cells: List<Cell>, row: Int, growth: Growth, first_of_sweep: Int) {
   proved require @is_sound() and @is_zigzag(cells)
+  proved require is_one_sweep(@passes, first_of_sweep, @passes.size)
+  proved require if is_start(cells) { first_of_sweep == @passes.size and @is_settled() }
+  claim is_one_sweep(@passes, first_of_sweep, @passes.size)
   claim @is_sound() and @follows(old self)
   claim every place: Place {
     @picked_by.has(place) == ((old @picked_by).has(place) or picks_up(old cells, place))
@@ -377,7 +444,7 @@ fn Tracer.add(edit self, take cells: List<Cell>, row: Int, growth: Growth, first
     if cell.is_new { @picked_by[cell.bead.place] = @passes.size }
   }
 
-  @passes.push(Pass { row, growth, heading: :right, cells, parents })
+  @passes.push(Pass { row, growth, heading: :right, cells, sweep: first_of_sweep, parents })
   proof adding_is_sound(old self, self, @passes[@passes.size - 1])
 }
 

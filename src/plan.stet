@@ -1,11 +1,13 @@
 // Puts a chart's passes together into the rows that a beader works.
 part proofs/plan
 
-import ./chart { Bead, Chart, Color, count_color, have_own_places }
-import ./order { find_unsupported }
-import ./parts { Origin, Outline, is_working_order, passes_in }
-import ./passes { Growth, Pass, Side, are_passes_of, find_passes, mirror_passes, new_beads }
-import ./thread { Approach, Step, beads_in }
+import ./chart { Bead, Chart, Color, count_color, has_bead_at, have_own_places }
+import ./order { find_unsupported, is_finished, is_supported }
+import ./parts { Origin, Outline, is_working_order, may_follow, passes_in }
+import ./passes {
+  Growth, Pass, Side, are_passes_of, find_passes, is_start, mirror_passes, new_beads, picks_up,
+}
+import ./thread { Approach, Step, are_held, beads_in }
 
 pub data Narrowing { side: Side, columns: Int }
 
@@ -47,6 +49,8 @@ pub type Plan {
   claim @order == beads_in_sections(@sections)
   claim is_permutation(@order, @chart.beads)
   claim order.reports_unsupported(@order, @unsupported)
+  // A bead is reported only when nothing that's left could be joined to the work so far.
+  claim every index in @unsupported { is_finished(@order[..index], @chart.beads) }
 
 pub data Pair { panel: Plan, partner: Plan }
 
@@ -80,12 +84,15 @@ fn assemble(chart: Chart, all: [Pass]) -> Plan {
 
   sections = write_sections(chart, all)
   picked = pickups(sections)
-  Plan { chart, sections, order: picked, unsupported: find_unsupported(picked) }
+  unsupported = find_unsupported(picked)
+  proof reports_only_new_pieces(picked, unsupported, chart.beads)
+  Plan { chart, sections, order: picked, unsupported }
 }
 
 fn write_sections(chart: Chart, all: [Pass]) -> List<Section> {
   proved require are_passes_of(all, chart.beads)
   claim is_permutation(beads_in_sections(result), chart.beads)
+  claim joins_all_it_can(beads_in_sections(result), chart.beads)
 
   charted = Set.of(chart.beads.map(bead => bead.place))
   outline = Outline(all)
@@ -93,14 +100,16 @@ fn write_sections(chart: Chart, all: [Pass]) -> List<Section> {
   var sections = List<Section>(), previous: Int? = none
   for finished, part in in_order {
     invariant is_work_of(beads_in_sections(sections), passes_in(in_order[..finished]), all)
+    invariant joins_all_it_can(beads_in_sections(sections), chart.beads)
 
     var rows = List<Row>()
     for at, index in part.passes {
       spec picked = beads_in_sections(sections) + beads_in_rows(rows)
       spec worked = passes_in(in_order[..finished]) + part.passes[..at]
 
-      invariant is_work_of(picked, worked, all)
+      invariant is_work_of(picked, worked, all) and joins_all_it_can(picked, chart.beads)
 
+      proof is_next_in_turn(in_order, finished, at, all, chart.beads)
       pass = all[index]
       parent = if previous is some(last) and pass.parents.has(last) { all.get(last) } else { none }
       rows.push(Row {
@@ -111,7 +120,9 @@ fn write_sections(chart: Chart, all: [Pass]) -> List<Section> {
         steps: thread.steps(pass, charted),
       })
 
-      proof works_next_pass(picked, worked, all, index, beads_in(rows[rows.size - 1].steps))
+      spec added = beads_in(rows[rows.size - 1].steps)
+      proof works_next_pass(picked, worked, all, index, added)
+      proof joins_next_pass(picked, worked, all, index, added, chart.beads)
       previous = index
     }
 

@@ -1,6 +1,8 @@
 // Works out what the needle does in one pass, and how it gets there from the pass before.
-import ./chart { Bead, Place }
-import ./passes { Cell, Pass, Side, new_beads }
+part proofs/thread
+
+import ./chart { Bead, Place, are_neighbors }
+import ./passes { Cell, Pass, Side, is_start, is_unbroken, new_beads }
 
 // The bead that the thread comes out of, and on which side.
 pub data Needle { place: Place, side: Side }
@@ -24,6 +26,22 @@ pub data Step { action: Action, beads: List<Bead> }
 
 pub spec fn beads_in(steps: [Step]) -> [Bead] { steps.flat_map(step => step.beads) }
 
+// Whether each bead of a pass goes next to an earlier one, or to one that was already in place.
+// Only the first bead of the starting rows is let off.
+pub spec fn are_held(beads: [Bead], cells: [Cell]) -> Bool {
+  every index, bead in beads {
+    (any earlier in 0..index { are_neighbors(beads[earlier].place, bead.place) })
+      or touches_finished_bead(bead, cells)
+      or (index == 0 and is_start(cells))
+  }
+}
+
+pub spec fn touches_finished_bead(bead: Bead, cells: [Cell]) -> Bool {
+  any cell in cells {
+    not cell.is_new and are_neighbors(cell.bead.place, bead.place)
+  }
+}
+
 // Returns none for starting rows, which have no bead to come out of. `parent` is the pass that was
 // just finished, if this one builds on it.
 pub fn approach(pass: Pass, parent: read Pass?, charted: Set<Place>) -> Approach? {
@@ -46,14 +64,18 @@ pub fn approach(pass: Pass, parent: read Pass?, charted: Set<Place>) -> Approach
 }
 
 pub fn steps(pass: Pass, charted: Set<Place>) -> List<Step> {
+  proved require is_unbroken(pass.cells)
+  claim are_held(beads_in(result), pass.cells)
   claim every bead: Bead {
     beads_in(result).count_of(bead) == new_beads(pass.cells).count_of(bead)
   }
 
   cells = in_working_order(pass)
   runs = cells.chunks_by(cell => cell.is_new)
+  proof runs_meet(cells)
   var found = List<Step>()
   for index, run in runs {
+    invariant are_held(beads_in(found), cells) and (index > 0 or beads_in(found).size == 0)
     invariant every bead: Bead {
       beads_in(found).count_of(bead)
         == new_beads(runs[..index].flat_map(done => done)).count_of(bead)
@@ -73,7 +95,9 @@ pub fn steps(pass: Pass, charted: Set<Place>) -> List<Step> {
     )
     beads = run.map(cell => cell.bead)
     prove beads == new_beads(run)
-    add_step(edit found, action, if action is :widen_start { beads.reversed() } else { beads })
+    strung = if action is :widen_start { beads.reversed() } else { beads }
+    proof run_is_held(beads_in(found), cells, runs, index, strung)
+    add_step(edit found, action, strung)
   }
 
   found
@@ -109,6 +133,8 @@ fn straight_edge(pass: Pass, run: [Cell], charted: Set<Place>) -> Place? {
 }
 
 fn in_working_order(pass: Pass) -> List<Cell> {
+  claim if is_unbroken(pass.cells) { is_unbroken(result) }
+  claim (every cell in result { pass.cells.has(cell) }) and is_start(result) == is_start(pass.cells)
   claim every bead: Bead {
     new_beads(result).count_of(bead) == new_beads(pass.cells).count_of(bead)
   }

@@ -21,7 +21,9 @@ spec fn are_mirrored_cells(images: [Cell], cells: [Cell], width: Int) -> Bool {
 }
 
 spec fn is_mirrored_pass(image: Pass, pass: Pass, width: Int) -> Bool {
-  image.parents == pass.parents and are_mirrored_cells(image.cells, pass.cells, width)
+  image.sweep == pass.sweep
+    and image.parents == pass.parents
+    and are_mirrored_cells(image.cells, pass.cells, width)
 }
 
 proof fn mirroring_keeps_new_beads(images: [Cell], cells: [Cell], width: Int, image: Bead) {
@@ -68,6 +70,71 @@ proof fn mirroring_keeps_count(
   }
 }
 
+proof fn mirroring_keeps_picks(images: [Cell], cells: [Cell], width: Int, image: Bead, bead: Bead) {
+  require are_mirrored_cells(images, cells, width), is_image(image, bead, width)
+  claim picks_up(images, image.place) == picks_up(cells, bead.place)
+
+  unfold are_mirrored_cells(images, cells, width)
+  prove every index, cell in cells {
+    is_image(images[cells.size - 1 - index].bead, cell.bead, width)
+  }
+}
+
+proof fn mirroring_keeps_zigzag(images: [Cell], cells: [Cell], width: Int) {
+  require are_mirrored_cells(images, cells, width), is_unbroken(cells)
+  claim is_unbroken(images) and is_start(images) == is_start(cells)
+  claim every image in images {
+    any cell in cells {
+      image.is_new == cell.is_new and is_image(image.bead, cell.bead, width)
+    }
+  }
+
+  unfold are_mirrored_cells(images, cells, width)
+  prove every index, cell in cells { images[cells.size - 1 - index].is_new == cell.is_new }
+}
+
+proof fn mirroring_keeps_footing(
+  passes: [Pass],
+  beads: [Bead],
+  images: [Pass],
+  mirrored: [Bead],
+  width: Int,
+  at: Int,
+) {
+  require 0 <= at < passes.size, has_footing(passes[at], at, passes, beads)
+  require are_images(mirrored, beads, width), images.size == passes.size
+  require every index, pass in passes { is_mirrored_pass(images[index], pass, width) }
+  claim has_footing(images[at], at, images, mirrored)
+
+  mirroring_keeps_zigzag(images[at].cells, passes[at].cells, width)
+  prove builds_on_parents(images[at], images) by {
+    unfold builds_on_parents(passes[at], passes)
+    prove every image in images[at].cells {
+      every cell in passes[at].cells {
+        every index, pass in passes {
+          if is_image(image.bead, cell.bead, width) and picks_up(pass.cells, cell.bead.place) {
+            picks_up(images[index].cells, image.bead.place)
+          }
+        }
+      }
+    } by {
+      mirroring_keeps_picks(images[index].cells, pass.cells, width, image.bead, cell.bead)
+    }
+  }
+
+  prove every position, image in mirrored {
+    is_picked_before(images, at, image.place) == is_picked_before(passes, at, beads[position].place)
+  } by {
+    prove every index, pass in passes {
+      picks_up(images[index].cells, image.place) == picks_up(pass.cells, beads[position].place)
+    } by {
+      mirroring_keeps_picks(images[index].cells, pass.cells, width, image, beads[position])
+    }
+  }
+
+  unfold finish_their_pieces(passes, at, beads)
+}
+
 proof fn mirroring_keeps_passes(
   passes: [Pass],
   beads: [Bead],
@@ -80,6 +147,11 @@ proof fn mirroring_keeps_passes(
     images.size == passes.size
   require every index, pass in passes { is_mirrored_pass(images[index], pass, width) }
   claim are_passes_of(images, mirrored)
+
+  unfold all_have_footing(passes, beads)
+  prove every index, image in images { has_footing(image, index, images, mirrored) } by {
+    mirroring_keeps_footing(passes, beads, images, mirrored, width, index)
+  }
 
   prove every image: Bead { times_picked(images, image) == mirrored.count_of(image) } by {
     mirroring_keeps_count(passes, beads, images, mirrored, width, image)

@@ -1,4 +1,4 @@
-// Why the working order has every pass once.
+// Why the working order has every pass once, and each in its turn.
 part of parts
 
 // Whether each pass before `end` is listed under each of its parents, and nothing else is listed.
@@ -68,4 +68,24 @@ proof fn range_has_each_once(size: Int, index: Int) {
     range_has_each_once(size - 1, index)
     prove range_list(0, size) == range_list(0, size - 1) + [size - 1]
   }
+}
+
+proof fn takes_next_turn(order: [Int], passes: [Pass], index: Int, root: Int) {
+  require have_earlier_parents(passes),
+    0 <= index < passes.size,
+    unworked(passes[index], order) == 0
+  require takes_turns(order, passes), are_swept_before(order, passes, root + 1)
+  require every earlier in 0..root { order.has(earlier) }
+  require passes[index].parents.size > 0
+    or (index == root and are_swept_before(order, passes, root))
+  claim takes_turns(order + [index], passes) and passes[index].sweep <= root
+
+  unfold takes_turns(order, passes)
+  prove every parent in passes[index].parents { order.has(parent) }
+  if passes[index].parents.first() is some(parent) {
+    prove passes[parent].sweep == passes[index].sweep and order.has(parent)
+  }
+
+  prove may_follow(index, order, passes)
+  prove every at in 0..=order.size { (order + [index])[..at] == order[..at] }
 }

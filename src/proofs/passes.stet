@@ -9,10 +9,6 @@ spec fn passes_through(cells: [Cell], place: Place) -> Bool {
   any cell in cells { cell.bead.place == place }
 }
 
-pub spec fn picks_up(cells: [Cell], place: Place) -> Bool {
-  any cell in cells { cell.is_new and cell.bead.place == place }
-}
-
 spec fn Tracer.has_all(self, piece: [Bead]) -> Bool {
   every bead in piece { @colors.has(bead.place) and bead.place.column >= 1 }
 }
@@ -22,6 +18,8 @@ spec fn Tracer.is_sound(self) -> Bool {
     if @picked_by.get(place) is some(index) { 0 <= index < @passes.size and @colors.has(place) }
   })
     and have_earlier_parents(@passes)
+    and (every bead in @charted { @colors.has(bead.place) })
+    and all_have_footing(@passes, @charted)
     and is_indexed(@passes, @picked_by)
     and is_tallied(@passes, @picked_by, @colors)
 }
@@ -46,6 +44,7 @@ spec fn is_tallied(passes: [Pass], picked_by: Map<Place, Int>, colors: Map<Place
 // Whether this is `earlier`, but for passes that have been added since.
 spec fn Tracer.follows(self, earlier: Tracer) -> Bool {
   identical(@colors, earlier.colors)
+    and @charted == earlier.charted
     and @passes.size >= earlier.passes.size
     and every place: Place {
       @picked_by.get(place) == earlier.picked_by.get(place)
@@ -173,6 +172,53 @@ proof fn is_picked_once(cells: [Cell], bead: Bead) {
   is_charted_once(new_beads(cells), bead)
 }
 
+spec fn Tracer.can_add(self, pass: Pass) -> Bool {
+  is_one_sweep(@passes, pass.sweep, @passes.size)
+    and (every parent in pass.parents { pass.sweep <= parent < @passes.size })
+    and (every cell in pass.cells {
+      if @picked_by.get(cell.bead.place) is some(index) {
+        index < pass.sweep or pass.parents.has(index)
+      }
+    })
+    and if is_start(pass.cells) {
+      pass.sweep == @passes.size and pass.parents.size == 0 and @is_settled()
+    }
+}
+
+proof fn footing_lasts(pass: Pass, index: Int, passes: [Pass], later: [Pass], beads: [Bead]) {
+  require has_footing(pass, index, passes, beads), index <= passes.size <= later.size
+  require every at, other in passes { later[at].cells == other.cells }
+  claim has_footing(pass, index, later, beads)
+
+  unfold builds_on_parents(pass, passes)
+  unfold finish_their_pieces(passes, index, beads)
+  prove every place: Place {
+    is_picked_before(later, index, place) == is_picked_before(passes, index, place)
+  }
+}
+
+proof fn adding_keeps_footing(tracer: Tracer, pass: Pass) {
+  require tracer.is_sound(), tracer.is_zigzag(pass.cells), tracer.can_add(pass)
+  claim all_have_footing(tracer.passes + [pass], tracer.charted)
+
+  (passes, later) = (tracer.passes, tracer.passes + [pass])
+  unfold is_indexed(passes, tracer.picked_by)
+  unfold all_have_footing(passes, tracer.charted)
+  prove every place: Place {
+    if tracer.picked_by.get(place) is some(index) { picks_up(passes[index].cells, place) }
+  }
+
+  prove every place: Place {
+    is_picked_before(passes, passes.size, place) == tracer.picked_by.has(place)
+  }
+
+  prove builds_on_parents(pass, passes)
+  prove has_footing(pass, passes.size, passes, tracer.charted)
+  prove every index, other in later { has_footing(other, index, later, tracer.charted) } by {
+    footing_lasts(other, index, passes, later, tracer.charted)
+  }
+}
+
 proof fn adding_is_sound(before: Tracer, after: Tracer, pass: Pass) {
   require before.is_sound(), before.is_zigzag(pass.cells)
   require identical(after.colors, before.colors), after.passes == before.passes + [pass]
@@ -181,9 +227,10 @@ proof fn adding_is_sound(before: Tracer, after: Tracer, pass: Pass) {
       == if picks_up(pass.cells, place) { before.passes.size } else { before.picked_by.get(place) }
   }
 
-  require every parent in pass.parents { 0 <= parent < before.passes.size }
+  require after.charted == before.charted, before.can_add(pass)
   claim after.is_sound()
 
+  adding_keeps_footing(before, pass)
   unfold is_indexed(before.passes, before.picked_by)
   prove is_indexed(after.passes, after.picked_by) by {
     unfold is_indexed(after.passes, after.picked_by)
@@ -204,9 +251,16 @@ spec fn differ_in_headings(a: [Pass], b: [Pass]) -> Bool {
   a.size == b.size and every index, pass in b { pass == Pass { ..a[index], heading: pass.heading } }
 }
 
-proof fn headings_are_ignored(a: [Pass], b: [Pass]) {
-  require differ_in_headings(a, b)
+proof fn headings_are_ignored(a: [Pass], b: [Pass], beads: [Bead]) {
+  require differ_in_headings(a, b), all_have_footing(a, beads), have_earlier_parents(a)
   claim every bead: Bead { times_picked(b, bead) == times_picked(a, bead) }
+  claim all_have_footing(b, beads) and have_earlier_parents(b)
+
+  unfold all_have_footing(a, beads)
+  prove every index, pass in b { has_footing(pass, index, b, beads) } by {
+    footing_lasts(a[index], index, a, b, beads)
+    unfold builds_on_parents(a[index], b)
+  }
 }
 
 // A piece that skipped a row would come apart there.

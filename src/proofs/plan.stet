@@ -1,4 +1,4 @@
-// Why working the passes in order picks up every bead once.
+// Why working the passes in order picks up every bead once, and joins every bead that it can.
 part of plan
 
 spec fn times_picked_by(worked: [Int], all: [Pass], bead: Bead) -> Int {
@@ -37,4 +37,170 @@ proof fn whole_work_is_chart(picked: [Bead], worked: [Int], all: [Pass], charted
     prove times_picked_by(worked, all, bead) == times_picked_by(range_list(0, all.size), all, bead)
     prove times_picked_by(range_list(0, all.size), all, bead) == passes.times_picked(all, bead)
   }
+}
+
+spec fn joins_all_it_can(picked: [Bead], charted: [Bead]) -> Bool {
+  opaque
+  every index in 0..picked.size {
+    is_supported(picked, index) or is_finished(picked[..index], charted)
+  }
+}
+
+proof fn is_next_in_turn(
+  in_order: [parts.Part],
+  finished: Int,
+  at: Int,
+  all: [Pass],
+  charted: [Bead],
+) {
+  require is_working_order(passes_in(in_order), all), are_passes_of(all, charted)
+  require 0 <= finished < in_order.size, 0 <= at < in_order[finished].passes.size
+  claim may_follow(
+    in_order[finished].passes[at],
+    passes_in(in_order[..finished]) + in_order[finished].passes[..at],
+    all,
+  )
+  claim every pass in all { passes.is_unbroken(pass.cells) }
+
+  (before, current) = (passes_in(in_order[..finished]), in_order[finished].passes)
+  prove in_order == in_order[..finished + 1] + in_order[finished + 1..]
+  prove passes_in(in_order) == before + current + passes_in(in_order[finished + 1..])
+  prove passes_in(in_order)[..before.size + at] == before + current[..at]
+  prove passes_in(in_order)[before.size + at] == current[at]
+  unfold parts.takes_turns(passes_in(in_order), all)
+  unfold passes.all_have_footing(all, charted)
+}
+
+spec fn is_new_in(pass: Pass, bead: Bead) -> Bool {
+  any cell in pass.cells { cell.is_new and cell.bead == bead }
+}
+
+proof fn is_picked_if_worked(worked: [Int], all: [Pass], bead: Bead) {
+  decreases worked.size
+  claim times_picked_by(worked, all, bead) >= 0
+  claim (times_picked_by(worked, all, bead) > 0)
+    == any index in worked { all.get(index) is some(pass) and is_new_in(pass, bead) }
+
+  if worked.last() is some(last) {
+    is_picked_if_worked(worked[..worked.size - 1], all, bead)
+    if all.get(last) is some(pass) {
+      prove (new_beads(pass.cells).count_of(bead) > 0) == is_new_in(pass, bead)
+    }
+  }
+}
+
+proof fn work_is_in_place(picked: [Bead], worked: [Int], all: [Pass], charted: [Bead]) {
+  require is_work_of(picked, worked, all), are_passes_of(all, charted)
+  claim every bead in picked { charted.has(bead) }
+  claim every place: chart.Place {
+    has_bead_at(picked, place)
+      == any index in worked { all.get(index) is some(pass) and picks_up(pass.cells, place) }
+  }
+
+  unfold is_work_of(picked, worked, all)
+  prove every bead: Bead {
+    picked.has(bead)
+      == any index in worked { all.get(index) is some(pass) and is_new_in(pass, bead) }
+  } by {
+    is_picked_if_worked(worked, all, bead)
+  }
+
+  prove every index in worked {
+    if all.get(index) is some(pass) {
+      every cell in pass.cells {
+        if cell.is_new { picked.has(cell.bead) }
+      }
+    }
+  }
+
+  prove every bead in picked { charted.has(bead) } by {
+    prove any pass in all { new_beads(pass.cells).count_of(bead) > 0 }
+    prove passes.times_picked(all, bead) > 0
+  }
+}
+
+// A piece's starting rows come after just those passes that were traced before them.
+proof fn starts_after_finished_work(
+  picked: [Bead],
+  worked: [Int],
+  all: [Pass],
+  index: Int,
+  charted: [Bead],
+) {
+  require is_work_of(picked, worked, all),
+    are_passes_of(all, charted),
+    may_follow(index, worked, all)
+  require 0 <= index < all.size, is_start(all[index].cells)
+  claim is_finished(picked, charted)
+
+  unfold may_follow(index, worked, all)
+  prove passes.has_footing(all[index], index, all, charted) by {
+    unfold passes.all_have_footing(all, charted)
+  }
+
+  prove every other: Int { worked.has(other) == (0 <= other < index) }
+  work_is_in_place(picked, worked, all, charted)
+  prove every bead in charted {
+    has_bead_at(picked, bead.place) == passes.is_picked_before(all, index, bead.place)
+  }
+
+  unfold passes.finish_their_pieces(all, index, charted)
+}
+
+proof fn joins_next_pass(
+  picked: [Bead],
+  worked: [Int],
+  all: [Pass],
+  index: Int,
+  added: [Bead],
+  charted: [Bead],
+) {
+  require is_work_of(picked, worked, all),
+    are_passes_of(all, charted),
+    may_follow(index, worked, all)
+  require joins_all_it_can(picked, charted),
+    0 <= index < all.size,
+    are_held(added, all[index].cells)
+  claim joins_all_it_can(picked + added, charted)
+
+  prove every cell in all[index].cells { cell.is_new or has_bead_at(picked, cell.bead.place) } by {
+    unfold may_follow(index, worked, all)
+    unfold passes.all_have_footing(all, charted)
+    unfold passes.builds_on_parents(all[index], all)
+    work_is_in_place(picked, worked, all, charted)
+  }
+
+  if is_start(all[index].cells) {
+    starts_after_finished_work(picked, worked, all, index, charted)
+  }
+
+  joins_held_beads(picked, added, all[index].cells, charted)
+}
+
+proof fn joins_held_beads(picked: [Bead], added: [Bead], cells: [passes.Cell], charted: [Bead]) {
+  require joins_all_it_can(picked, charted), are_held(added, cells)
+  require every cell in cells { cell.is_new or has_bead_at(picked, cell.bead.place) }
+  require if is_start(cells) { is_finished(picked, charted) }
+  claim joins_all_it_can(picked + added, charted)
+
+  both = picked + added
+  unfold joins_all_it_can(picked, charted)
+  prove every at in 0..=picked.size { both[..at] == picked[..at] }
+  prove every at, bead in picked {
+    both[at] == bead and is_supported(both, at) == is_supported(picked, at)
+  }
+
+  prove every at, bead in added { both[picked.size + at] == bead }
+  prove every at in picked.size..both.size {
+    is_supported(both, at) or (at == picked.size and is_start(cells))
+  }
+}
+
+proof fn reports_only_new_pieces(picked: [Bead], reported: [Int], charted: [Bead]) {
+  require joins_all_it_can(picked, charted), order.reports_unsupported(picked, reported)
+  claim every index in reported { is_finished(picked[..index], charted) }
+
+  unfold joins_all_it_can(picked, charted)
+  prove every index in reported { 0 < index < picked.size and reported.has(index) }
+  prove every index in reported { not is_supported(picked, index) }
 }
