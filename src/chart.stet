@@ -5,6 +5,8 @@
 
 pub type Color = Char
 
+pub fn is_color(character: Char) -> Bool { character is 'A'..='Z' | 'a'..='z' }
+
 pub data Place { row: Int, column: Int }
 pub data Bead { place: Place, color: Color }
 
@@ -64,6 +66,10 @@ pub data Chart {
   names: Map<Color, Text> = Map(),  // A color doesn't have to have a name.
 }
 
+pub spec fn Chart.is_valid(self) -> Bool {
+  have_own_places(@beads) and every bead in @beads { is_color(bead.color) }
+}
+
 pub fn Chart.width(self) -> Int {
   claim every bead in @beads { bead.place.column <= result }
   claim @beads.is_empty() or any bead in @beads { bead.place.column == result }
@@ -71,7 +77,12 @@ pub fn Chart.width(self) -> Int {
   @beads.map(bead => bead.place.column).max() else 0
 }
 
-pub fn Chart.height(self) -> Int { @beads.map(bead => bead.place.row).max() else 0 }
+pub fn Chart.height(self) -> Int {
+  claim every bead in @beads { bead.place.row <= result }
+  claim @beads.is_empty() or any bead in @beads { bead.place.row == result }
+
+  @beads.map(bead => bead.place.row).max() else 0
+}
 
 pub fn Bead.mirrored(self, width: Int) -> Bead {
   Bead { place: Place { row: @place.row, column: width + 1 - @place.column }, color: @color }
@@ -91,6 +102,8 @@ pub fn Chart.mirrored(self) -> Chart {
   claim every color: Color {
     count_color(result.beads, color) == count_color(@beads, color)
   }
+
+  claim if @is_valid() { result.is_valid() }
 
   width = @width()
   Chart { beads: @beads.map(bead => bead.mirrored(width)), names: @names }

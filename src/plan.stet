@@ -1,7 +1,7 @@
 // Puts a chart's passes together into the rows that a beader works.
 part proofs/plan
 
-import ./chart { Bead, Chart, Color, count_color, has_bead_at, have_own_places }
+import ./chart { Bead, Chart, Color, count_color, has_bead_at }
 import ./order { find_unsupported, is_finished, is_supported }
 import ./parts { Origin, Outline, is_working_order, may_follow, passes_in }
 import ./passes {
@@ -46,6 +46,7 @@ pub type Plan {
   pub readonly order: List<Bead>,       // Every bead, as it's picked up.
   pub readonly unsupported: List<Int>,  // Indexes into `order`.
 }
+  claim @chart.is_valid()
   claim @order == beads_in_sections(@sections)
   claim is_permutation(@order, @chart.beads)
   claim order.reports_unsupported(@order, @unsupported)
@@ -55,7 +56,7 @@ pub type Plan {
 pub data Pair { panel: Plan, partner: Plan }
 
 pub fn plan_pair(chart: Chart, start_row: Int? = none) -> Pair {
-  proved require have_own_places(chart.beads)
+  proved require chart.is_valid()
 
   // No shape is refused.
   claim if start_row is none { succeeds }
@@ -79,7 +80,7 @@ pub fn plan_pair(chart: Chart, start_row: Int? = none) -> Pair {
 }
 
 fn assemble(chart: Chart, all: [Pass]) -> Plan {
-  proved require are_passes_of(all, chart.beads)
+  proved require chart.is_valid() and are_passes_of(all, chart.beads)
   claim identical(result.chart, chart)
 
   sections = write_sections(chart, all)

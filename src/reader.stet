@@ -1,6 +1,6 @@
 // Reads the text of a chart: its drawing, its layout, its color names and its comments.
 import printf
-import ./chart { Bead, Chart, Color, is_lattice, is_same_shape }
+import ./chart { Bead, Chart, Color, is_color, is_lattice, is_same_shape }
 import ./lattice { FirstColumn, Letter, OutOfLine, Spacing, are_on_page, dot, is_drawing_of }
 import ./pieces { is_one_piece }
 
@@ -42,9 +42,7 @@ pub fn ChartError.message(self) -> Text {
 pub fn read_chart(bytes: [u8]) -> Chart {
   // Each bead has a place of its own on one lattice.
   claim if succeeds { result.beads.size > 0 and is_lattice(result.beads) }
-  claim if succeeds {
-    every bead in result.beads { is_color(bead.color) }
-  }
+  claim if succeeds { result.is_valid() }
 
   // No letter is dropped, added, recolored or moved.
   claim if succeeds and read_page(bytes) returns page {
@@ -152,8 +150,6 @@ fn read_page(bytes: [u8]) -> Page {
 
   Page { marks, names, packing }
 }
-
-fn is_color(character: Char) -> Bool { character is 'A'..='Z' | 'a'..='z' }
 
 // Reads a line such as "R = ruby red".
 fn read_name(content: Str) -> (Color, Text)? {
