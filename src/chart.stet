@@ -115,6 +115,7 @@ pub spec fn count_color(beads: [Bead], color: Color) -> Int {
 
 pub fn color_counts(beads: [Bead]) -> Map<Color, Int> {
   claim every color: Color { (result.get(color) else 0) == count_color(beads, color) }
+  claim every color: Color { result.has(color) == (count_color(beads, color) > 0) }
 
   var counts = Map<Color, Int>()
   for bead in beads { counts.increment(bead.color) }

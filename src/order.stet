@@ -8,10 +8,11 @@ pub spec fn is_supported(order: [Bead], index: Int) -> Bool {
   any earlier in 0..index { are_neighbors(order[earlier].place, order[index].place) }
 }
 
-// Whether `reported` has the index of every bead with nothing to hold it, and of no other. The very
-// first bead needs nothing.
+// Whether `reported` has the index of every bead with nothing to hold it, once, and of no other.
+// The very first bead needs nothing.
 pub spec fn reports_unsupported(order: [Bead], reported: [Int]) -> Bool {
   reported.all(index => 0 < index < order.size)
+    and reported.all_distinct(index => index)
     and every index in 1..order.size { reported.has(index) == not is_supported(order, index) }
 }
 

@@ -53,7 +53,11 @@ pub type Plan {
   // A bead is reported only when nothing that's left could be joined to the work so far.
   claim every index in @unsupported { is_finished(@order[..index], @chart.beads) }
 
-pub data Pair { panel: Plan, partner: Plan }
+pub type Pair { pub readonly panel: Plan, pub readonly partner: Plan }
+  claim every color: Color {
+    count_color(@partner.order, color) == count_color(@panel.chart.beads, color)
+  }
+  claim @partner.order.size == @panel.chart.beads.size
 
 pub fn plan_pair(chart: Chart, start_row: Int? = none) -> Pair {
   proved require chart.is_valid()
