@@ -7,6 +7,7 @@ import ./parts { Origin, Outline, is_working_order, may_follow, passes_in }
 import ./passes {
   Growth, Pass, Side, are_passes_of, find_passes, is_start, mirror_passes, new_beads, picks_up,
 }
+import ./pieces { is_one_piece }
 import ./thread { Approach, Step, are_held, beads_in }
 
 pub data Narrowing { side: Side, columns: Int }
@@ -52,6 +53,7 @@ pub type Plan {
   claim order.reports_unsupported(@order, @unsupported)
   // A bead is reported only when nothing that's left could be joined to the work so far.
   claim every index in @unsupported { is_finished(@order[..index], @chart.beads) }
+  claim if is_one_piece(@chart.beads) { @unsupported.size == 0 }
 
 pub type Pair { pub readonly panel: Plan, pub readonly partner: Plan }
   claim every color: Color {
@@ -91,6 +93,7 @@ fn assemble(chart: Chart, all: [Pass]) -> Plan {
   picked = pickups(sections)
   unsupported = find_unsupported(picked)
   proof reports_only_new_pieces(picked, unsupported, chart.beads)
+  proof one_piece_has_no_report(picked, unsupported, chart.beads)
   Plan { chart, sections, order: picked, unsupported }
 }
 

@@ -204,3 +204,22 @@ proof fn reports_only_new_pieces(picked: [Bead], reported: [Int], charted: [Bead
   prove every index in reported { 0 < index < picked.size and reported.has(index) }
   prove every index in reported { not is_supported(picked, index) }
 }
+
+proof fn one_piece_has_no_report(picked: [Bead], reported: [Int], charted: [Bead]) {
+  require is_permutation(picked, charted), charted.all_distinct(bead => bead.place)
+  require every index in reported {
+    0 < index < picked.size and is_finished(picked[..index], charted)
+  }
+
+  claim if is_one_piece(charted) { reported.size == 0 }
+
+  if is_one_piece(charted) and reported.first() is some(index) {
+    permutation_has_same_items(picked, charted)
+    permutation_distinct(picked, charted, bead => bead.place)
+    unfold is_finished(picked[..index], charted)
+    prove charted.has(picked[0]) and has_bead_at(picked[..index], picked[0].place)
+    prove charted.has(picked[index]) and not has_bead_at(picked[..index], picked[index].place)
+    before = picked[..index]
+    pieces.spreads(charted, place => has_bead_at(before, place))
+  }
+}
