@@ -3,11 +3,21 @@
 
 pub data Spot { row: Int, column: Int }
 
+// What a part's heading says, and what the needle did there.
+data Part {
+  heading: List<Text>,
+  rows_begun: Int = 0,
+  bead_rows: List<Int> = [],
+  builds_on: Set<Int> = Set(),  // The parts that the thread of its first row joins it to.
+}
+
 pub type Beader {
   parity: Int,  // Of row + column, which tells the first bead of a strand which row it's in.
   pub readonly beads: Map<Spot, Char> = Map(),
   pub readonly links: Set<(Spot, Spot)> = Set(),  // The thread runs between these, upper one first.
   pub readonly strands: List<Spot> = [],          // The first bead of each piece.
+  parts: List<Part> = [],
+  part_of: Map<Spot, Int> = Map(),
   needle: Spot? = none,
   pointing: Int = 0,  // Like `heading`, 1 is right and -1 is left.
   growth: Int = 0,
@@ -22,8 +32,30 @@ pub fn follow(instructions: Str, parity: Int) -> Beader {
   var beader = Beader { parity }
   for words in unwrapped(instructions) { beader.obey(words) }
   expect beader.needle is none
+  check_headings(beader.parts)
   beader
 }
+
+// Each heading has its part's number and rows, and names parts that it really builds on. A branch
+// is named by a later part, and a separate point isn't.
+fn check_headings(parts: [Part]) {
+  named = Set.of(parts.flat_map(part => part.parents()))
+  for index, part in parts {
+    expect number(part.heading[1]) == index + 1
+    span = part.heading[part.span_start()..].filter_map(word => word.to_int())
+    expect (span.first(), span.last()) == (part.bead_rows.min(), part.bead_rows.max())
+    expect part.parents().all(parent => part.builds_on.has(parent))
+    if part.heading.has("branch") { expect named.has(index + 1) }
+    if part.heading.has("point") { expect not named.has(index + 1) }
+    expect part.heading.has("UNSUPPORTED") == (index > 0 and part.builds_on.is_empty())
+  }
+}
+
+fn Part.span_start(self) -> Int {
+  @heading.find_where(word => word.starts_with("row")) else panic("no rows")
+}
+
+fn Part.parents(self) -> List<Int> { @heading[2..@span_start()].filter_map(word => word.to_int()) }
 
 // Returns the words of each instruction. A line that doesn't begin with a keyword carries one on.
 fn unwrapped(text: Str) -> List<List<Str>> {
@@ -55,10 +87,14 @@ fn Beader.obey(edit self, words: [Str]) {
     ["Part", ..] => {
       @finish_row()
       @previous_columns = []
+      @parts.push(Part { heading: words.map(word => "{word}") })
       @growth = direction(words[words.size - 1])
     }
-    ["Row" | "Rows", label, arrow] =>
-      @begin_row(number(label.split('+').last() else ""), direction(arrow))
+    ["Row" | "Rows", label, arrow] => {
+      row = number(label.split('+').last() else "")
+      if words[0] == "Rows" { expect label == "{row - 1}+{row}" }
+      @begin_row(row, direction(arrow))
+    }
     ["Narrow", _, side, _, _, count, _] => @narrowed[direction(side)] = number(count)
     ["Turn"] => expect @needle is not none
     ["Odd", "turn"] => @pointing = -@pointing
@@ -77,6 +113,7 @@ fn Beader.obey(edit self, words: [Str]) {
 fn Beader.begin_row(edit self, row: Int, heading: Int) {
   @finish_row()
   if @needle is not none { expect (row, heading) == (@row + @growth, -@heading) }
+  @parts[@parts.size - 1].rows_begun += 1
   @row = row
   @heading = heading
 }
@@ -137,6 +174,11 @@ fn Beader.pick_up(edit self, words: [Str]) {
   }
 
   expect @beads.key_at(first).column == column
+  for index in first..@beads.size {
+    spot = @beads.key_at(index)
+    @part_of[spot] = @parts.size
+    @parts[@parts.size - 1].bead_rows.push(spot.row)
+  }
 }
 
 fn Beader.start(edit self, column: Int, colors: [Char]) {
@@ -183,6 +225,9 @@ fn Beader.zigzag_from_needle(self) -> Spot {
 fn Beader.go_through(edit self, spot: Spot) {
   expect @beads.has(spot)
   from = @here()
+  owners = [from, spot].filter_map(end => @part_of.get(end))
+  edit part = @parts[@parts.size - 1]
+  if part.rows_begun == 1 { part.builds_on.extend(owners) }
   @links.add(if from.row < spot.row { (from, spot) } else { (spot, from) })
   @columns.extend([from.column, spot.column])
   @needle = spot
