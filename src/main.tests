@@ -76,6 +76,22 @@ test "an unsupported bead is reported, still picked up, and makes the exit code 
   })
 }
 
+test "the message counts the loose pieces" with scenarios {
+  with_tool(() => {
+    expect run_command("", input: "R   S S\n G").stderr
+      == "beadorder: 2 pieces are not joined to the panel. See UNSUPPORTED on the sheet\n"
+  })
+}
+
+test "--start has to be a row of the panel, and not of a loose piece" with scenarios {
+  with_tool(() => {
+    expect run_command("--start 1", input: "S\n\nR R\n G") == CommandResult {
+      exit_code: 2,
+      stderr: "beadorder: --start has to be a row of the panel, from 3 to 4\n",
+    }
+  })
+}
+
 test "--start chooses the starting rows" with scenarios {
   with_tool(() => {
     expect run_command("band --start 3").stdout.contains("Rows 3+4")

@@ -61,6 +61,16 @@ test "mistakes are reported with their lines" {
     .starts_with("line 4, character 1: G is out of line, with 1 other. ")
 }
 
+test "only A to Z and a to z are beads" {
+  var accepted = ""
+  for code in 0..256 {
+    chart = read_chart("{Char(u8(code))}") catch _ { continue }
+    accepted.push_char(chart.beads[0].color)
+  }
+
+  expect accepted == "ABCDEFGHIJKLMNOPQRSTUVWXYZabcdefghijklmnopqrstuvwxyz"
+}
+
 test "a letter that has slipped sideways is the one that's blamed" {
   step = each(1..4)
   row = each(0..4)
@@ -95,6 +105,11 @@ test "a packed drawing's dots help to find a slip, but only letters are blamed" 
 test "a letter that's typed in place of a space is out of line" {
   expect error_of("packed: first column high\nR G R G\nG RBG R\nR G R G")
     .starts_with("line 3, character 4: B is out of line. ")
+}
+
+test "two letters that are squeezed in show that a narrower spacing is meant" {
+  expect beads_of("packed: first column high\nR G R G\nGBR GBR\nR G R G")
+    .contains(" G3,1 B4,2 R3,3 G3,5 B4,6 R3,7 ")
 }
 
 test "dots in a packed drawing's empty places show that its beads are meant to be loose" {

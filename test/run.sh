@@ -28,3 +28,12 @@ expect_text err 'no such file or folder'
 
 expect_exit 0 "$PROGRAM" --help
 expect_text out usage
+
+expect_exit 2 "$PROGRAM" chart --start top
+expect_text err --start
+
+# Not every system has a device that's always full.
+if [ -c /dev/full ]; then
+  expect_exit 3 sh -c '"$PROGRAM" chart > /dev/full'
+  expect_text err 'the sheet is incomplete'
+fi
