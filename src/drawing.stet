@@ -65,14 +65,7 @@ fn draw_row(row: Int, beads: [Bead], margin: Int) -> Text {
 
   proof digits_take_one_byte(row)
   var line = "{row}".pad_start(margin)
-  prove line.size == margin
-  for at, bead in beads {
-    invariant shows_row(line, row, beads[..at], margin)
-    invariant line.size
-      == if at == 0 { margin } else { position(beads[at - 1].place.column, margin) + 1 }
-
-    put(edit line, bead.color, bead.place.column, margin)
-  }
+  for bead in beads { put(edit line, bead.color, bead.place.column, margin) }
 
   line
 }
@@ -113,9 +106,6 @@ fn ruler_line(width: Int, digit: Int, digits: Int, margin: Size) -> Text {
 
   var line = " ".repeat(margin)
   for done in 0..width {
-    invariant line.size <= position(done + 1, margin)
-    invariant every column in 1..=done { shows_digit(line, column, digit, digits, margin) }
-
     column = done + 1
     put(edit line, Char("{column}".pad_start(digits)[digit]), column, margin)
   }

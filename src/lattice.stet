@@ -201,21 +201,12 @@ fn common_step(positions: [Int]) -> Distance {
 
   var step = 0
   for at, position in positions {
-    invariant step >= 0
-    invariant every i in 0..at { divides(step, positions[i] - positions[0]) }
     invariant every distance: Distance {
       if is_step_of(positions, distance) { divides(distance, step) }
     }
 
-    prove every distance: Distance {
-      if is_step_of(positions, distance) { divides(distance, position - positions[0]) }
-    } by {
-      same_remainder(position, positions[0], distance)
-    }
-
     spec wider = step
     step = step.gcd(position - positions[0])
-    prove divides(step, wider) and divides(step, position - positions[0])
     prove every i in 0..at { divides(step, positions[i] - positions[0]) } by {
       divides_in_turn(step, wider, positions[i] - positions[0])
     }
@@ -223,12 +214,6 @@ fn common_step(positions: [Int]) -> Distance {
 
   prove every position in positions { position % max(step, 1) == positions[0] % max(step, 1) } by {
     same_remainder(position, positions[0], max(step, 1))
-  }
-
-  prove every distance: Distance {
-    if is_step_of(positions, distance) { step == distance }
-  } by {
-    only_step(positions, distance, step)
   }
 
   max(step, 1)
@@ -330,7 +315,6 @@ fn unpack(letter: Letter, left: Int, spacing: Spacing, first_column: FirstColumn
       and result.y == level(letter, left, first_column, spacing)
   }
 
-  proof steps_between(left, letter.x, spacing.x)
   column = (letter.x - left) / spacing.x
   is_low = (column % 2 == 0) == (first_column is :low)
   Letter { ..letter, x: column, y: letter.y / spacing.y * 2 + Int(is_low) }

@@ -25,10 +25,7 @@ pub fn Outline.new(passes: [Pass]) -> Outline {
 
   var children = List.filled(passes.size, List<Int>())
   for index, pass in passes {
-    invariant are_children(children, passes, index)
-
     for at, parent in pass.parents {
-      invariant children.size == passes.size
       invariant every other, listed in children {
         every child: Int {
           listed.count_of(child)
@@ -96,13 +93,11 @@ fn Outline.working_order(self) -> List<Int> {
 
   var order = List<Int>(), waiting: List<Int> = @passes.map(pass => pass.parents.size)
   for root in 0..@passes.size {
-    invariant counts_unworked_parents(waiting, @passes, order)
-    invariant has_released(order, [], @passes, waiting, root)
+    // Parents have lower indexes, so by a root's turn every pass before it has been worked.
     invariant every index in 0..root { order.has(index) }
+    invariant has_released(order, [], @passes, waiting, root)
     invariant takes_turns(order, @passes) and are_swept_before(order, @passes, root)
 
-    prove waiting[root] == 0
-    prove order.count_of(root) == Int(not @passes[root].parents.is_empty())
     if not @passes[root].parents.is_empty() { continue }
 
     var ready: List<Int> = [root]
@@ -110,7 +105,6 @@ fn Outline.working_order(self) -> List<Int> {
       invariant counts_unworked_parents(waiting, @passes, order)
       invariant has_released(order, ready, @passes, waiting, root + 1)
       invariant every earlier in 0..root { order.has(earlier) }
-      invariant takes_turns(order, @passes) and are_swept_before(order, @passes, root + 1)
       invariant order.has(root) or (ready == [root] and are_swept_before(order, @passes, root))
 
       prove 0 <= index < @passes.size and order.count_of(index) == 0
@@ -126,11 +120,8 @@ fn Outline.working_order(self) -> List<Int> {
       order.push(index)
       @release_children(index, edit waiting, edit ready)
     }
-
-    prove order.count_of(root) == 1
   }
 
-  prove every pass in @passes { unworked(pass, order) == 0 }
   proof has_each_index_once(order, @passes.size)
   order
 }
@@ -152,21 +143,11 @@ fn Outline.release_children(self, index: Int, edit waiting: List<Int>, edit read
   // The child that's nearest to the needle goes on top, so that it gets the same thread.
   heading = @passes[index].heading
   children = @children[index].sorted_by(child => @reach(child, heading))
-  prove every child, pass in @passes {
-    children.count_of(child) == pass.parents.count_of(index)
-  } by {
-    permutation_count_of(children, @children[index], child)
-  }
+  prove every child, pass in @passes { children.count_of(child) == pass.parents.count_of(index) }
 
   for at, child in children {
-    invariant waiting.size == @passes.size
     invariant every other in 0..@passes.size {
       waiting[other] == (old waiting)[other] - children[..at].count_of(other)
-    }
-
-    invariant every other: Int {
-      ready.count_of(other)
-        == (old ready).count_of(other) + Int(stops_waiting(other, old waiting, waiting))
     }
 
     prove children[..at].count_of(child) < children.count_of(child)

@@ -166,8 +166,8 @@ pub fn find_passes(chart: Chart, start_row: Int? = none) -> List<Pass> {
 
   all = find_pieces(chart)
   for index, piece in all {
+    // Between pieces, no bead in place has a free neighbor.
     invariant tracer.is_sound() and tracer.is_settled() and identical(tracer.colors, colors)
-    invariant tracer.charted == chart.beads
     invariant every done in 0..index {
       every bead in all[done] { tracer.picked_by.has(bead.place) }
     }
@@ -178,8 +178,6 @@ pub fn find_passes(chart: Chart, start_row: Int? = none) -> List<Pass> {
   prove every bead in chart.beads { tracer.picked_by.has(bead.place) }
   prove every bead: Bead {
     times_picked(tracer.passes, bead) == chart.beads.count_of(bead)
-  } by {
-    is_charted_once(chart.beads, bead)
   }
 
   tracer.passes
@@ -329,7 +327,6 @@ fn Tracer.anchors_since(self, base: Int) -> Anchors {
 
   var anchors = Anchors()
   for index in base..@passes.size {
-    invariant @are_in_place(anchors)
     invariant every place: Place {
       if @picked_by.get(place) is some(picker) and base <= picker < index {
         is_anchor(anchors, place)
@@ -349,12 +346,7 @@ fn add_anchors(edit anchors: Anchors, cells: [Cell]) {
     is_anchor(anchors, place) == (is_anchor(old anchors, place) or picks_up(cells, place))
   }
 
-  for at, cell in cells {
-    invariant are_by_row(anchors)
-    invariant every place: Place {
-      is_anchor(anchors, place) == (is_anchor(old anchors, place) or picks_up(cells[..at], place))
-    }
-
+  for cell in cells {
     if cell.is_new {
       anchors.get_or_insert(cell.bead.place.row, []).push(cell.bead.place)
     }

@@ -71,9 +71,9 @@ fn take_piece(edit unvisited: Map<Place, Color>, first: Bead) -> List<Bead> {
   unvisited.swap_remove(first.place)
   var piece: List<Bead> = [first], visited = 0
   while visited < piece.size {
-    invariant 0 <= visited <= piece.size and piece.has(first) and grows_by_neighbors(piece)
-    invariant is_moved(piece, old unvisited, unvisited)
-    invariant every index in 0..visited { is_clear_of(piece[index], unvisited) }
+    // A bead that has been visited has no neighbor left outside the piece.
+    invariant 0 <= visited <= piece.size
+      and every index in 0..visited { is_clear_of(piece[index], unvisited) }
 
     spec center = piece[visited]
     neighbors = piece[visited].place.neighbors()
@@ -84,7 +84,6 @@ fn take_piece(edit unvisited: Map<Place, Color>, first: Bead) -> List<Bead> {
       invariant every index in 0..visited { is_clear_of(piece[index], unvisited) }
       invariant every index in 0..at { not unvisited.has(neighbors[index]) }
 
-      prove are_neighbors(center.place, place)
       if unvisited.swap_remove(place) is some(color) { piece.push(Bead { place, color }) }
     }
 

@@ -126,7 +126,6 @@ fn read_page(bytes: [u8]) -> Page {
     invariant y == lines[..index].count(line => is_drawing_line(line))
     invariant are_on_page(marks)
     invariant every mark in marks { mark.y < y and (is_color(mark.color) or mark.color == dot) }
-    invariant every mark in marks { is_typed(mark, lines) }
     invariant every i in 0..index { has_marks_of(marks, drawn_characters(lines[i]), i + 1) }
 
     line = index + 1
@@ -141,7 +140,6 @@ fn read_page(bytes: [u8]) -> Page {
       if packing is not none { fail ChartError.bad_layout(line) }
       packing = read_packing(content) else fail ChartError.bad_layout(line)
     } else {
-      prove is_drawing_line(whole_line)
       prove drawn_characters(whole_line) == utf8_chars(content.trim_end())
       marks.append(read_letters(content.trim_end(), y, line))
       y += 1
@@ -182,13 +180,10 @@ fn read_letters(content: Str, y: Int, line: Int) -> List<Letter> {
   var letters = List<Letter>()
   characters = content.char_list()
   for x, character in characters {
-    invariant has_marks_of(letters, utf8_chars(content)[..x], line)
-    invariant letters.all_distinct(mark => mark.x)
     invariant every mark in letters {
       mark.x < x and is_on_line(mark, utf8_chars(content), y, line)
     }
 
-    prove utf8_chars(content)[x] == Int(character)
     match character {
       ' ' => {}
       '\t' => fail ChartError.tab(line)

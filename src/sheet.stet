@@ -34,10 +34,6 @@ fn tallies(pair: Pair) -> List<Tally> {
     tally.panel == count_color(pair.panel.chart.beads, tally.color) and tally.partner == tally.panel
   }
 
-  prove every color: Color {
-    count_color(pair.panel.order, color) == count_color(pair.panel.chart.beads, color)
-  }
-
   panel = color_counts(pair.panel.order)
   partner = color_counts(pair.partner.order)
   colors = panel.keys().sorted()

@@ -5,45 +5,14 @@ spec fn divides(step: Int, distance: Int) -> Bool {
   if step == 0 { distance == 0 } else { distance % step == 0 }
 }
 
-proof fn multiple_divides(step: Int, times: Int) {
-  require step > 0
-  claim (times * step) % step == 0
-
-  division_is_unique(times.abs() * step, step, times.abs(), 0)
-}
-
 proof fn divides_in_turn(a: Int, b: Int, c: Int) {
   require a >= 0, b >= 0, divides(a, b), divides(b, c)
   claim divides(a, c)
-
-  if a > 0 and b > 0 {
-    multiply_both_sides(b, b / a * a, c / b)
-    prove c == (c / b) * (b / a) * a
-    multiple_divides(a, (c / b) * (b / a))
-  }
 }
 
 proof fn same_remainder(a: Int, b: Int, step: Int) {
   require a >= 0, b >= 0, step > 0
   claim (a % step == b % step) == divides(step, a - b)
-
-  if a % step == b % step {
-    prove a - b == (a / step - b / step) * step
-    multiple_divides(step, a / step - b / step)
-  } else if divides(step, a - b) {
-    division_is_unique(a, step, (a - b) / step + b / step, b % step)
-  }
-}
-
-proof fn steps_between(from: Int, to: Int, step: Int) {
-  require step > 0
-  claim if 0 <= from <= to and from % step == to % step {
-    (to - from) / step == to / step - from / step and to / step >= from / step
-  }
-
-  if 0 <= from <= to and from % step == to % step {
-    division_is_unique(to - from, step, to / step - from / step, 0)
-  }
 }
 
 spec fn exact_phase(letter: Letter, spacing: Spacing) -> Int {
@@ -73,15 +42,6 @@ proof fn phase_parts(letter: Letter, spacing: Spacing) {
   claim 0 <= letter.x % spacing.x < spacing.x and 0 <= shade(letter, spacing) <= 1
   claim exact_phase(letter, spacing)
     == letter.x % spacing.x + if shade(letter, spacing) == 0 { 0 } else { spacing.x }
-
-  steps = across(letter, spacing) + down(letter, spacing)
-  multiply_both_sides(steps, steps / 2 * 2 + steps % 2, spacing.x)
-  division_is_unique(
-    letter.x + down(letter, spacing) * spacing.x,
-    2 * spacing.x,
-    steps / 2,
-    letter.x % spacing.x + if steps % 2 == 0 { 0 } else { spacing.x },
-  )
 }
 
 proof fn in_phase_is_staggered(letters: [Letter], spacing: Spacing) {
@@ -105,12 +65,6 @@ proof fn in_phase_is_staggered(letters: [Letter], spacing: Spacing) {
 proof fn letters_are_on_page(marks: [Letter]) {
   require are_on_page(marks)
   claim are_on_page(marks.filter(mark => mark.color != dot))
-}
-
-proof fn own_cells(a: Letter, b: Letter, spacing: Spacing) {
-  require a.x != b.x or a.y != b.y
-  require a.x % spacing.x == b.x % spacing.x, a.y % spacing.y == b.y % spacing.y
-  claim across(a, spacing) != across(b, spacing) or down(a, spacing) != down(b, spacing)
 }
 
 spec fn is_placing(letters: [Letter], spacing: Spacing, beads: [Bead]) -> Bool {
@@ -151,15 +105,10 @@ proof fn counted_from_corner(
       and bead.place.row == down(letters[i], spacing) - top / spacing.y + 1
       and bead.place.column >= 1
       and bead.place.row >= 1
-  } by {
-    steps_between(left, letters[i].x, spacing.x)
-    steps_between(top, letters[i].y, spacing.y)
   }
 
   prove every i in 0..beads.size {
     every j in 0..i { beads[i].place != beads[j].place }
-  } by {
-    own_cells(letters[i], letters[j], spacing)
   }
 }
 
@@ -188,16 +137,6 @@ proof fn unpacked_is_staggered(
   require are_on_page(letters), keeps_spacing(letters, spacing)
   require is_unpacking(letters, left, first_column, spacing, shifted)
   claim are_on_page(shifted) and is_staggered(shifted, Spacing { x: 1, y: 1 })
-
-  prove every moved in shifted {
-    moved.y >= 0 and shade(moved, Spacing { x: 1, y: 1 }) == Int(first_column is :low)
-  }
-
-  prove every i in 0..shifted.size {
-    every j in 0..i { shifted[i].x != shifted[j].x or shifted[i].y != shifted[j].y }
-  } by {
-    own_cells(letters[i], letters[j], spacing)
-  }
 }
 
 // Whether the positions are all whole steps apart, and two of them just one.
@@ -205,24 +144,6 @@ spec fn is_step_of(positions: [Int], step: Distance) -> Bool {
   opaque
   (every a in positions { a % step == positions[0] % step }) and any a in positions {
     any b in positions { a - b == step }
-  }
-}
-
-proof fn only_step(positions: [Int], distance: Distance, step: Int) {
-  require is_step_of(positions, distance), step >= 0, divides(distance, step)
-  require every position in positions { position >= 0 and divides(step, position - positions[0]) }
-  claim step == distance
-
-  unfold is_step_of(positions, distance)
-  prove step > 0
-  prove every a in positions {
-    every b in positions {
-      if a - b == distance { divides(step, distance) }
-    }
-  } by {
-    same_remainder(a, positions[0], step)
-    same_remainder(b, positions[0], step)
-    same_remainder(a, b, step)
   }
 }
 
@@ -260,18 +181,6 @@ proof fn one_step_apart(marks: [Letter], spacing: Spacing, widest: Spacing, a: L
   require keeps_spacing(marks, spacing), is_widest(marks, widest), marks.has(a), marks.has(b)
   claim if across(a, spacing) == across(b, spacing) + 1 { widest.x == spacing.x }
   claim if down(a, spacing) == down(b, spacing) + 1 { widest.y == spacing.y }
-
-  if across(a, spacing) == across(b, spacing) + 1 {
-    multiply_both_sides(across(a, spacing), across(b, spacing) + 1, spacing.x)
-    prove a.x - b.x == spacing.x
-    prove is_step_of(marks.map(mark => mark.x), spacing.x)
-  }
-
-  if down(a, spacing) == down(b, spacing) + 1 {
-    multiply_both_sides(down(a, spacing), down(b, spacing) + 1, spacing.y)
-    prove a.y - b.y == spacing.y
-    prove is_step_of(marks.map(mark => mark.y), spacing.y)
-  }
 }
 
 // Two beads that touch are one column apart, so no wider spacing fits. The same goes for lines.
@@ -296,8 +205,6 @@ proof fn one_piece_has_widest(
   prove keeps_spacing(letters, spacing)
   prove every i in 0..meant.size {
     every j in 0..i { meant[i].place != meant[j].place }
-  } by {
-    own_cells(letters[i], letters[j], spacing)
   }
 
   prove every i in 0..meant.size {
@@ -308,30 +215,17 @@ proof fn one_piece_has_widest(
       }
     }
   } by {
-    prove (down(letters[i], spacing) - down(letters[j], spacing)).abs() <= 1 by {
-      next_level(letters[i], letters[j], left_edge(marks), packing, spacing)
-    }
-
     one_step_apart(spaced, spacing, widest, letters[i], letters[j])
     one_step_apart(spaced, spacing, widest, letters[j], letters[i])
   }
 
   if meant.size > 1 {
-    prove range_list(0, meant.size)[1] == 1
     pieces.differs_for_neighbors(meant, range_list(0, meant.size))
   }
 
   if not is_one_line(letters) {
     pieces.differs_for_neighbors(meant, letters.map(letter => letter.y))
   }
-}
-
-proof fn next_level(a: Letter, b: Letter, left: Int, packing: FirstColumn?, spacing: Spacing) {
-  require 0 <= left <= min(a.x, b.x),
-    (level(a, left, packing, spacing) - level(b, left, packing, spacing)).abs() == 1
-  claim (down(a, spacing) - down(b, spacing)).abs() <= 1
-
-  prove left / spacing.x <= across(a, spacing) and left / spacing.x <= across(b, spacing)
 }
 
 spec fn is_one_line(letters: [Letter]) -> Bool {
@@ -359,7 +253,6 @@ proof fn one_piece_fits_widest(marks: [Letter], widest: Spacing) {
     one_piece_has_one_shade(letters, spacing, meant)
   }
 
-  letters_are_on_page(marks)
   in_phase_is_staggered(letters, widest)
 }
 
@@ -369,20 +262,6 @@ proof fn one_piece_has_one_shade(letters: [Letter], spacing: Spacing, meant: [Be
     is_placing(letters, spacing, meant),
     is_one_piece(meant)
   claim is_staggered(letters, spacing)
-
-  prove every i in 0..meant.size {
-    every j in 0..i { meant[i].place != meant[j].place }
-  } by {
-    own_cells(letters[i], letters[j], spacing)
-  }
-
-  prove every i in 0..meant.size {
-    every j in 0..meant.size {
-      if are_neighbors(meant[i].place, meant[j].place) {
-        shade(letters[i], spacing) == shade(letters[j], spacing)
-      }
-    }
-  }
 
   if any letter in letters { shade(letter, spacing) != shade(letters[0], spacing) } {
     pieces.differs_for_neighbors(meant, letters.map(letter => shade(letter, spacing)))
@@ -407,7 +286,6 @@ proof fn one_piece_is_as_meant(
     }
   } by {
     one_piece_has_widest(marks, packing, spacing, widest, meant)
-    prove is_same_shape(beads, meant)
     pieces.same_shape_is_one_piece(beads, meant)
   }
 }

@@ -50,7 +50,6 @@ proof fn mirroring_keeps_count(
   require every index, pass in passes { is_mirrored_pass(images[index], pass, width) }
   claim times_picked(images, image) == mirrored.count_of(image)
 
-  prove mirrored.count_of(image) == beads.count(bead => is_image(image, bead, width))
   prove every index, pass in passes {
     new_beads(images[index].cells).count_of(image)
       == new_beads(pass.cells).count(bead => is_image(image, bead, width))
@@ -66,17 +65,6 @@ proof fn mirroring_keeps_count(
     }
 
     prove times_picked(images, image) == times_picked(passes, bead)
-    prove mirrored.count_of(image) == beads.count_of(bead)
-  }
-}
-
-proof fn mirroring_keeps_picks(images: [Cell], cells: [Cell], width: Int, image: Bead, bead: Bead) {
-  require are_mirrored_cells(images, cells, width), is_image(image, bead, width)
-  claim picks_up(images, image.place) == picks_up(cells, bead.place)
-
-  unfold are_mirrored_cells(images, cells, width)
-  prove every index, cell in cells {
-    is_image(images[cells.size - 1 - index].bead, cell.bead, width)
   }
 }
 
@@ -88,9 +76,6 @@ proof fn mirroring_keeps_zigzag(images: [Cell], cells: [Cell], width: Int) {
       image.is_new == cell.is_new and is_image(image.bead, cell.bead, width)
     }
   }
-
-  unfold are_mirrored_cells(images, cells, width)
-  prove every index, cell in cells { images[cells.size - 1 - index].is_new == cell.is_new }
 }
 
 proof fn mirroring_keeps_footing(
@@ -108,7 +93,6 @@ proof fn mirroring_keeps_footing(
 
   mirroring_keeps_zigzag(images[at].cells, passes[at].cells, width)
   prove builds_on_parents(images[at], images) by {
-    unfold builds_on_parents(passes[at], passes)
     prove every image in images[at].cells {
       every cell in passes[at].cells {
         every index, pass in passes {
@@ -117,22 +101,8 @@ proof fn mirroring_keeps_footing(
           }
         }
       }
-    } by {
-      mirroring_keeps_picks(images[index].cells, pass.cells, width, image.bead, cell.bead)
     }
   }
-
-  prove every position, image in mirrored {
-    is_picked_before(images, at, image.place) == is_picked_before(passes, at, beads[position].place)
-  } by {
-    prove every index, pass in passes {
-      picks_up(images[index].cells, image.place) == picks_up(pass.cells, beads[position].place)
-    } by {
-      mirroring_keeps_picks(images[index].cells, pass.cells, width, image, beads[position])
-    }
-  }
-
-  unfold finish_their_pieces(passes, at, beads)
 }
 
 proof fn mirroring_keeps_passes(
@@ -148,7 +118,6 @@ proof fn mirroring_keeps_passes(
   require every index, pass in passes { is_mirrored_pass(images[index], pass, width) }
   claim are_passes_of(images, mirrored)
 
-  unfold all_have_footing(passes, beads)
   prove every index, image in images { has_footing(image, index, images, mirrored) } by {
     mirroring_keeps_footing(passes, beads, images, mirrored, width, index)
   }

@@ -55,19 +55,7 @@ proof fn has_each_index_once(order: [Int], size: Int) {
   require every index in 0..size { order.count_of(index) == 1 }
   claim is_permutation(order, range_list(0, size))
 
-  prove every index in 0..size { range_list(0, size).count_of(index) == 1 } by {
-    range_has_each_once(size, index)
-  }
-}
-
-proof fn range_has_each_once(size: Int, index: Int) {
-  decreases max(size, 0)
-  claim range_list(0, size).count_of(index) == Int(0 <= index < size)
-
-  if size > 0 {
-    range_has_each_once(size - 1, index)
-    prove range_list(0, size) == range_list(0, size - 1) + [size - 1]
-  }
+  prove every index in 0..size { range_list(0, size).count_of(index) == 1 }
 }
 
 proof fn takes_next_turn(order: [Int], passes: [Pass], index: Int, root: Int) {
@@ -79,13 +67,4 @@ proof fn takes_next_turn(order: [Int], passes: [Pass], index: Int, root: Int) {
   require passes[index].parents.size > 0
     or (index == root and are_swept_before(order, passes, root))
   claim takes_turns(order + [index], passes) and passes[index].sweep <= root
-
-  unfold takes_turns(order, passes)
-  prove every parent in passes[index].parents { order.has(parent) }
-  if passes[index].parents.first() is some(parent) {
-    prove passes[parent].sweep == passes[index].sweep and order.has(parent)
-  }
-
-  prove may_follow(index, order, passes)
-  prove every at in 0..=order.size { (order + [index])[..at] == order[..at] }
 }

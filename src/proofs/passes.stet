@@ -143,33 +143,17 @@ proof fn arms_make_zigzag(
     }
   }
 
-  prove places[left.size] == from
   prove every index, place in places {
     tracer.colors.has(place)
       and place.column == from.column + index - left.size
       and place.row == if (index + left.size) % 2 == 0 { from.row } else { row }
   }
-
-  prove every index, place in places {
-    every next: Place {
-      if next.row == row and are_neighbors(place, next) and tracer.is_free(next) {
-        places.get(index + next.column - place.column) == next
-      }
-    }
-  }
-}
-
-proof fn is_charted_once(beads: [Bead], bead: Bead) {
-  require beads.all_distinct(other => other.place)
-  claim beads.count_of(bead) == Int(beads.has(bead))
 }
 
 proof fn is_picked_once(cells: [Cell], bead: Bead) {
   require cells.all_distinct(cell => cell.bead.place)
   claim new_beads(cells).count_of(bead)
     == Int(any cell in cells { cell.is_new and cell.bead == bead })
-
-  is_charted_once(new_beads(cells), bead)
 }
 
 spec fn Tracer.can_add(self, pass: Pass) -> Bool {
@@ -189,12 +173,6 @@ proof fn footing_lasts(pass: Pass, index: Int, passes: [Pass], later: [Pass], be
   require has_footing(pass, index, passes, beads), index <= passes.size <= later.size
   require every at, other in passes { later[at].cells == other.cells }
   claim has_footing(pass, index, later, beads)
-
-  unfold builds_on_parents(pass, passes)
-  unfold finish_their_pieces(passes, index, beads)
-  prove every place: Place {
-    is_picked_before(later, index, place) == is_picked_before(passes, index, place)
-  }
 }
 
 proof fn adding_keeps_footing(tracer: Tracer, pass: Pass) {
@@ -202,8 +180,6 @@ proof fn adding_keeps_footing(tracer: Tracer, pass: Pass) {
   claim all_have_footing(tracer.passes + [pass], tracer.charted)
 
   (passes, later) = (tracer.passes, tracer.passes + [pass])
-  unfold is_indexed(passes, tracer.picked_by)
-  unfold all_have_footing(passes, tracer.charted)
   prove every place: Place {
     if tracer.picked_by.get(place) is some(index) { picks_up(passes[index].cells, place) }
   }
@@ -213,7 +189,6 @@ proof fn adding_keeps_footing(tracer: Tracer, pass: Pass) {
   }
 
   prove builds_on_parents(pass, passes)
-  prove has_footing(pass, passes.size, passes, tracer.charted)
   prove every index, other in later { has_footing(other, index, later, tracer.charted) } by {
     footing_lasts(other, index, passes, later, tracer.charted)
   }
@@ -255,12 +230,6 @@ proof fn headings_are_ignored(a: [Pass], b: [Pass], beads: [Bead]) {
   require differ_in_headings(a, b), all_have_footing(a, beads), have_earlier_parents(a)
   claim every bead: Bead { times_picked(b, bead) == times_picked(a, bead) }
   claim all_have_footing(b, beads) and have_earlier_parents(b)
-
-  unfold all_have_footing(a, beads)
-  prove every index, pass in b { has_footing(pass, index, b, beads) } by {
-    footing_lasts(a[index], index, a, b, beads)
-    unfold builds_on_parents(a[index], b)
-  }
 }
 
 // A piece that skipped a row would come apart there.

@@ -29,10 +29,7 @@ proof fn grown_is_one_piece(grown: [Bead], beads: [Bead]) {
 
   permutation_has_same_items(grown, beads)
   prove every lot: SpecSet<Place> { not splits_off(beads, lot) } by {
-    if splits_off(beads, lot) {
-      prove splits_off(grown, lot)
-      prove every index in 0..grown.size { lot.has(grown[index].place) == lot.has(grown[0].place) }
-    }
+    if splits_off(beads, lot) { prove splits_off(grown, lot) }
   }
 }
 
@@ -59,10 +56,6 @@ pub proof fn same_shape_is_one_piece(beads: [Bead], piece: [Bead]) {
 
   prove every lot: SpecSet<Place> { not splits_off(beads, lot) } by {
     if splits_off(beads, lot) {
-      prove every i, bead in piece {
-        is_matched(bead.place, piece, beads, lot) == lot.has(beads[i].place)
-      }
-
       spreads(piece, place => is_matched(place, piece, beads, lot))
     }
   }
@@ -81,10 +74,6 @@ pub proof fn differs_for_neighbors(piece: [Bead], measures: [Int]) {
     any j in 0..piece.size {
       are_neighbors(piece[i].place, piece[j].place) and measures[i] != measures[j]
     }
-  }
-
-  prove every i, bead in piece {
-    is_as_first(bead.place, piece, measures) == (measures[i] == measures[0])
   }
 
   if every i in 0..piece.size {

@@ -22,8 +22,6 @@ proof fn works_next_pass(picked: [Bead], worked: [Int], all: [Pass], index: Int,
   }
 
   claim is_work_of(picked + added, worked + [index], all)
-
-  unfold is_work_of(picked, worked, all)
 }
 
 proof fn whole_work_is_chart(picked: [Bead], worked: [Int], all: [Pass], charted: [Bead]) {
@@ -31,12 +29,6 @@ proof fn whole_work_is_chart(picked: [Bead], worked: [Int], all: [Pass], charted
     is_working_order(worked, all),
     are_passes_of(all, charted)
   claim is_permutation(picked, charted)
-
-  unfold is_work_of(picked, worked, all)
-  prove every bead: Bead { picked.count_of(bead) == charted.count_of(bead) } by {
-    prove times_picked_by(worked, all, bead) == times_picked_by(range_list(0, all.size), all, bead)
-    prove times_picked_by(range_list(0, all.size), all, bead) == passes.times_picked(all, bead)
-  }
 }
 
 spec fn joins_all_it_can(picked: [Bead], charted: [Bead]) -> Bool {
@@ -61,14 +53,6 @@ proof fn is_next_in_turn(
     all,
   )
   claim every pass in all { passes.is_unbroken(pass.cells) }
-
-  (before, current) = (passes_in(in_order[..finished]), in_order[finished].passes)
-  prove in_order == in_order[..finished + 1] + in_order[finished + 1..]
-  prove passes_in(in_order) == before + current + passes_in(in_order[finished + 1..])
-  prove passes_in(in_order)[..before.size + at] == before + current[..at]
-  prove passes_in(in_order)[before.size + at] == current[at]
-  unfold parts.takes_turns(passes_in(in_order), all)
-  unfold passes.all_have_footing(all, charted)
 }
 
 spec fn is_new_in(pass: Pass, bead: Bead) -> Bool {
@@ -81,12 +65,7 @@ proof fn is_picked_if_worked(worked: [Int], all: [Pass], bead: Bead) {
   claim (times_picked_by(worked, all, bead) > 0)
     == any index in worked { all.get(index) is some(pass) and is_new_in(pass, bead) }
 
-  if worked.last() is some(last) {
-    is_picked_if_worked(worked[..worked.size - 1], all, bead)
-    if all.get(last) is some(pass) {
-      prove (new_beads(pass.cells).count_of(bead) > 0) == is_new_in(pass, bead)
-    }
-  }
+  if worked.last() is some(last) { is_picked_if_worked(worked[..worked.size - 1], all, bead) }
 }
 
 proof fn work_is_in_place(picked: [Bead], worked: [Int], all: [Pass], charted: [Bead]) {
@@ -97,25 +76,11 @@ proof fn work_is_in_place(picked: [Bead], worked: [Int], all: [Pass], charted: [
       == any index in worked { all.get(index) is some(pass) and picks_up(pass.cells, place) }
   }
 
-  unfold is_work_of(picked, worked, all)
   prove every bead: Bead {
     picked.has(bead)
       == any index in worked { all.get(index) is some(pass) and is_new_in(pass, bead) }
   } by {
     is_picked_if_worked(worked, all, bead)
-  }
-
-  prove every index in worked {
-    if all.get(index) is some(pass) {
-      every cell in pass.cells {
-        if cell.is_new { picked.has(cell.bead) }
-      }
-    }
-  }
-
-  prove every bead in picked { charted.has(bead) } by {
-    prove any pass in all { new_beads(pass.cells).count_of(bead) > 0 }
-    prove passes.times_picked(all, bead) > 0
   }
 }
 
@@ -133,18 +98,9 @@ proof fn starts_after_finished_work(
   require 0 <= index < all.size, is_start(all[index].cells)
   claim is_finished(picked, charted)
 
-  unfold may_follow(index, worked, all)
-  prove passes.has_footing(all[index], index, all, charted) by {
-    unfold passes.all_have_footing(all, charted)
-  }
+  prove passes.has_footing(all[index], index, all, charted)
 
-  prove every other: Int { worked.has(other) == (0 <= other < index) }
   work_is_in_place(picked, worked, all, charted)
-  prove every bead in charted {
-    has_bead_at(picked, bead.place) == passes.is_picked_before(all, index, bead.place)
-  }
-
-  unfold passes.finish_their_pieces(all, index, charted)
 }
 
 proof fn joins_next_pass(
@@ -164,9 +120,6 @@ proof fn joins_next_pass(
   claim joins_all_it_can(picked + added, charted)
 
   prove every cell in all[index].cells { cell.is_new or has_bead_at(picked, cell.bead.place) } by {
-    unfold may_follow(index, worked, all)
-    unfold passes.all_have_footing(all, charted)
-    unfold passes.builds_on_parents(all[index], all)
     work_is_in_place(picked, worked, all, charted)
   }
 
@@ -182,27 +135,13 @@ proof fn joins_held_beads(picked: [Bead], added: [Bead], cells: [passes.Cell], c
   require every cell in cells { cell.is_new or has_bead_at(picked, cell.bead.place) }
   require if is_start(cells) { is_finished(picked, charted) }
   claim joins_all_it_can(picked + added, charted)
-
-  both = picked + added
-  unfold joins_all_it_can(picked, charted)
-  prove every at in 0..=picked.size { both[..at] == picked[..at] }
-  prove every at, bead in picked {
-    both[at] == bead and is_supported(both, at) == is_supported(picked, at)
-  }
-
-  prove every at, bead in added { both[picked.size + at] == bead }
-  prove every at in picked.size..both.size {
-    is_supported(both, at) or (at == picked.size and is_start(cells))
-  }
 }
 
 proof fn reports_only_new_pieces(picked: [Bead], reported: [Int], charted: [Bead]) {
   require joins_all_it_can(picked, charted), order.reports_unsupported(picked, reported)
   claim every index in reported { is_finished(picked[..index], charted) }
 
-  unfold joins_all_it_can(picked, charted)
   prove every index in reported { 0 < index < picked.size and reported.has(index) }
-  prove every index in reported { not is_supported(picked, index) }
 }
 
 proof fn one_piece_has_no_report(picked: [Bead], reported: [Int], charted: [Bead]) {
@@ -216,8 +155,6 @@ proof fn one_piece_has_no_report(picked: [Bead], reported: [Int], charted: [Bead
   if is_one_piece(charted) and reported.first() is some(index) {
     permutation_has_same_items(picked, charted)
     permutation_distinct(picked, charted, bead => bead.place)
-    unfold is_finished(picked[..index], charted)
-    prove charted.has(picked[0]) and has_bead_at(picked[..index], picked[0].place)
     prove charted.has(picked[index]) and not has_bead_at(picked[..index], picked[index].place)
     before = picked[..index]
     pieces.spreads(charted, place => has_bead_at(before, place))

@@ -57,14 +57,4 @@ proof fn run_is_held(
   claim are_held(picked + strung, cells)
 
   prove every at in 1..strung.size { are_neighbors(strung[at - 1].place, strung[at].place) }
-
-  if index > 0 {
-    prove meet(runs[index - 1], runs[index])
-  } else if runs.size > 1 {
-    prove meet(runs[0], runs[1])
-  }
-
-  prove touches_finished_bead(strung[0], cells) or (picked.size == 0 and is_start(cells))
-  all = picked + strung
-  prove every at in picked.size + 1..all.size { are_neighbors(all[at - 1].place, all[at].place) }
 }
