@@ -73,18 +73,40 @@ The rule has limits:
 
 ## How sure it is
 
-**Proved,** for the order that's planned from a chart once it has been read:
-- Every bead after the first goes next to one that's already in place, or is listed as unsupported.
-  No bead is listed that has such a neighbor.
-- The partner's chart is the panel's mirror image, and colors are counted correctly.
-- Both sides pick up exactly the chart's number of each color. This rests on the check below.
+**Proved,** for every run that finishes. Each item ends with where its proof stops.
 
-**Checked on every run,** by a check that's proved right: each side picks up every charted bead
-exactly once, and no other. If a plan failed it, the program would stop and print no sheet.
+- **Reading keeps every letter.** In a chart that's accepted, each letter of the drawing is one bead
+  of its color, in a place of its own, and there are no other beads. At one spacing for the whole
+  chart, any two beads are as many rows and columns apart as their letters are. Which spacing is
+  chosen for a chart in several pieces is only tested, and so is finding and naming a slipped
+  letter.
+- **A chart in one piece is never refused for a slip,** and is read as that piece, in any layout and
+  at any regular spacing. In a packed chart, the dots have to keep that spacing too. Reading the
+  layout line and the color names, and the other reasons for refusing a chart, are only tested.
+- **Each side's plan picks up every charted bead exactly once,** and no other. The partner's chart
+  is the panel's mirror image, and both sides take the chart's number of each color. No shape is
+  refused a plan. That `--start` takes just the panel's rows, and starts there, is only tested.
+- **Every bead after the first goes next to one that's in place, or is listed as unsupported.** A
+  bead is listed only when nothing that's left touches the work so far, so it couldn't have been
+  joined, and a chart in one piece has none. That the first piece is the largest is only tested.
+- **The color table** has one line for each of the chart's colors, with the chart's number of it for
+  each side and twice that for both, and its totals are right. The names, and setting the lines out
+  in columns, are only tested.
+- **The drawing** has a numbered line for each row, with each bead's letter at its column and
+  nothing else, and a ruler with each column's number. Setting the ruler over those lines is only
+  tested.
+- **The list of unsupported beads** has each of them once, with its color, row and column, and no
+  others. Putting the table, and each side's drawing and list, on the sheet is only tested.
 
-**Only tested:** reading the chart, recovering its lattice and finding slipped letters; that a chart
-in one piece is never refused for a slip; that planning never fails that check; that a bead is
-unsupported only if nothing could join it to the panel; and the rows, turns, edge changes and
-wording of the sheet. A simulated needle follows the printed instructions for every small shape and
-many ragged ones, and has to make the chart, with the thread joining every two beads that touch.
+**Only tested,** besides those: the turns, edge changes, headings and wording of the instructions,
+the sheet's first line, the exit codes, and that the program doesn't crash or run forever. No rule
+is left to a check at run time.
+
+- A simulated needle follows the printed instructions for every small shape and many ragged ones. It
+  has to make the chart, in the planned order, with the thread joining every two beads that touch.
+- Generated charts are typed out, and their whole sheets are read back and compared with what was
+  typed: the first line, the color table, and each side's drawing, list and instructions.
+
 Nobody has yet tried a sheet with real beads.
+
+`stet prove --list-claims` lists the claims. Their lemmas are in src/proofs/.
