@@ -58,7 +58,10 @@ spec fn keeps_spacing(marks: [Letter], spacing: Spacing) -> Bool {
   }
 }
 
-spec fn left_edge(marks: [Letter]) -> Int { marks.map(mark => mark.x).min() else 0 }
+spec fn left_edge(marks: [Letter]) -> Int {
+  opaque
+  marks.map(mark => mark.x).min() else 0
+}
 
 // How many spacings a mark is from the page's left edge, and from its top.
 spec fn across(mark: Letter, spacing: Spacing) -> Int { mark.x / spacing.x }

@@ -98,6 +98,8 @@ fn Outline.working_order(self) -> List<Int> {
     invariant has_released(order, [], @passes, waiting, root)
     invariant takes_turns(order, @passes) and are_swept_before(order, @passes, root)
 
+    // So one that has parents was released by the last of them, and has been worked too.
+    prove waiting[root] == 0 and order.count_of(root) == Int(not @passes[root].parents.is_empty())
     if not @passes[root].parents.is_empty() { continue }
 
     var ready: List<Int> = [root]
@@ -115,11 +117,18 @@ fn Outline.working_order(self) -> List<Int> {
       }
 
       prove unworked(@passes[index], order) == 0
+
+      // Earlier roots have been worked, and later ones haven't been released.
+      prove not order.has(index) and index >= root
+      prove is_released(index, @passes, waiting, root + 1)
       prove @passes[index].parents.size > 0 or index == root
       proof takes_next_turn(order, @passes, index, root)
       order.push(index)
       @release_children(index, edit waiting, edit ready)
     }
+
+    // Nothing that was released is left waiting.
+    prove order.count_of(root) == 1
   }
 
   proof has_each_index_once(order, @passes.size)
