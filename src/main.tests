@@ -146,6 +146,33 @@ test "a slipped letter is pointed out, and there's no sheet" with scenarios {
   })
 }
 
+const keep_even = "Leave the same number of blank lines between every two lines of beads"
+
+test "a letter or a line that has slipped up or down is pointed out" with scenarios {
+  (chart, message) = each(
+    (
+      "packed: first column high\nR G R G\n\nG R G R\n\nR G   G\n    B\nG R G R\n",
+      "line 7, character 5: B is out of line. {keep_even}",
+    ),
+    (
+      "packed: first column high\nR G R G\n\nG R G R\n\nR G R G\n# the hem\nB R G R\n",
+      "line 8, character 1: B is out of line, with 3 others. {keep_even}",
+    ),
+    (
+      "R   R   R\n\n  G   G\n\nR       R\n    B\n  G   G\n\nR   R   R\n",
+      "line 6, character 5: B is out of line. {keep_even}",
+    ),
+    (
+      "R R R\n\n\n G G\n\n\nR R R\n\n\n G G\nB R R\n",
+      "line 11, character 1: B is out of line, with 2 others. {keep_even}",
+    ),
+  )
+  with_tool(() => {
+    expect run_command("", input: chart)
+      == CommandResult { exit_code: 2, stderr: "beadorder: {message}\n" }
+  })
+}
+
 test "a chart that keeps to its spacing gets its sheet, even with a loose bead" with scenarios {
   (chart, exit_code, size, line) = each(
     (
