@@ -81,6 +81,41 @@ test "whatever slips off its spacing is blamed, and nothing else is" {
   }
 }
 
+// What moves along with a letter. A blank line too many or too few moves the rest of the chart.
+type Along = nothing | its_line | the_rest
+
+table moves_too(along: Along, is_itself: Bool, lines_below: Int) -> Bool {
+  :nothing  | true | _   => true
+  :its_line | _    | 0   => true
+  :the_rest | _    | 0.. => true
+  _         | _    | _   => false
+}
+
+test "whatever slips up or down off its spacing is blamed, and nothing else is" {
+  style = Style { ..any_style([1, 2, 3]), down: each(2..=4) }
+  drawn = style.draw(style.cells(each(5, 6), lines: 5))
+  along = each(Along.all)
+  for start in drawn {
+    for slip in 1 - style.down..style.down {
+      if slip == 0 { continue }
+
+      var slipped = List<Letter>(), stayed = List<Letter>()
+      for letter in drawn {
+        if moves_too(along, letter == start, letter.y - start.y) {
+          slipped.push(Letter { ..letter, y: letter.y + slip, line: letter.line + slip })
+        } else {
+          stayed.push(letter)
+        }
+      }
+
+      // If most of the chart has moved, it's the others that are out of line.
+      blamed = if slipped.size < stayed.size { slipped } else { stayed }
+      if blamed.is_empty() or slipped[0].y < 0 { continue }
+      check_blamed(style, (slipped + stayed).sorted_by(letter => (letter.y, letter.x)), blamed)
+    }
+  }
+}
+
 test "a shape that's all one piece is read as it's drawn" {
   style = any_style([1, 3])
   (columns, lines) = if style.packing is none { each((7, 3), (4, 5)) } else { each((6, 2), (4, 3)) }
@@ -110,12 +145,34 @@ test "a band with a long fringe, or with spangles below it, is read as it's draw
   expect style.read(style.draw(cells)) == style.meant(cells)
 }
 
+test "the blank lines between a band's spangles are empty rows" {
+  style = any_style([1, 2, 3])
+  (band, lines_apart, columns_apart) = (each(2, 3), each(2, 3), each(3, 4))
+  cells = style.cells(columns: 17, lines: 30).filter(cell => {
+    cell.line < band
+      or ((cell.line - band + 1) % lines_apart == 0 and cell.column % columns_apart == 0)
+  })
+
+  expect style.read(style.draw(cells)) == style.meant(cells)
+}
+
 type Bits = u32 where it < 1 << 24
 
 test "a panel with loose beads scattered beside it is read as it's drawn" (scatter: Bits) {
   style = any_style([1, 2, 3])
   cells = style.cells(columns: 12, lines: 4).filter(cell => {
     cell.column < 6 or (scatter >> (cell.line * 6 + cell.column - 6)) % 2 == 1
+  })
+
+  expect style.read(style.draw(cells)) == style.meant(cells)
+}
+
+test "a panel with loose beads scattered above or below it is read as it's drawn" (scatter: Bits) {
+  style = any_style([1, 2, 3])
+  first_loose = each(0, 3)
+  cells = style.cells(columns: 4, lines: 9).filter(cell => {
+    bit = (cell.line - first_loose) * 4 + cell.column
+    not (0 < bit < 24) or (scatter >> bit) % 2 == 1
   })
 
   expect style.read(style.draw(cells)) == style.meant(cells)
