@@ -24,7 +24,7 @@
 - Row 1 and column 1 are the first that have a bead. The partner's columns count from its own left.
 - Unless a letter has slipped, the spacing is the widest that fits every letter, so a double-spaced
   chart reads the same. Other than that, a blank line is an empty row. Comments, names and the
-  layout line take up no row.
+  layout line take up no row, so a comment can't stand in for a double-spaced chart's blank line.
 - Dots that were pushed along with a slipped letter aren't named or counted in the message.
 - A bead is held only by one in the next column, half a bead up or down, and not by the one straight
   above it.

@@ -9,7 +9,10 @@ import ./pieces { find_pieces, is_one_piece }
 pub data Letter { color: Color, x: Int, y: Int, line: Int }
 
 // The first letter that doesn't fit the lattice, and how many there are in all.
-pub data OutOfLine { first: Letter, count: Int, is_packed: Bool }
+pub data OutOfLine { first: Letter, count: Int, breaks: Rule }
+
+// What a drawing has to keep to, and that first letter doesn't.
+pub type Rule = straight_columns | staggered_lines | even_lines
 
 // The distance on the page from one column to the next, and from one row to the next.
 pub data Spacing { x: Distance, y: Distance }
@@ -98,15 +101,8 @@ pub fn packed(marks: [Letter], first_column: FirstColumn) -> List<Bead> {
   widest = widest_spacing(marks)
   as_typed = place_packed(marks, widest, first_column)
   proof one_piece_is_as_meant(marks, first_column, widest, as_typed)
-  usual = Spacing { x: most_common(gaps(marks)) else widest.x, y: widest.y }
-  if usual == widest { return as_typed }
-
-  (in_line, strays) = split_by_phase(marks, mark => mark.x % usual.x)
-  letters = strays.filter(mark => mark.color != dot)
-  if letters.first() is some(first)
-      and not is_crowded(marks, usual.x)
-      and has_slipped(as_typed, place_packed(in_line, usual, first_column)) {
-    fail OutOfLine { first, count: letters.size, is_packed: true }
+  if find_misfit(marks, first_column, widest) is some(misfit) and has_slipped(misfit, as_typed) {
+    fail misfit.out_of_line
   }
 
   as_typed
@@ -130,26 +126,15 @@ pub fn staggered(marks: [Letter]) -> List<Bead> {
   letters = marks.filter(mark => mark.color != dot)
   proof letters_are_on_page(marks)
   widest = widest_spacing(letters)
-  usual = Spacing { x: usual_stagger(letters), y: widest.y }
+  misfit = find_misfit(letters, none, widest)
 
   // The widest spacing is too wide for a drawing that skips every other row, such as a single line.
   fitting = [widest, Spacing { x: 1, y: 1 }].first_where(spacing => fits(letters, spacing))
   proof one_piece_fits_widest(marks, widest)
   prove if is_whole(marks, none) { fitting == widest }
-  if not fits(letters, usual) {
-    (in_line, strays) = split_by_phase(letters, letter => phase(letter, usual))
-    out_of_line = OutOfLine { first: strays[0], count: strays.size, is_packed: false }
-    as_typed = place(letters, fitting else fail out_of_line)
-    prove if is_whole(marks, none) { is_one_piece(as_typed) } by {
-      one_piece_is_as_meant(marks, none, widest, as_typed)
-    }
+  spacing = fitting
+    else fail (misfit else panic("if the usual spacing fits, so does one of those two")).out_of_line
 
-    if not is_crowded(letters, 2 * usual.x) and has_slipped(as_typed, place(in_line, usual)) {
-      fail out_of_line
-    }
-  }
-
-  spacing = fitting else usual
   prove is_in_phase(letters, spacing)
   proof in_phase_is_staggered(letters, spacing)
   beads = place(letters, spacing)
@@ -158,16 +143,66 @@ pub fn staggered(marks: [Letter]) -> List<Bead> {
     one_piece_is_as_meant(marks, none, widest, beads)
   }
 
+  if misfit is some(found) and has_slipped(found, beads) { fail found.out_of_line }
   beads
 }
 
-// Letters that are off the usual spacing may still fit a narrower one. They're taken for slips if
-// that leaves the chart in pieces, and they don't outnumber the beads that join at the usual one.
-fn has_slipped(as_typed: [Bead], in_line: [Bead]) -> Bool {
+// The letters that are off the usual spacing, and whether the rest show that this spacing is meant.
+data Misfit { out_of_line: OutOfLine, is_spacing_meant: Bool }
+
+// Letters that are off the usual spacing may still fit a narrower one. They're only taken for slips
+// if that leaves the chart in pieces.
+fn has_slipped(misfit: Misfit, as_typed: [Bead]) -> Bool {
   claim if is_one_piece(as_typed) { not result }
 
-  joined = piece_sizes(in_line).filter(size => size > 1).sum()
-  joined >= as_typed.size - in_line.size and piece_sizes(as_typed).size > 1
+  misfit.is_spacing_meant and piece_sizes(as_typed).size > 1
+}
+
+// The usual spacing is meant if the letters that are off it aren't crowded, and don't outnumber the
+// beads that join at it.
+fn find_misfit(marks: [Letter], packing: FirstColumn?, widest: Spacing) -> Misfit? {
+  usual = usual_spacing(marks, packing, widest)
+  (in_line, strays) = split_by_phase(marks, packing, usual)
+  letters = strays.filter(mark => mark.color != dot)
+  first = try letters.first()
+  (usual_gap, sideways) = if packing is none {
+    (2 * usual.x, Rule.staggered_lines)
+  } else {
+    (Int(usual.x), Rule.straight_columns)
+  }
+
+  breaks = if first.y % usual.y == in_line[0].y % usual.y { sideways } else { Rule.even_lines }
+  joined = pieces_at(in_line, packing, usual).filter(size => size > 1).sum()
+  Misfit {
+    out_of_line: OutOfLine { first, count: letters.size, breaks },
+    is_spacing_meant: joined >= letters.size and not is_crowded(marks, usual_gap),
+  }
+}
+
+// Returns the commonest spacing. But blank lines may be empty rows, as between a band and its
+// spangles, so they only count as spacing if more of the beads hang together that way.
+fn usual_spacing(marks: [Letter], packing: FirstColumn?, widest: Spacing) -> Spacing {
+  x = if packing is none { usual_stagger(marks) } else { most_common(gaps(marks)) else widest.x }
+  as_typed = Spacing { x, y: widest.y }
+  taller = Spacing { x, y: most_common(drops(marks)) else widest.y }
+  if taller == as_typed { return as_typed }
+
+  is_better = joined_pairs(marks, packing, taller) > joined_pairs(marks, packing, as_typed)
+  if is_better { taller } else { as_typed }
+}
+
+// Counts the pairs of beads that are in one piece, among the letters that keep to a spacing.
+fn joined_pairs(marks: [Letter], packing: FirstColumn?, spacing: Spacing) -> Int {
+  (in_line, _) = split_by_phase(marks, packing, spacing)
+  pieces_at(in_line, packing, spacing).sum(size => size * (size - 1) / 2)
+}
+
+// Returns the size of each piece that the marks make at a spacing.
+fn pieces_at(marks: [Letter], packing: FirstColumn?, spacing: Spacing) -> List<Int> {
+  piece_sizes(match packing {
+    some(first_column) => place_packed(marks, spacing, first_column)
+    none => place(marks, spacing)
+  })
 }
 
 fn piece_sizes(beads: [Bead]) -> List<Int> { find_pieces(Chart { beads }).map(piece => piece.size) }
@@ -233,6 +268,19 @@ fn gaps(letters: [Letter]) -> List<Int> {
   distances
 }
 
+// Returns the distance from each line down to the next, once for each letter of the shorter one. So
+// a letter that has slipped onto a line of its own counts for little.
+fn drops(letters: [Letter]) -> List<Int> {
+  lines = letters.chunks_by(letter => letter.y)
+  var distances = List<Int>()
+  for index in 1..lines.size {
+    (upper, lower) = (lines[index - 1], lines[index])
+    distances.grow_by(min(upper.size, lower.size), lower[0].y - upper[0].y)
+  }
+
+  distances
+}
+
 // Returns how far sideways most letters are from the nearest one on the next line.
 fn usual_stagger(letters: [Letter]) -> Int {
   lines = letters.chunks_by(letter => letter.y)
@@ -257,13 +305,21 @@ fn usual_stagger(letters: [Letter]) -> Int {
   most_common(distances) else 1
 }
 
-// Returns the letters that have the commonest phase, and then the rest.
-fn split_by_phase(letters: [Letter], phase_of: fn(Letter) -> Int) -> (List<Letter>, List<Letter>) {
-  usual = most_common(letters.map(letter => phase_of(letter)))
+// Returns the marks that have the commonest phase, both across and down, and then the rest.
+fn split_by_phase(
+  marks: [Letter],
+  packing: FirstColumn?,
+  spacing: Spacing,
+) -> (List<Letter>, List<Letter>) {
+  usual = most_common(marks.map(mark => phases(mark, packing, spacing)))
   (
-    letters.filter(letter => phase_of(letter) == usual),
-    letters.filter(letter => phase_of(letter) != usual),
+    marks.filter(mark => phases(mark, packing, spacing) == usual),
+    marks.filter(mark => phases(mark, packing, spacing) != usual),
   )
+}
+
+fn phases(mark: Letter, packing: FirstColumn?, spacing: Spacing) -> (Int, Int) {
+  (if packing is none { phase(mark, spacing) } else { mark.x % spacing.x }, mark.y % spacing.y)
 }
 
 // On a lattice, each row is shifted by one column and repeats every two, so all of its letters have
@@ -281,8 +337,8 @@ fn phase(letter: Letter, spacing: Spacing) -> Int {
 }
 
 // A tie goes to the value that comes first.
-fn most_common(values: [Int]) -> Int? {
-  var votes = Map<Int, Int>()
+fn most_common<T: Key + Plain>(values: [T]) -> T? {
+  var votes = Map<T, Int>()
   for value in values { votes.increment(value) }
   votes.keys().max_by(value => votes[value])
 }

@@ -25,13 +25,13 @@ pub fn ChartError.message(self) -> Text {
     :named_twice(line, color) => "line {line}: {color} already has a name"
     :bad_layout(line) => "line {line}: a chart may have one layout line, which is "
       + "'packed: first column high' or 'packed: first column low'"
-    :out_of_line(OutOfLine { first, count, is_packed }) => {
+    :out_of_line(OutOfLine { first, count, breaks }) => {
       others = if count > 1 { ", with {(count - 1).with_noun("other")}" } else { "" }
-      advice = if is_packed {
-        "Keep the columns straight, with the same spacing on every line"
-      } else {
-        "Each line's letters go halfway between those of the line above. "
+      advice = match breaks {
+        :straight_columns => "Keep the columns straight, with the same spacing on every line"
+        :staggered_lines => "Each line's letters go halfway between those of the line above. "
           + "If each line has every column, add 'packed: first column high' (or low)"
+        :even_lines => "Leave the same number of blank lines between every two lines of beads"
       }
 
       "line {first.line}, character {first.x + 1}: {first.color} is out of line{others}. {advice}"

@@ -46,3 +46,10 @@ code=0
 "$PROGRAM" slipped > sheet 2> errors || code=$?
 [ "$code" = 2 ] && [ ! -s sheet ] && grep -q 'line 501, character 1503: . is out of line, with 249 others' errors ||
   { echo "a slip: exit code $code: $(cat errors)"; exit 1; }
+
+# Double-spaces that panel, and leaves out one of the blank lines.
+awk '{ print; if (NR != 900) print "" }' chart > slipped
+code=0
+"$PROGRAM" slipped > sheet 2> errors || code=$?
+[ "$code" = 2 ] && [ ! -s sheet ] && grep -q 'line 1800, character 1: . is out of line, with 49,999 others' errors ||
+  { echo "a missing blank line: exit code $code: $(cat errors)"; exit 1; }
