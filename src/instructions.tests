@@ -49,7 +49,22 @@ fn check_chart(chart: Chart, choice: Size = 1) {
   check_pair(chart, usual)
 
   panel = usual.panel.order[..usual.panel.unsupported.first() else chart.beads.size]
-  check_pair(chart, plan_pair(chart, panel[choice % panel.size].place.row))
+  start = panel[choice % panel.size].place.row
+  chosen = plan_pair(chart, start)
+  check_pair(chart, chosen)
+
+  rows = panel.map(bead => bead.place.row).sorted()
+  (top, bottom) = (rows[0], rows[rows.size - 1])
+  check_start(usual.panel, panel, top)
+  check_start(chosen.panel, panel, if start == bottom and top < bottom { start - 1 } else { start })
+}
+
+// The first strand is the longest unbroken stretch of the panel in this row and the one below.
+fn check_start(plan: Plan, panel: [Bead], upper: Int) {
+  in_rows = panel.filter(bead => upper <= bead.place.row <= upper + 1)
+  strand = plan.sections[0].rows[0].steps[0].beads
+  expect strand.all(bead => in_rows.has(bead)) and strand.any(bead => bead.place.row == upper)
+  expect strand.size == group_sizes(in_rows.map(bead => spot_of(bead))).values().max()
 }
 
 fn check_pair(chart: Chart, pair: Pair) {
