@@ -2,9 +2,17 @@
 
 ## Open questions about the spec
 
-- **Should a packed chart be refused when only a dot has slipped?** Here it isn't, since its letters
-  all keep to their spacing. Its dots count toward the spacing, so it's read with more columns and
-  with loose beads, and nothing points to the dot.
+- **What should a slipped dot do to a packed chart?** Here its dots count toward the spacing, so one
+  full stop after a line of `R G R G` makes every bead loose, and nothing points to the dot. The
+  chart could be refused, naming the dot, but rule 7 would then need an exception. Or a stray dot
+  could be ignored, but a chart whose letters keep their spacing would no longer read as it did.
+- **Should dots set a staggered chart's spacing, as they do a packed one's?** Here they're the same
+  as spaces. So spangles at every third place of a dotted grid, with no other beads, are read as one
+  solid panel, and none is reported as unsupported. If dots counted, they couldn't be used to fill
+  the space between letters, as in `R...G`.
+- **Should the first row that grows back from finished work say how it narrows?** Here it only says
+  where its new thread comes out, as for a second horn or the row above `--start`. The same outline
+  worked downward would also say "Narrow the left edge by 2 columns".
 
 ## Rules that must always hold
 
@@ -22,9 +30,11 @@
 ## Other rules
 
 - Row 1 and column 1 are the first that have a bead. The partner's columns count from its own left.
-- Unless a letter has slipped, the spacing is the widest that fits every letter, so a double-spaced
+- Unless a letter has slipped, the spacing is the widest that every letter keeps, so a double-spaced
   chart reads the same. Other than that, a blank line is an empty row. Comments, names and the
   layout line take up no row, so a comment can't stand in for a double-spaced chart's blank line.
+- A staggered chart that isn't staggered at that spacing, such as a single line, is read with a
+  column for each character and a row for each line. None of its beads touch.
 - Dots that were pushed along with a slipped letter aren't named or counted in the message.
 - A bead is held only by one in the next column, half a bead up or down, and not by the one straight
   above it.
@@ -36,7 +46,8 @@
   the one bead that starts it.
 - The starting rows are the longest unbroken stretch of the top row, or of the `--start` row, with
   the row below. `--start` at the bottom row pairs it with the row above.
-- The starting rows run whichever way leaves fewer rows ending on a new bead, or else left to right.
+- The starting rows run whichever way leaves fewer rows ending on a bead of their own, which makes
+  for an awkward turn, or else left to right.
 - An overhang that nothing above it holds is strung with the row below, as a widening. What rises
   above that, such as a second horn, is worked upward afterward.
 - Where the outline splits, the point nearest the needle keeps the thread, and the others get new

@@ -12,7 +12,8 @@ With no file, it reads standard input. A panel starts from its top rows. `--star
 that row instead, and works down and then up. A wide row with no gaps saves most of the widening.
 
 It exits with 0, or with 1 if the sheet reports unsupported beads. A chart or an option that's wrong
-gives 2 and no sheet, and a sheet that couldn't be written gives 3.
+gives 2 and no sheet, and a sheet that couldn't be written gives 3. If a pipe is closed early, as by
+`head`, it stops quietly with 141.
 
 ## Drawing a chart
 
@@ -71,8 +72,9 @@ line, and the side with fewer is named.
 
 The rule has limits:
 - It misses a slip that lands where a bead could be, that leaves the chart in one piece, or that
-  moves about half of the chart. It doesn't look for a slipped dot. In a chart of only a few lines,
-  it can miss a whole line that has slipped up or down, or name the wrong one.
+  moves about half of the chart. It takes two letters typed in place of spaces for a narrower
+  spacing, and doesn't look for a slipped dot. In a chart of only a few lines, it can miss a whole
+  line that has slipped up or down, or name the wrong one.
 - It can refuse a chart that's mostly loose beads or separate strips, if most of them happen to keep
   a wider spacing. To have that read as it is, draw it packed, with a dot in every empty place.
 
@@ -86,8 +88,9 @@ The rule has limits:
   chosen for a chart in several pieces is only tested, and so is finding and naming a slipped
   letter.
 - **A chart in one piece is never refused for a slip,** and is read as that piece, in any layout and
-  at any regular spacing. In a packed chart, the dots have to keep that spacing too. Reading the
-  layout line and the color names, and the other reasons for refusing a chart, are only tested.
+  at any regular spacing. In a packed chart, the dots have to keep that spacing too. So beads that
+  are meant to be loose are joined, if some spacing makes one piece of them. Reading the layout line
+  and the color names, and the other reasons for refusing a chart, are only tested.
 - **Each side's plan picks up every charted bead exactly once,** and no other. The partner's chart
   is the panel's mirror image, and both sides take the chart's number of each color. No shape is
   refused a plan. That `--start` takes just the panel's rows, and starts there, is only tested.
