@@ -112,6 +112,11 @@ test "two letters that are squeezed in show that a narrower spacing is meant" {
     .contains(" G3,1 B4,2 R3,3 G3,5 B4,6 R3,7 ")
 }
 
+test "a line that's squeezed in shows that the blank lines above it are empty rows" {
+  expect beads_of("packed: first column high\nRR\n\nRR R\n\nRRR\n\nRRRR\nGGGG\nRRRR")
+    .contains(" G15,1 G16,2 G15,3 G16,4 ")
+}
+
 test "dots in a packed drawing's empty places show that its beads are meant to be loose" {
   layout = "packed: first column high"
   expect error_of("{layout}\nA B C\nD E  F").contains("F is out of line")
