@@ -156,6 +156,16 @@ test "the blank lines between a band's spangles are empty rows" {
   expect style.read(style.draw(cells)) == style.meant(cells)
 }
 
+test "a solid panel is read as it's drawn, whichever of the lines below it are filled" {
+  style = any_style([1, 2])
+  for filled in 0..1 << 8 {
+    cells = style.cells(columns: 4, lines: 11)
+      .filter(cell => { cell.line < 3 or (filled >> (cell.line - 3)) % 2 == 1 })
+
+    expect style.read(style.draw(cells)) == style.meant(cells)
+  }
+}
+
 type Bits = u32 where it < 1 << 24
 
 test "a panel with loose beads scattered beside it is read as it's drawn" (scatter: Bits) {
