@@ -64,17 +64,17 @@ loose, so one rule decides. The usual spacing is the commonest one between neigh
 between neighboring lines. Blank lines only count toward it if more of the beads hang together that
 way. Letters that are off it have slipped if the chart as typed is in pieces, and they don't
 outnumber the beads that join another at the usual spacing. But if two or more are squeezed in
-between letters that are already neighbors on a line, as in a solid band above a fringe, a narrower
-spacing is taken as meant.
+between letters that are already neighbors, along a line or down a column, as in a solid band above
+a fringe, a narrower spacing is taken as meant.
 
 In a double-spaced chart, a blank line too many or too few puts the letters on one side of it out of
 line, and the side with fewer is named.
 
 The rule has limits:
 - It misses a slip that lands where a bead could be, that leaves the chart in one piece, or that
-  moves about half of the chart. It takes two letters typed in place of spaces for a narrower
-  spacing, and doesn't look for a slipped dot. In a chart of only a few lines, it can miss a whole
-  line that has slipped up or down, or name the wrong one.
+  moves about half of the chart. It takes two letters typed in place of spaces, or a line typed in
+  place of a blank one, for a narrower spacing. It doesn't look for a slipped dot. In a chart of
+  only a few lines, it can miss a whole line that has slipped up or down, or name the wrong one.
 - It can refuse a chart that's mostly loose beads or separate strips, if most of them happen to keep
   a wider spacing. To have that read as it is, draw it packed, with a dot in every empty place.
 

@@ -165,30 +165,31 @@ fn find_misfit(marks: [Letter], packing: FirstColumn?, widest: Spacing) -> Misfi
   (in_line, strays) = split_by_phase(marks, packing, usual)
   letters = strays.filter(mark => mark.color != dot)
   first = try letters.first()
-  (usual_gap, sideways) = if packing is none {
-    (2 * usual.x, Rule.staggered_lines)
-  } else {
-    (Int(usual.x), Rule.straight_columns)
-  }
-
+  sideways = if packing is none { Rule.staggered_lines } else { Rule.straight_columns }
   breaks = if first.y % usual.y == in_line[0].y % usual.y { sideways } else { Rule.even_lines }
   joined = pieces_at(in_line, packing, usual).filter(size => size > 1).sum()
   Misfit {
     out_of_line: OutOfLine { first, count: letters.size, breaks },
-    is_spacing_meant: joined >= letters.size and not is_crowded(marks, usual_gap),
+    is_spacing_meant: joined >= letters.size and not is_crowded(marks, packing, usual.x),
   }
 }
 
 // Returns the commonest spacing. But blank lines may be empty rows, as between a band and its
-// spangles, so they only count as spacing if more of the beads hang together that way.
+// spangles, so they only count as spacing if the columns aren't crowded, and more of the beads hang
+// together that way.
 fn usual_spacing(marks: [Letter], packing: FirstColumn?, widest: Spacing) -> Spacing {
   x = if packing is none { usual_stagger(marks) } else { most_common(gaps(marks)) else widest.x }
   as_typed = Spacing { x, y: widest.y }
   taller = Spacing { x, y: most_common(drops(marks)) else widest.y }
-  if taller == as_typed { return as_typed }
+  if taller == as_typed or is_crowded(transposed(marks), packing, taller.y) { return as_typed }
 
   is_better = joined_pairs(marks, packing, taller) > joined_pairs(marks, packing, as_typed)
   if is_better { taller } else { as_typed }
+}
+
+// Exchanges lines with columns, so that what looks along a line can look down a column.
+fn transposed(marks: [Letter]) -> List<Letter> {
+  marks.map(mark => Letter { ..mark, x: mark.y, y: mark.x }).sorted_by(mark => (mark.y, mark.x))
 }
 
 // Counts the pairs of beads that are in one piece, among the letters that keep to a spacing.
@@ -209,7 +210,8 @@ fn piece_sizes(beads: [Bead]) -> List<Int> { find_pieces(Chart { beads }).map(pi
 
 // Whether several letters are squeezed between two that are no more than the usual gap apart. They
 // have no place to have slipped from, so a narrower spacing is meant, as in a band above a fringe.
-fn is_crowded(letters: [Letter], usual_gap: Int) -> Bool {
+fn is_crowded(letters: [Letter], packing: FirstColumn?, usual_step: Int) -> Bool {
+  usual_gap = if packing is none { 2 * usual_step } else { usual_step }
   var squeezed = 0
   for index in 2..letters.size {
     (left, right) = (letters[index - 2], letters[index])
