@@ -173,6 +173,35 @@ test "a letter or a line that has slipped up or down is pointed out" with scenar
   })
 }
 
+test "a packed chart's slipped dot is pointed out, unless a letter has slipped" with scenarios {
+  (chart, message) = each(
+    (
+      "packed: first column high\nR G R G\nG R G R.\nR G R B\nG R G R\n",
+      "line 3, character 8: a dot is out of line. {keep_straight}",
+    ),
+    (
+      "packed: first column high\n. G R G .\nG R G R G\nR G R B  .\nG R G R G\n",
+      "line 4, character 10: a dot is out of line. {keep_straight}",
+    ),
+    (
+      "packed: first column low\n .G R G .\nG R G R G\nR G R G R\n. R G R  .\n",
+      "line 2, character 2: a dot is out of line, with 1 other. {keep_straight}",
+    ),
+    (
+      "packed: first column high\nR G R G\n\nG R G R\n\nR G   G\n    .\nG R G R\n\nR G R G\n",
+      "line 7, character 5: a dot is out of line. {keep_even}",
+    ),
+    (
+      "packed: first column high\n. G R G .\nG R G R G\nR G R  B .\nG R G R G\n",
+      "line 4, character 8: B is out of line. {keep_straight}",
+    ),
+  )
+  with_tool(() => {
+    expect run_command("", input: chart)
+      == CommandResult { exit_code: 2, stderr: "beadorder: {message}\n" }
+  })
+}
+
 test "a chart that keeps to its spacing gets its sheet, even with a loose bead" with scenarios {
   (chart, exit_code, size, line) = each(
     (
@@ -193,6 +222,19 @@ test "a chart that keeps to its spacing gets its sheet, even with a loose bead" 
       "6 beads in 7 columns and 3 rows",
       "  B at row 1, column 7",
     ),
+    (
+      "packed: first column high\n. G G G .\nG G R G G\n. . G . .\n",
+      0,
+      "9 beads in 5 columns and 5 rows",
+      "  3   G   R   G",
+    ),
+    (
+      "packed: first column high\nR G . . B\nG R . . .\n",
+      1,
+      "5 beads in 5 columns and 4 rows",
+      "  B at row 1, column 5",
+    ),
+    ("R...G...R.\n .B . B\nR   G . R\n", 0, "8 beads in 5 columns and 3 rows", "  2     B   B"),
   )
   with_tool(() => {
     result = run_command("", input: chart)
