@@ -48,9 +48,39 @@ fn Style.meant(self, cells: [Cell]) -> List<Bead> {
   })
 }
 
-fn check_blamed(style: Style, letters: [Letter], slipped: [Letter]) {
-  _ = style.read(letters) catch e {
-    expect (e.first, e.count) == (slipped[0], slipped.size)
+// Draws a letter in each cell that has a bead, and a dot in the others.
+fn Style.draw_dotted(self, cells: [Cell], has_bead: fn(Cell) -> Bool) -> List<Letter> {
+  var marks = @draw(cells)
+  for index, cell in cells {
+    if not has_bead(cell) { marks[index].color = dot }
+  }
+
+  marks
+}
+
+// A packed panel may have a border, which is all dots, or is beads with a dot in each corner.
+type Border = absent | dotted | dotted_corners
+
+fn Style.draw_any_panel(self, columns: Int, lines: Int) -> List<Letter> {
+  border = if @packing is none { Border.absent } else { each(Border.all) }
+  if border is :absent { return @draw(@cells(columns, lines)) }
+
+  @draw_dotted(@cells(columns + 2, lines + 2), cell => {
+    (is_inner_column, is_inner_line) = (0 < cell.column <= columns, 0 < cell.line <= lines)
+    if border is :dotted {
+      is_inner_column and is_inner_line
+    } else {
+      is_inner_column or is_inner_line
+    }
+  })
+}
+
+// Dots are only blamed if no letter has slipped.
+fn check_blamed(style: Style, marks: [Letter], slipped: [Letter]) {
+  letters = slipped.filter(mark => mark.color != dot)
+  blamed = if letters.is_empty() { slipped } else { letters }
+  _ = style.read(marks) catch e {
+    expect (e.first, e.count) == (blamed[0], blamed.size)
     return
   }
 
@@ -59,7 +89,7 @@ fn check_blamed(style: Style, letters: [Letter], slipped: [Letter]) {
 
 test "whatever slips off its spacing is blamed, and nothing else is" {
   style = any_style([1, 2, 3, 4, 6])
-  drawn = style.draw(style.cells(each(5, 6), lines: each(4, 5)))
+  drawn = style.draw_any_panel(each(5, 6), lines: each(4, 5))
   gap = if style.packing is none { 2 * style.across } else { style.across }
   for start in drawn {
     for slip in 1 - gap..gap {
@@ -93,7 +123,7 @@ table moves_too(along: Along, is_itself: Bool, lines_below: Int) -> Bool {
 
 test "whatever slips up or down off its spacing is blamed, and nothing else is" {
   style = Style { ..any_style([1, 2, 3]), down: each(2..=4) }
-  drawn = style.draw(style.cells(each(5, 6), lines: 5))
+  drawn = style.draw_any_panel(each(5, 6), lines: 5)
   along = each(Along.all)
   for start in drawn {
     for slip in 1 - style.down..style.down {
@@ -112,6 +142,24 @@ test "whatever slips up or down off its spacing is blamed, and nothing else is" 
       blamed = if slipped.size < stayed.size { slipped } else { stayed }
       if blamed.is_empty() or slipped[0].y < 0 { continue }
       check_blamed(style, (slipped + stayed).sorted_by(letter => (letter.y, letter.x)), blamed)
+    }
+  }
+}
+
+test "a stray dot is blamed wherever it's off a packed chart's spacing, but not a staggered one's" {
+  style = any_style([1, 2, 3])
+  drawn = style.draw_any_panel(columns: 5, lines: 4)
+  for y in 0..7 * style.down {
+    for x in 0..9 + 9 * style.across {
+      if (x - 9) % style.across == 0 and y % style.down == 0 { continue }
+
+      stray = Letter { color: dot, x, y, line: y + 1 }
+      marks = (drawn + [stray]).sorted_by(mark => (mark.y, mark.x))
+      if style.packing is none {
+        expect style.read(marks) == style.read(drawn)
+      } else {
+        check_blamed(style, marks, [stray])
+      }
     }
   }
 }
@@ -186,4 +234,15 @@ test "a panel with loose beads scattered above or below it is read as it's drawn
   })
 
   expect style.read(style.draw(cells)) == style.meant(cells)
+}
+
+test "any shape is read as it's drawn, if it's packed with a dot in every empty place" (
+  scatter: Bits,
+) {
+  style = Style { packing: each(FirstColumn.all), across: each(1, 2, 3), down: each(1, 2) }
+  all = style.cells(columns: 6, lines: 4)
+
+  // The bead in the top left corner settles the numbering.
+  filled = all.filter(cell => ((scatter | 1) >> (cell.line * 6 + cell.column)) % 2 == 1)
+  expect style.read(style.draw_dotted(all, cell => filled.has(cell))) == style.meant(filled)
 }
