@@ -2,17 +2,7 @@
 
 ## Open questions about the spec
 
-- **What should a slipped dot do to a packed chart?** Here its dots count toward the spacing, so one
-  full stop after a line of `R G R G` makes every bead loose, and nothing points to the dot. The
-  chart could be refused, naming the dot, but rule 7 would then need an exception. Or a stray dot
-  could be ignored, but a chart whose letters keep their spacing would no longer read as it did.
-- **Should dots set a staggered chart's spacing, as they do a packed one's?** Here they're the same
-  as spaces. So spangles at every third place of a dotted grid, with no other beads, are read as one
-  solid panel, and none is reported as unsupported. If dots counted, they couldn't be used to fill
-  the space between letters, as in `R...G`.
-- **Should the first row that grows back from finished work say how it narrows?** Here it only says
-  where its new thread comes out, as for a second horn or the row above `--start`. The same outline
-  worked downward would also say "Narrow the left edge by 2 columns".
+None.
 
 ## Rules that must always hold
 
@@ -23,19 +13,22 @@
 4. The color counts are those of my chart, and the mirrored partner takes exactly as many of each.
 5. If I follow the sheet, with each row running opposite to the one before, I get the panel that I
    drew, and then its mirror image.
-6. A letter that's out of line is pointed out, and never moved or dropped. It doesn't change how the
-   rest of my chart is read.
-7. A chart whose beads all join into one piece is never refused for a slip.
+6. A letter that's out of line, or such a dot in a packed chart, is pointed out, and never moved or
+   dropped. It doesn't change how the rest of my chart is read.
+7. A chart whose beads all join into one piece is never refused for a slip, so long as a packed
+   chart's dots keep its spacing.
 
 ## Other rules
 
 - Row 1 and column 1 are the first that have a bead. The partner's columns count from its own left.
-- Unless a letter has slipped, the spacing is the widest that every letter keeps, so a double-spaced
-  chart reads the same. Other than that, a blank line is an empty row. Comments, names and the
-  layout line take up no row, so a comment can't stand in for a double-spaced chart's blank line.
+- Unless something has slipped, the spacing is the widest that every letter keeps, and in a packed
+  chart every dot, so a double-spaced chart reads the same. Other than that, a blank line is an
+  empty row. Comments, names and the layout line take up no row, so a comment can't stand in for a
+  double-spaced chart's blank line.
 - A staggered chart that isn't staggered at that spacing, such as a single line, is read with a
   column for each character and a row for each line. None of its beads touch.
-- Dots that were pushed along with a slipped letter aren't named or counted in the message.
+- Dots are only judged if every letter keeps the usual spacing. So where letters that are off it are
+  taken as meant, the dots are too.
 - A bead is held only by one in the next column, half a bead up or down, and not by the one straight
   above it.
 - An unsupported bead is still picked up and counted. It starts a separate piece, which has its own
@@ -50,6 +43,8 @@
   for an awkward turn, or else left to right.
 - An overhang that nothing above it holds is strung with the row below, as a widening. What rises
   above that, such as a second horn, is worked upward afterward.
+- The first row that grows back from finished work, as for that horn or above `--start`, says where
+  its thread comes out, but not how it narrows.
 - Where the outline splits, the point nearest the needle keeps the thread, and the others get new
   ones. Both sides of an opening are finished before the row that closes it.
 - The partner has the panel's instructions, with left and right exchanged.

@@ -54,10 +54,15 @@ stands half a bead `high` or `low` of the second. This is the same diamond:
     GGRGG
     ..G..
 
-## Letters that are out of line
+## Letters and dots that are out of line
 
 A chart with a slipped letter is refused. The message gives the first such letter's line and
 character, and how many others there are. A staggered chart that no spacing fits is always refused.
+
+In a packed chart, dots count toward the spacing, and a slipped dot is refused in the same way. The
+rule below and its limits apply to those dots as they do to letters. But if a letter has slipped
+too, only the letters are named and counted. In a staggered chart, a dot is the same as a space and
+sets no spacing, so draw a chart packed if you mean evenly spaced loose beads.
 
 Otherwise, a drawing can't always show whether a letter has slipped or its bead is meant to be
 loose, so one rule decides. The usual spacing is the commonest one between neighboring letters, and
@@ -73,8 +78,8 @@ line, and the side with fewer is named.
 The rule has limits:
 - It misses a slip that lands where a bead could be, that leaves the chart in one piece, or that
   moves about half of the chart. It takes two letters typed in place of spaces, or a line typed in
-  place of a blank one, for a narrower spacing. It doesn't look for a slipped dot. In a chart of
-  only a few lines, it can miss a whole line that has slipped up or down, or name the wrong one.
+  place of a blank one, for a narrower spacing. In a chart of only a few lines, it can miss a whole
+  line that has slipped up or down, or name the wrong one.
 - It can refuse a chart that's mostly loose beads or separate strips, if most of them happen to keep
   a wider spacing. To have that read as it is, draw it packed, with a dot in every empty place.
 
@@ -86,7 +91,7 @@ The rule has limits:
   of its color, in a place of its own, and there are no other beads. At one spacing for the whole
   chart, any two beads are as many rows and columns apart as their letters are. Which spacing is
   chosen for a chart in several pieces is only tested, and so is finding and naming a slipped
-  letter.
+  letter or dot.
 - **A chart in one piece is never refused for a slip,** and is read as that piece, in any layout and
   at any regular spacing. In a packed chart, the dots have to keep that spacing too. So beads that
   are meant to be loose are joined, if some spacing makes one piece of them. Reading the layout line

@@ -8,10 +8,11 @@ import ./pieces { find_pieces, is_one_piece }
 // line's number in the file.
 pub data Letter { color: Color, x: Int, y: Int, line: Int }
 
-// The first letter that doesn't fit the lattice, and how many there are in all.
+// The first letter that doesn't fit the lattice, and how many there are in all. If every letter of
+// a packed drawing fits, it's the same for its dots.
 pub data OutOfLine { first: Letter, count: Int, breaks: Rule }
 
-// What a drawing has to keep to, and that first letter doesn't.
+// What a drawing has to keep to, and that first mark doesn't.
 pub type Rule = straight_columns | staggered_lines | even_lines
 
 // The distance on the page from one column to the next, and from one row to the next.
@@ -147,10 +148,10 @@ pub fn staggered(marks: [Letter]) -> List<Bead> {
   beads
 }
 
-// The letters that are off the usual spacing, and whether the rest show that this spacing is meant.
+// The marks that are off the usual spacing, and whether the rest show that this spacing is meant.
 data Misfit { out_of_line: OutOfLine, is_spacing_meant: Bool }
 
-// Letters that are off the usual spacing may still fit a narrower one. They're only taken for slips
+// Marks that are off the usual spacing may still fit a narrower one. They're only taken for slips
 // if that leaves the chart in pieces.
 fn has_slipped(misfit: Misfit, as_typed: [Bead]) -> Bool {
   claim if is_one_piece(as_typed) { not result }
@@ -158,19 +159,20 @@ fn has_slipped(misfit: Misfit, as_typed: [Bead]) -> Bool {
   misfit.is_spacing_meant and piece_sizes(as_typed).size > 1
 }
 
-// The usual spacing is meant if the letters that are off it aren't crowded, and don't outnumber the
-// beads that join at it.
+// Blames the letters that are off the usual spacing, or if there are none, the dots. That spacing
+// is meant if the marks aren't crowded, and those blamed don't outnumber the beads that join at it.
 fn find_misfit(marks: [Letter], packing: FirstColumn?, widest: Spacing) -> Misfit? {
   usual = usual_spacing(marks, packing, widest)
   (in_line, strays) = split_by_phase(marks, packing, usual)
   letters = strays.filter(mark => mark.color != dot)
-  first = try letters.first()
+  blamed = if letters.is_empty() { strays } else { letters }
+  first = try blamed.first()
   sideways = if packing is none { Rule.staggered_lines } else { Rule.straight_columns }
   breaks = if first.y % usual.y == in_line[0].y % usual.y { sideways } else { Rule.even_lines }
   joined = pieces_at(in_line, packing, usual).filter(size => size > 1).sum()
   Misfit {
-    out_of_line: OutOfLine { first, count: letters.size, breaks },
-    is_spacing_meant: joined >= letters.size and not is_crowded(marks, packing, usual.x),
+    out_of_line: OutOfLine { first, count: blamed.size, breaks },
+    is_spacing_meant: joined >= blamed.size and not is_crowded(marks, packing, usual.x),
   }
 }
 

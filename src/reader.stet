@@ -26,6 +26,7 @@ pub fn ChartError.message(self) -> Text {
     :bad_layout(line) => "line {line}: a chart may have one layout line, which is "
       + "'packed: first column high' or 'packed: first column low'"
     :out_of_line(OutOfLine { first, count, breaks }) => {
+      mark = if first.color == dot { "a dot" } else { "{first.color}" }
       others = if count > 1 { ", with {(count - 1).with_noun("other")}" } else { "" }
       advice = match breaks {
         :straight_columns => "Keep the columns straight, with the same spacing on every line"
@@ -34,7 +35,7 @@ pub fn ChartError.message(self) -> Text {
         :even_lines => "Leave the same number of blank lines between every two lines of beads"
       }
 
-      "line {first.line}, character {first.x + 1}: {first.color} is out of line{others}. {advice}"
+      "line {first.line}, character {first.x + 1}: {mark} is out of line{others}. {advice}"
     }
   }
 }

@@ -95,11 +95,33 @@ test "a letter that has slipped sideways is the one that's blamed" {
   expect error_of(text).starts_with("line {row + 1}, character {position}: X is out of line. ")
 }
 
-test "a packed drawing's dots help to find a slip, but only letters are blamed" {
+test "a packed drawing's dots help to find a slip, and are blamed if no letter is" {
   layout = "packed: first column high"
   expect error_of("{layout}\n. . R . .\n.  . B G .\n. . R R .")
     .starts_with("line 3, character 6: B is out of line, with 1 other. ")
-  expect beads_of("{layout}\nA B C\nD E  .") == "A1,1 B1,3 C1,5 D3,1 E3,3"
+  expect error_of("{layout}\nA B C\nD E  .")
+    .starts_with("line 3, character 6: a dot is out of line. ")
+}
+
+test "the limits on slipped letters apply to dots" {
+  layout = "packed: first column high"
+
+  // One that's typed in place of a space has slipped, but two show that a narrower spacing is
+  // meant.
+  expect error_of("{layout}\nA B C\nD.E F")
+    .starts_with("line 3, character 2: a dot is out of line. ")
+  expect beads_of("{layout}\nA B C\nD.E.F") == "A1,1 B1,3 C1,5 D3,1 E3,3 F3,5"
+
+  // They may be as many as the beads that join, but no more.
+  expect error_of("{layout}\nA B . .\n . .").contains("a dot is out of line, with 1 other. ")
+  expect beads_of("{layout}\nA B . .\n . . .") == "A1,1 B1,3"
+
+  // The chart is still in one piece.
+  expect beads_of("{layout}\nABC\n\n...\n\n...\n.") == "A1,1 B2,2 C1,3"
+}
+
+test "a dot isn't blamed for keeping a narrower spacing that the letters show is meant" {
+  expect beads_of("packed: first column high\nA B . . . .\n C D E .") == "A1,1 B1,3 C4,2 D4,4 E4,6"
 }
 
 test "a letter that's typed in place of a space is out of line" {

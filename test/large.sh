@@ -53,3 +53,16 @@ code=0
 "$PROGRAM" slipped > sheet 2> errors || code=$?
 [ "$code" = 2 ] && [ ! -s sheet ] && grep -q 'line 1800, character 1: . is out of line, with 49,999 others' errors ||
   { echo "a missing blank line: exit code $code: $(cat errors)"; exit 1; }
+
+# Packs and spaces out a panel with a dotted margin, and types a full stop after one line.
+awk 'BEGIN {
+  print "packed: first column high"
+  for (line = 2; line <= 501; line++) {
+    for (column = 0; column < 1000; column++) printf "%s ", column < 100 ? "." : "R"
+    print line == 300 ? "R." : "R"
+  }
+}' > slipped
+code=0
+"$PROGRAM" slipped > sheet 2> errors || code=$?
+[ "$code" = 2 ] && [ ! -s sheet ] && grep -q 'line 300, character 2002: a dot is out of line\. ' errors ||
+  { echo "a stray dot: exit code $code: $(cat errors)"; exit 1; }
