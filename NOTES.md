@@ -2,11 +2,12 @@
 
 ## Open questions about the spec
 
-None.
+- In the `--compare` table, is a piece's number a count, with a comma from 1,000 up? It's taken as a
+  label, like a part's number on the sheet, and has none.
 
 ## Rules that must always hold
 
-1. I pick up every bead on my chart exactly once, and no bead that isn't on it.
+1. Wherever I start, I pick up every bead on my chart exactly once, and no bead that isn't on it.
 2. After the starting rows, every bead goes next to one that's already in place, or I'm told that
    it's unsupported.
 3. I'm never told that a bead is unsupported when it could have been joined to the panel.
@@ -17,6 +18,9 @@ None.
    dropped. It doesn't change how the rest of my chart is read.
 7. A chart whose beads all join into one piece is never refused for a slip, so long as a packed
    chart's dots keep its spacing.
+8. No start that I could name is better than the one that `--start best` chooses.
+9. Each line of `--compare` has the figures that I'd count on the sheet for that start.
+10. Wherever I start, as many pieces are unsupported as when I start from the top.
 
 ## Other rules
 
@@ -36,9 +40,16 @@ None.
 - A tab inside the drawing, any other character that isn't a bead, and a second name for one letter
   are refused. A name runs to the end of its line, even past a `#`.
 - The panel is the chart's largest piece, or the first of equals. Each other piece is reported by
-  the one bead that starts it.
-- The starting rows are the longest unbroken stretch of the top row, or of the `--start` row, with
-  the row below. `--start` at the bottom row pairs it with the row above.
+  the first bead that's strung for it, wherever it starts.
+- Of two equally long stretches in the top row, or in a plain `--start ROW`, the left one is the
+  start. A plain ROW at the bottom of the panel is paired with the row above.
+- A plain ROW is a value for the panel, so it replaces an earlier ROW,COLUMN there, and `best` leaves
+  the panel alone.
+- `--compare` with any `--start` is refused first. Then come a value that can't be read, the chart's
+  own faults, and the first value that names no row or bead.
+- A number in `--start` may have a sign or leading zeros, but no spaces. One that doesn't fit in 64
+  bits is refused as out of range.
+- `--compare` gives the sheet's message about unsupported pieces, as well as its exit code.
 - The starting rows run whichever way leaves fewer rows ending on a bead of their own, which makes
   for an awkward turn, or else left to right.
 - An overhang that nothing above it holds is strung with the row below, as a widening. What rises
