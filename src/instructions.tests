@@ -43,15 +43,21 @@ fn check_followed(plan: Plan) {
   expect plan.unsupported.map(index => spot_of(plan.order[index])) == made.strands[1..]
 }
 
-// Tries the usual start, and one from a row of the panel that `choice` picks.
+// Tries the usual start, and those from a row of the panel and from a bead that `choice` picks.
 fn check_chart(chart: Chart, choice: Size = 1) {
   usual = plan_pair(chart)
   check_pair(chart, usual)
 
   panel = usual.panel.order[..usual.panel.unsupported.first() else chart.beads.size]
   start = panel[choice % panel.size].place.row
-  chosen = plan_pair(chart, start)
+  chosen = plan_pair(chart, [:row(start)])
   check_pair(chart, chosen)
+
+  wanted = chart.beads[choice % chart.beads.size]
+  named = plan_pair(chart, [:bead(wanted.place)])
+  check_pair(chart, named)
+  check_named(named.panel, spot_of(wanted))
+  expect named.panel.unsupported.size == usual.panel.unsupported.size
 
   rows = panel.map(bead => bead.place.row).sorted()
   (top, bottom) = (rows[0], rows[rows.size - 1])
@@ -65,6 +71,21 @@ fn check_start(plan: Plan, panel: [Bead], upper: Int) {
   strand = plan.sections[0].rows[0].steps[0].beads
   expect strand.all(bead => in_rows.has(bead)) and strand.any(bead => bead.place.row == upper)
   expect strand.size == group_sizes(in_rows.map(bead => spot_of(bead))).values().max()
+}
+
+// One strand is all that hangs together with the bead, in its row and the one below. If no bead
+// below touches it, that's the row above instead.
+fn check_named(plan: Plan, named: Spot) {
+  spots = plan.chart.beads.map(bead => spot_of(bead))
+  is_upper = spots.any(spot => spot.row > named.row and touch(spot, named))
+  upper = if is_upper { named.row } else { named.row - 1 }
+  in_rows = spots.filter(spot => upper <= spot.row <= upper + 1)
+  strand = plan.sections
+      .filter(section => section.origin is :start)
+      .map(section => section.rows[0].steps[0].beads.map(bead => spot_of(bead)))
+      .first_where(strung => strung.has(named))
+    else panic("the bead isn't in any starting rows")
+  expect strand.all(spot => in_rows.has(spot)) and strand.size == group_sizes(in_rows)[named]
 }
 
 fn check_pair(chart: Chart, pair: Pair) {

@@ -2,17 +2,21 @@
 import cli
 import io
 import system
+import ./chart { Place }
 import ./plan
 import ./reader
 import ./sheet
+import ./starts { Choice, Refusal }
 
 // Reads a staggered bead chart, and prints the order in which to pick up its beads.
 data Options {
   chart: cli.FileOrDash?,  // the chart to read, or else standard input
-  start: Int?,  // start from this row, work down, and then work up (default: the top row)
+  // where to start, in place of the top: ROW for the panel's longest stretch in that row, or
+  // ROW,COLUMN for the stretch at that bead
+  start: List<Text>,
 }
 
-Options is cli.Cli { chart as "CHART", start as "--start ROW" }
+Options is cli.Cli { chart as "CHART", start as "--start WHERE" }
 
 const has_unsupported: u8 = 1
 const bad_input: u8 = 2
@@ -24,13 +28,41 @@ fn report(exit_code: u8, message: Str) -> u8 {
   io.report(exit_code, "beadorder: {system.unquoted_line(message)}")
 }
 
+table BadValue | message: Str {
+  malformed    | "--start has to be ROW, ROW,COLUMN or best"
+  too_large    | "--start is out of range (see --help)"
+}
+
+fn read_choice(value: Str) -> Choice {
+  match value.split(',').list() {
+    [row] => :row(read_number(row))
+    [row, column] => :bead(Place { row: read_number(row), column: read_number(column) })
+    else => fail BadValue.malformed
+  }
+}
+
+fn read_number(text: Str) -> Int {
+  digits = text.strip_prefix("-") else text.trim_prefix("+")
+  if digits.is_empty() or not digits.bytes.all(byte => byte.is_digit()) { fail BadValue.malformed }
+  text.to_int() else fail BadValue.too_large
+}
+
+fn explain(refusal: Refusal) -> Text {
+  match refusal {
+    :no_such_row(top, bottom) => "--start has to be a row of the panel, from {top} to {bottom}"
+    :no_such_bead(place) => "there is no bead at row {place.row}, column {place.column}"
+  }
+}
+
 fn main() -> u8 {
   options = cli.read<Options>("beadorder") catch e { return cli.report(e) }
+  choices = options.start.map(value => read_choice(value)) catch e {
+    return report(bad_input, e.message)
+  }
+
   input = read_input(options.chart?.path()) catch e { return report(bad_input, "{e}") }
   chart = reader.read_chart(input) catch e { return report(bad_input, e.message()) }
-  pair = plan.plan_pair(chart, options.start) catch e {
-    return report(bad_input, "--start has to be a row of the panel, from {e.top} to {e.bottom}")
-  }
+  pair = plan.plan_pair(chart, choices) catch e { return report(bad_input, explain(e)) }
 
   text = sheet.write_sheet(pair)
   io.with_stdout(add => add(text)) catch e {

@@ -102,6 +102,87 @@ test "--start chooses the starting rows" with scenarios {
   })
 }
 
+const collar = """
+  # A small collar
+  G = gold
+  R = ruby
+  G               G
+    R           R
+  G   G       G   G
+    R   R   R   R
+      G   R   G
+        G   G
+          G
+  """
+
+const three_pieces = """
+        G               R
+      G   G           R   R
+    G   B   G       R   T   R
+  G   G       G
+    G       G
+      G   G               T
+        G
+  """
+
+// The line that strings each piece's starting rows, for the panel and then for its partner.
+fn strands(arguments: Str, chart: Str) -> List<Text> {
+  run_command(arguments, input: chart).stdout
+    .lines()
+    .filter(line => line.contains("String from"))
+    .map(line => line.words().list().join(" "))
+}
+
+test "--start ROW,COLUMN starts from the stretch that has the bead" with scenarios {
+  chart = "G   G   G   G   G\n  R   R   R   R\nG   B       B   G\n  G       R   R\n            B\n"
+  with_tool(() => {
+    expect strands("--start {each("4,2", "3,1", "3,3", "+3,03")}", chart)
+      == ["Rows 3+4 --> String from column 1: 2G B", "Rows 3+4 <-- String from column 9: 2G B"]
+  })
+}
+
+test "each piece starts from the last value that's for it, or else from its top" with scenarios {
+  with_tool(() => {
+    expect strands("--start 3,14 --start 6,3 --start 6,13", three_pieces)[..3] == [
+      "Rows 6+7 --> String from column 3: 3G",
+      "Rows 2+3 --> String from column 10: 2R T 2R",
+      "Row 6 --> String from column 13: T",
+    ]
+
+    (given, same) = each(
+      ("--start 6,3 --start 3", "--start 3,2"),
+      ("--start 3 --start 6,3", "--start 6"),
+      ("--start 2,11 --start 1,12", ""),
+    )
+    expect run_command(given, input: three_pieces) == run_command(same, input: three_pieces)
+  })
+}
+
+const malformed = "--start has to be ROW, ROW,COLUMN or best"
+
+test "a wrong --start is refused, even if a later one replaces it" with scenarios {
+  (value, message) = each(
+    ("2,4", "there is no bead at row 2, column 4"),
+    ("1,2", "there is no bead at row 1, column 2"),
+    ("-1,0", "there is no bead at row -1, column 0"),
+    ("9223372036854775807,1", "there is no bead at row 9223372036854775807, column 1"),
+    ("8", "--start has to be a row of the panel, from 1 to 7"),
+    ("-1", "--start has to be a row of the panel, from 1 to 7"),
+    ("99999999999999999999", "--start is out of range (see --help)"),
+    ("top", malformed),
+    ("Best", malformed),
+    ("", malformed),
+    ("1,", malformed),
+    (",1", malformed),
+    ("1,1,1", malformed),
+    ("1.5", malformed),
+  )
+  with_tool(() => {
+    expect run_command("--start={value}{each("", " --start 1")}", input: collar)
+      == CommandResult { exit_code: 2, stderr: "beadorder: {message}\n" }
+  })
+}
+
 test "a chart that can't be read exits with 2, and prints no sheet" with scenarios {
   with_tool(() => {
     expect run_command("x")

@@ -11,6 +11,7 @@ part proofs/passes, proofs/mirror
 
 import ./chart { Bead, Chart, Color, Place, are_neighbors, has_bead_at, have_own_places }
 import ./pieces { find_pieces, is_one_piece }
+import ./starts { Choice, choose_starts }
 
 pub table Side | step: Int {
   left         | -1
@@ -144,14 +145,10 @@ pub fn mirror_passes(passes: [Pass], chart: Chart) -> List<Pass> {
   images
 }
 
-// The rows that the panel has, when it was asked to start from another.
-pub data NoSuchRow { top: Int, bottom: Int }
-
-// Returns the passes sweep by sweep, with the panel's before those of any separate piece. The panel
-// starts from `start_row`, or else from its top, as the other pieces do.
-pub fn find_passes(chart: Chart, start_row: Int? = none) -> List<Pass> {
+// Returns the passes sweep by sweep, with the panel's before those of any separate piece.
+pub fn find_passes(chart: Chart, choices: [Choice] = []) -> List<Pass> {
   proved require have_own_places(chart.beads)
-  claim if start_row is none { succeeds }
+  claim if choices.is_empty() { succeeds }
   claim if succeeds { are_passes_of(result, chart.beads) }
 
   var tracer = Tracer {
@@ -165,6 +162,7 @@ pub fn find_passes(chart: Chart, start_row: Int? = none) -> List<Pass> {
   }
 
   all = find_pieces(chart)
+  starts = choose_starts(all, choices)
   for index, piece in all {
     // Between pieces, no bead in place has a free neighbor.
     invariant tracer.is_sound() and tracer.is_settled() and identical(tracer.colors, colors)
@@ -172,7 +170,7 @@ pub fn find_passes(chart: Chart, start_row: Int? = none) -> List<Pass> {
       every bead in all[done] { tracer.picked_by.has(bead.place) }
     }
 
-    tracer.add_piece(piece, upper_starting_row(piece, if index == 0 { start_row } else { none }))
+    tracer.add_piece(piece, starts[index])
   }
 
   prove every bead in chart.beads { tracer.picked_by.has(bead.place) }
@@ -183,22 +181,6 @@ pub fn find_passes(chart: Chart, start_row: Int? = none) -> List<Pass> {
   tracer.passes
 }
 
-// A row is strung with the one below it, except that the last row is strung with the one above.
-fn upper_starting_row(piece: [Bead], wanted: Int?) -> Int {
-  proved require piece.size > 0 and is_one_piece(piece)
-  claim if wanted is none { succeeds }
-  claim if succeeds {
-    any bead in piece { bead.place.row == result }
-  }
-
-  (top, bottom) = (piece[0].place.row, piece[piece.size - 1].place.row)
-  row = wanted else return top
-  if not (top <= row <= bottom) { fail NoSuchRow { top, bottom } }
-  proof has_every_row(piece, row)
-  proof has_every_row(piece, row - 1)
-  if row == bottom and row > top { row - 1 } else { row }
-}
-
 type Tracer {
   charted: ProofOnly<List<Bead>>,
   colors: Map<Place, Color>,
@@ -206,15 +188,15 @@ type Tracer {
   passes: List<Pass> = [],
 }
 
-fn Tracer.add_piece(edit self, piece: [Bead], start_row: Int) {
+fn Tracer.add_piece(edit self, piece: [Bead], start: Place) {
   proved require @is_sound() and @is_settled()
   proved require @has_all(piece) and is_one_piece(piece)
-  proved require any bead in piece { bead.place.row == start_row }
+  proved require has_bead_at(piece, start)
   claim @is_sound() and @is_settled() and @follows(old self)
   claim every bead in piece { @picked_by.has(bead.place) }
 
   first = @passes.size
-  @add(@longest_zigzag(piece, start_row), start_row + 1, :down, first)
+  @add(@zigzag(start, start.row + 1), start.row + 1, :down, first)
   @sweep(:down, first, first)
 
   // Only the beads of one sweep can give the next one something new to build on.
@@ -239,28 +221,6 @@ fn Tracer.add_piece(edit self, piece: [Bead], start_row: Int) {
   spec traced = @passes
   choose_headings(edit @passes[first..])
   proof headings_are_ignored(traced, @passes, @charted)
-}
-
-// Returns the longest zigzag that a row of the piece makes with the row below it.
-fn Tracer.longest_zigzag(self, piece: [Bead], row: Int) -> List<Cell> {
-  proved require @has_all(piece) and any bead in piece { bead.place.row == row }
-  claim @is_zigzag(result) and any bead in piece { passes_through(result, bead.place) }
-
-  var longest = List<Cell>(), reached = 0
-  for at, bead in piece {
-    invariant if longest.is_empty() {
-      reached == 0 and every index in 0..at { piece[index].place.row != row }
-    } else {
-      @is_zigzag(longest) and any other in piece { passes_through(longest, other.place) }
-    }
-
-    if bead.place.row != row or bead.place.column <= reached { continue }
-    cells = @zigzag(bead.place, row + 1)
-    reached = cells[cells.size - 1].bead.place.column
-    if cells.size > longest.size { longest = cells }
-  }
-
-  longest
 }
 
 // Adds every pass that grows one way from the passes since `base`. This sweep's own passes begin at

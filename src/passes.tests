@@ -2,8 +2,8 @@ import ./reader { read_chart }
 
 // Shows each pass as its row, its growth and heading, and its zigzag, with a dash for each bead
 // that's already in place.
-fn passes_of(text: Str, start_row: Int? = none) -> List<Text> {
-  find_passes(read_chart(text), start_row).map(pass => {
+fn passes_of(text: Str, choices: [Choice] = []) -> List<Text> {
+  find_passes(read_chart(text), choices).map(pass => {
     cells = pass.cells.map(cell => if cell.is_new { "{cell.bead.color}" } else { "-" })
     "{pass.row} {pass.growth.name} {pass.heading.name} {cells.join("")}"
   })
@@ -37,8 +37,8 @@ test "the passes on both sides of an opening are parents of the one below it" {
 
 test "a panel that starts in the middle is worked down, and then up" {
   diamond = "  A\n B C\nD E F\n G H\n  I"
-  expect passes_of(diamond, 3)
+  expect passes_of(diamond, [:row(3)])
     == ["4 down right DGEHF", "5 down left -I-", "2 up right -B-C-", "1 up left -A-"]
-  expect passes_of(diamond, 5) == passes_of(diamond, 4)
-  expect passes_of(diamond, each(0, 6)) fails NoSuchRow { top: 1, bottom: 5 }
+  expect passes_of(diamond, [:row(5)]) == passes_of(diamond, [:row(4)])
+  expect passes_of(diamond, [:row(each(0, 6))]) fails :no_such_row(1, 5)
 }

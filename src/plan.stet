@@ -8,6 +8,7 @@ import ./passes {
   Growth, Pass, Side, are_passes_of, find_passes, is_start, mirror_passes, new_beads, picks_up,
 }
 import ./pieces { is_one_piece }
+import ./starts { Choice }
 import ./thread { Approach, Step, are_held, beads_in }
 
 pub data Narrowing { side: Side, columns: Int }
@@ -61,11 +62,11 @@ pub type Pair { pub readonly panel: Plan, pub readonly partner: Plan }
   }
   claim @partner.order.size == @panel.chart.beads.size
 
-pub fn plan_pair(chart: Chart, start_row: Int? = none) -> Pair {
+pub fn plan_pair(chart: Chart, choices: [Choice] = []) -> Pair {
   proved require chart.is_valid()
 
   // No shape is refused.
-  claim if start_row is none { succeeds }
+  claim if choices.is_empty() { succeeds }
   claim if succeeds {
     identical(result.panel.chart, chart) and identical(result.partner.chart, chart.mirrored())
   }
@@ -78,7 +79,7 @@ pub fn plan_pair(chart: Chart, start_row: Int? = none) -> Pair {
   }
 
   // The partner isn't planned afresh, so that both sides are worked alike, row for row.
-  all = find_passes(chart, start_row)
+  all = find_passes(chart, choices)
   Pair {
     panel: assemble(chart, all),
     partner: assemble(chart.mirrored(), mirror_passes(all, chart)),

@@ -231,15 +231,3 @@ proof fn headings_are_ignored(a: [Pass], b: [Pass], beads: [Bead]) {
   claim every bead: Bead { times_picked(b, bead) == times_picked(a, bead) }
   claim all_have_footing(b, beads) and have_earlier_parents(b)
 }
-
-// A piece that skipped a row would come apart there.
-proof fn has_every_row(piece: [Bead], row: Int) {
-  require piece.size > 0, is_one_piece(piece)
-  claim if piece[0].place.row <= row <= piece[piece.size - 1].place.row {
-    any bead in piece { bead.place.row == row }
-  }
-
-  if piece[0].place.row <= row and every bead in piece { bead.place.row != row } {
-    pieces.spreads(piece, place => place.row < row)
-  }
-}
