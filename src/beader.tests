@@ -11,11 +11,15 @@ data Part {
   builds_on: Set<Int> = Set(),  // The parts that the thread of its first row joins it to.
 }
 
+// What one piece's instructions came to, from the leftmost bead of its upper starting row.
+pub data Tally { start: Spot, longest: Int = 0, loose: Int = 0, threads: Int = 0 }
+
 pub type Beader {
   parity: Int,  // Of row + column, which tells the first bead of a strand which row it's in.
   pub readonly beads: Map<Spot, Char> = Map(),
   pub readonly links: Set<(Spot, Spot)> = Set(),  // The thread runs between these, upper one first.
   pub readonly strands: List<Spot> = [],          // The first bead of each piece.
+  pub readonly tallies: List<Tally> = [],
   parts: List<Part> = [],
   part_of: Map<Spot, Int> = Map(),
   needle: Spot? = none,
@@ -105,7 +109,10 @@ fn Beader.obey(edit self, words: [Str]) {
       @needle = goal
       @pointing = direction(side)
     }
-    ["Fasten", "off"] => @needle = none
+    ["Fasten", "off"] => {
+      @needle = none
+      @tallies[@tallies.size - 1].threads += 1
+    }
     else => @pick_up(words)
   }
 }
@@ -173,6 +180,12 @@ fn Beader.pick_up(edit self, words: [Str]) {
     else => panic("not an instruction")
   }
 
+  if words[0] == "Widen" or words[0] == "Bridge" {
+    edit tally = @tallies[@tallies.size - 1]
+    tally.longest = max(tally.longest, colors.size)
+    tally.loose += colors.size
+  }
+
   expect @beads.key_at(first).column == column
   for index in first..@beads.size {
     spot = @beads.key_at(index)
@@ -190,6 +203,9 @@ fn Beader.start(edit self, column: Int, colors: [Char]) {
   @needle = spot
   @pointing = @heading
   @string(colors[1..], @heading)
+
+  strung = List.filled_by(colors.size, back => @beads.key_at(@beads.size - 1 - back))
+  @tallies.push(Tally { start: strung.min_by(it => (it.row, it.column)) else panic("no beads") })
 }
 
 fn Beader.stitch(edit self, color: Char) {

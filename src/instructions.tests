@@ -1,8 +1,8 @@
-import random
 import ./beader { Spot, follow }
-import ./chart { Chart, Place }
+import ./chart { Chart }
 import ./plan { Pair, plan_pair }
 import ./reader { read_chart }
+import ./shapes { Extent, Percent, every_chart, ragged_chart }
 
 fn touch(a: Spot, b: Spot) -> Bool {
   (a.row - b.row).abs() == 1 and (a.column - b.column).abs() == 1
@@ -98,42 +98,10 @@ fn check_pair(chart: Chart, pair: Pair) {
     == pair.panel.order.map(bead => (bead.color, bead.place.row, width + 1 - bead.place.column))
 }
 
-// The lattice places of a chart of this size.
-fn places(rows: Int, columns: Int) -> List<Place> {
-  var all = List<Place>()
-  for row in 1..=rows {
-    for column in 1 + row % 2..=columns by 2 { all.push(Place { row, column }) }
-  }
-
-  all
-}
-
 test "following the instructions makes the chart, for every small shape" {
   set_time_limit(120s)
   (rows, columns) = each((4, 5), (5, 4), (3, 7))
-  all = places(rows, columns)
-  for shape in 1..1 << all.size {
-    var beads = List<Bead>()
-    for index, place in all {
-      if ((shape >> index) & 1) == 1 { beads.push(Bead { place, color: Char(u8(65 + index)) }) }
-    }
-
-    check_chart(Chart { beads }, shape)
-  }
-}
-
-type Extent = Int where 1 <= it <= 20
-type Percent = Int where 30 <= it <= 100
-
-fn ragged_chart(seed: u64, rows: Extent, columns: Extent, filled: Percent) -> Chart {
-  var rng = random.new(seed), beads = List<Bead>()
-  for place in places(rows, columns + 1) {
-    if beads.is_empty() or rng.below(100) < filled {
-      beads.push(Bead { place, color: Char(u8(65 + rng.below(3))) })
-    }
-  }
-
-  Chart { beads }
+  for index, chart in every_chart(rows, columns) { check_chart(chart, index + 1) }
 }
 
 test "following the instructions makes the chart, for ragged shapes" (

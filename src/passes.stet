@@ -27,7 +27,7 @@ pub table Growth | step: Int {
   up             | -1
 }
 
-fn Growth.opposite(self) -> Growth {
+pub fn Growth.opposite(self) -> Growth {
   if self is :down { :up } else { :down }
 }
 
@@ -413,6 +413,6 @@ fn choose_headings(edit passes: [Pass]) {
   for edit pass in passes { pass.heading = heading_of(pass.row, start_row, best) }
 }
 
-fn heading_of(row: Int, start_row: Int, start: Side) -> Side {
+pub fn heading_of(row: Int, start_row: Int, start: Side) -> Side {
   if (row - start_row) % 2 == 0 { start } else { start.opposite() }
 }

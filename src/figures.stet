@@ -1,0 +1,192 @@
+// Counts how much loose work, and how many threads, a piece takes from a given start.
+//
+// A lace or fringed collar has thousands of starts, which is too many to plan each in full. So this
+// makes a dry run, with beads as numbers and no record of what's picked up. It follows the rules of
+// passes.stet, parts.stet and thread.stet, and has to change when they do. figures.tests compares
+// it with the printed instructions.
+import arrays
+import ./chart { Bead, Place }
+import ./passes { Growth, Side, heading_of }
+
+pub data Figures {
+  longest: Int = 0,  // The most columns in one Widen or Bridge.
+  loose: Int = 0,    // The columns in all of them.
+  threads: Int = 0,
+}
+
+// A piece's beads are numbered in reading order.
+pub type Mesh { numbers: Map<Place, Int>, rows: List<Int>, neighbors: List<[Int?; 4]> }
+
+pub fn Mesh.new(piece: [Bead]) -> Mesh {
+  var numbers = Map<Place, Int>()
+  for number, bead in piece { numbers[bead.place] = number }
+  Mesh {
+    rows: piece.map(bead => bead.place.row),
+    neighbors: piece.map(bead => arrays.map(bead.place.neighbors(), place => numbers.get(place))),
+    numbers,
+  }
+}
+
+// `Place.neighbors` has the upper two first, and the left one of each two.
+fn Mesh.neighbor(self, bead: Int, growth: Growth, side: Side) -> Int? {
+  @neighbors[bead][2 * Int(growth is :down) + Int(side is :right)]
+}
+
+pub fn Mesh.figures_from(self, start: Place) -> Figures {
+  var run = DryRun { mesh: self, picked_by: List.filled(@rows.size, none) }
+  run.add_pass(@numbers[start])
+  run.finish_sweep([])
+  while not run.overhangs.is_empty() {
+    run.growth = run.growth.opposite()
+    run.sweep = run.passes.size
+    run.finish_sweep(replace(edit run.overhangs, []))
+  }
+
+  Figures { ..run.figures, threads: count_threads(run.passes) }
+}
+
+// One end of a pass.
+data End {
+  is_in_row: Bool,      // Whether the last bead is in the pass's own row, and not the one behind.
+  parent: Int? = none,  // The parent, if it's one, that picked up the nearest bead that's in place.
+}
+
+// A pass's children are next to each other in the next row, so they have consecutive indexes.
+data Sketch {
+  row: Int,
+  left: End,
+  right: End,
+  parents: Int,
+  first_child: Int = 0,
+  children: Int = 0,
+}
+
+fn Sketch.end(self, side: Side) -> End {
+  if side is :left { @left } else { @right }
+}
+
+type DryRun {
+  mesh: read Mesh,
+  picked_by: List<Int?>,  // The index of the pass that picks up each bead.
+  passes: List<Sketch> = [],
+  figures: Figures = Figures {},
+  growth: Growth = :down,
+  sweep: Int = 0,             // The index of this sweep's first pass.
+  anchors: List<Int> = [],    // Beads that the next row may be able to build on.
+  overhangs: List<Int> = [],  // Beads picked up in the row behind, for the next sweep to build on.
+}
+
+fn DryRun.finish_sweep(edit self, take waiting: List<Int>) {
+  waiting.retain(bead => @has_room_beside(bead))
+  waiting.sort_by(bead => -@mesh.rows[bead] * @growth.step)  // The first row to work is last.
+  var behind = List<Int>()
+  while (@anchors.first() else waiting.last()) is some(first) {
+    swap(edit behind, edit @anchors)
+    @anchors.clear()
+    in_order = behind.size
+    while waiting.last() is some(bead) and @mesh.rows[bead] == @mesh.rows[first] {
+      behind.push(bead)
+      waiting.pop()
+    }
+
+    if behind.size > in_order { behind.sort() }
+    for anchor in behind {
+      if @has_room_beside(anchor) { @add_pass(anchor) }
+    }
+  }
+}
+
+fn DryRun.has_room_beside(self, anchor: Int) -> Bool {
+  @along(anchor, false, :left) is not none or @along(anchor, false, :right) is not none
+}
+
+// Returns the next bead of a zigzag. It ends at a gap, or where its own row is already in place.
+fn DryRun.along(self, bead: Int, is_in_row: Bool, side: Side) -> Int? {
+  if is_in_row { return @mesh.neighbor(bead, @growth.opposite(), side) }
+  ahead = try @mesh.neighbor(bead, @growth, side)
+  if @picked_by[ahead] is none { ahead } else { none }
+}
+
+// Works the zigzag through a bead of the row behind, from left to right.
+fn DryRun.add_pass(edit self, through: Int) {
+  var bead = through, is_in_row = false
+  while @along(bead, is_in_row, :left) is some(next) { (bead, is_in_row) = (next, not is_in_row) }
+
+  var left = End { is_in_row }, parent: Int? = none, parents = 0
+  var held_by: Int? = none, strung = 0  // The last bead that was in place, and the new ones since.
+  loop {
+    if @picked_by[bead] is some(picker) {
+      parent = if picker >= @sweep { picker } else { none }
+      if parent is some(index) { parents += Int(@adopt(index)) }
+      if held_by is none {
+        left.parent = parent
+        @count_widening(strung, bead, :left)
+      } else if strung > 1 {
+        @count_loose(strung)  // A bridge.
+      }
+
+      (held_by, strung) = (bead, 0)
+    } else {
+      @picked_by[bead] = @passes.size
+      if is_in_row { @anchors.push(bead) } else { @overhangs.push(bead) }
+      strung += 1
+    }
+
+    bead = @along(bead, is_in_row, :right) else break
+    is_in_row = not is_in_row
+  }
+
+  if held_by is some(anchor) { @count_widening(strung, anchor, :right) }
+  row = @mesh.rows[through] + @growth.step
+  @passes.push(Sketch { row, left, right: End { is_in_row, parent }, parents })
+}
+
+// Makes the pass that's being worked a child of an earlier one. Returns false if it already was.
+fn DryRun.adopt(edit self, index: Int) -> Bool {
+  child = @passes.size
+  edit parent = @passes[index]
+  if parent.children == 0 { parent.first_child = child }
+  is_new = parent.first_child + parent.children == child
+  parent.children += Int(is_new)
+  is_new
+}
+
+// One bead that carries on a column is a straight edge, and no widening.
+fn DryRun.count_widening(edit self, columns: Int, anchor: Int, side: Side) {
+  is_straight = columns == 1 and @mesh.neighbor(anchor, @growth.opposite(), side) is not none
+  if not is_straight { @count_loose(columns) }
+}
+
+fn DryRun.count_loose(edit self, columns: Int) {
+  @figures.longest = max(@figures.longest, columns)
+  @figures.loose += columns
+}
+
+// Goes through the passes in working order. A thread lasts while each pass begins on the one
+// before.
+fn count_threads(passes: [Sketch]) -> Int {
+  start_row = passes[0].row
+  start = [Side.right, Side.left].min_by(side => passes.count(pass => {
+    pass.end(heading_of(pass.row, start_row, side)).is_in_row
+  })) else panic("there are two sides")
+
+  var waiting = passes.map(pass => pass.parents), ready = List<Int>(), previous = 0, threads = 0
+  for root in 0..passes.size {
+    if passes[root].parents == 0 { ready.push(root) }
+    while ready.pop() is some(index) {
+      pass = passes[index]
+      heading = heading_of(pass.row, start_row, start)
+      if pass.end(heading.opposite()).parent != previous { threads += 1 }
+      previous = index
+
+      // The child that's nearest to the needle goes on top.
+      for at in 0..pass.children {
+        child = pass.first_child + if heading is :right { at } else { pass.children - 1 - at }
+        waiting[child] -= 1
+        if waiting[child] == 0 { ready.push(child) }
+      }
+    }
+  }
+
+  threads
+}
