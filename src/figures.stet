@@ -8,11 +8,14 @@ import arrays
 import ./chart { Bead, Place }
 import ./passes { Growth, Side, heading_of }
 
+// Smaller figures are better, and an earlier one matters more.
 pub data Figures {
   longest: Int = 0,  // The most columns in one Widen or Bridge.
   loose: Int = 0,    // The columns in all of them.
   threads: Int = 0,
 }
+
+Figures is Ordered
 
 // A piece's beads are numbered in reading order.
 pub type Mesh { numbers: Map<Place, Int>, rows: List<Int>, neighbors: List<[Int?; 4]> }

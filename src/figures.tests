@@ -1,16 +1,10 @@
 // Compares the dry run with what a beader counts, who follows the printed instructions.
-import ./beader { Tally, follow }
+import ./beader { Tally }
 import ./chart { Chart }
-import ./instructions { write_instructions }
 import ./pieces { find_pieces }
-import ./plan { Plan, plan_pair }
+import ./plan { plan_pair }
 import ./reader { read_chart }
-import ./shapes { Extent, Percent, every_chart, ragged_chart }
-
-fn counted(plan: Plan) -> List<Tally> {
-  corner = plan.chart.beads[0].place
-  follow(write_instructions(plan), (corner.row + corner.column) % 2).tallies
-}
+import ./shapes { Extent, Percent, counted, every_chart, ragged_chart }
 
 fn figures_of(tally: Tally) -> Figures {
   Figures { longest: tally.longest, loose: tally.loose, threads: tally.threads }

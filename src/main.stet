@@ -11,8 +11,9 @@ import ./starts { Choice, Refusal }
 // Reads a staggered bead chart, and prints the order in which to pick up its beads.
 data Options {
   chart: cli.FileOrDash?,  // the chart to read, or else standard input
-  // where to start, in place of the top: ROW for the panel's longest stretch in that row, or
-  // ROW,COLUMN for the stretch at that bead
+  // where to start, in place of the top: ROW for the panel's longest stretch in that row,
+  // ROW,COLUMN for the stretch at that bead, or best for the best start of each piece that no
+  // other value is for. The later of two values for one piece counts
   start: List<Text>,
 }
 
@@ -35,6 +36,7 @@ table BadValue | message: Str {
 
 fn read_choice(value: Str) -> Choice {
   match value.split(',').list() {
+    ["best"] => :best
     [row] => :row(read_number(row))
     [row, column] => :bead(Place { row: read_number(row), column: read_number(column) })
     else => fail BadValue.malformed

@@ -158,6 +158,41 @@ test "each piece starts from the last value that's for it, or else from its top"
   })
 }
 
+test "--start best has the least loose work, even if that takes more threads" with scenarios {
+  (chart, start, strand) = each(
+    (collar, "4,2", "Rows 4+5 --> String from column 2: R G 3R G R"),
+    (
+      "R           B\n  G   G   G   G\nR   R   B       R\n      G   R   R   G\n    B       G   G\n",
+      "4,4",
+      "Rows 4+5 --> String from column 3: B G",
+    ),
+  )
+  with_tool(() => {
+    expect strands("--start best", chart)[0] == strand
+    expect run_command("--start best", input: chart) == run_command("--start {start}", input: chart)
+  })
+}
+
+test "best is only for the pieces that no value is for, wherever it's given" with scenarios {
+  arguments = each(
+    "--start 6,3 --start 3 --start best",
+    "--start 6,3 --start best --start 3",
+    "--start best --start 3 --start best",
+  )
+  with_tool(() => {
+    expect strands(arguments, three_pieces)[..3] == [
+      "Rows 3+4 <-- String from column 4: B 3G",
+      "Rows 2+3 --> String from column 10: 2R T 2R",
+      "Row 6 --> String from column 13: T",
+    ]
+
+    result = run_command(arguments, input: three_pieces)
+    expect result.exit_code == 1
+    expect result.stdout.contains("piece.\n  R at row 3, column 10\n  T at row 6, column 13\n")
+    expect result.stdout.contains("piece.\n  R at row 3, column 5\n  T at row 6, column 2\n")
+  })
+}
+
 const malformed = "--start has to be ROW, ROW,COLUMN or best"
 
 test "a wrong --start is refused, even if a later one replaces it" with scenarios {

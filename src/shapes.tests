@@ -1,6 +1,9 @@
-// Charts for tests to try.
+// Charts for tests to try, and what a beader counts on their sheets.
 import random
+import ./beader { Tally, follow }
 import ./chart { Bead, Chart, Place }
+import ./instructions { write_instructions }
+import ./plan { Plan }
 
 // The lattice places of a chart of this size.
 fn places(rows: Int, columns: Int) -> List<Place> {
@@ -39,4 +42,9 @@ pub fn ragged_chart(seed: u64, rows: Extent, columns: Extent, filled: Percent) -
   }
 
   Chart { beads }
+}
+
+pub fn counted(plan: Plan) -> List<Tally> {
+  corner = plan.chart.beads[0].place
+  follow(write_instructions(plan), (corner.row + corner.column) % 2).tallies
 }

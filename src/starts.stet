@@ -2,12 +2,15 @@
 //
 // A start is a whole unbroken stretch that a row makes with the row below, or else a lone bead.
 // It's named by the leftmost bead of its upper row. A piece's beads are in reading order.
+import parallel
 import ./chart { Bead, Place }
+import ./figures { Figures, Mesh }
 
 // What one `--start` asks for.
 pub type Choice =
   | row(Int)     // The panel's longest stretch in this row.
   | bead(Place)  // The stretch that has this bead, for the bead's piece.
+  | best         // The best start, for each piece that no other choice is for.
 
 pub type Refusal =
   | no_such_row(top: Int, bottom: Int)  // These are the rows that the panel has.
@@ -18,6 +21,7 @@ pub fn choose_starts(pieces: [List<Bead>], choices: [Choice]) -> List<Place> {
   var chosen = Map<Int, Place>()
   for choice in choices {
     match choice {
+      :best => {}
       :row(row) => chosen[0] = start_in_row(pieces[0], row)
       :bead(place) => {
         index =
@@ -27,7 +31,27 @@ pub fn choose_starts(pieces: [List<Bead>], choices: [Choice]) -> List<Place> {
     }
   }
 
-  List.filled_by(pieces.size, index => chosen.get(index) else default_start(pieces[index]))
+  wants_best = choices.has(:best)
+  List.filled_by(pieces.size, index => {
+    piece = pieces[index]
+    chosen.get(index)
+      else if wants_best { rank_starts(piece)[0].start } else { default_start(piece) }
+  })
+}
+
+pub data Rating { figures: Figures, start: Place }
+
+Rating is Ordered
+
+// Returns every start of a piece, best first.
+pub fn rank_starts(piece: [Bead]) -> List<Rating> {
+  mesh = Mesh(piece)
+  starts = piece.map(bead => bead.place).filter(place => names_start(piece, place))
+  parallel.map(starts, start => Rating { figures: mesh.figures_from(start), start }).sorted()
+}
+
+fn names_start(piece: [Bead], place: Place) -> Bool {
+  upper_bead(piece, place) == place and not has_more_to_left(piece, place)
 }
 
 fn default_start(piece: [Bead]) -> Place { longest_start(piece, piece[0].place.row) }
@@ -56,14 +80,15 @@ fn stretch_size(piece: [Bead], start: Place) -> Int {
 
 // Returns the stretch that has a bead in its upper row, or failing that, in its lower row.
 fn start_at(piece: [Bead], named: Place) -> Place {
-  var start = if touching(piece, named, 1) is none {
-    touching(piece, named, -1) else named
-  } else {
-    named
-  }
-
+  var start = upper_bead(piece, named)
   while has_more_to_left(piece, start) { start = moved(start, 0, -2) }
   start
+}
+
+// Returns the bead itself, unless it only hangs from the row above.
+fn upper_bead(piece: [Bead], place: Place) -> Place {
+  if touching(piece, place, 1) is not none { return place }
+  touching(piece, place, -1) else place
 }
 
 // Whether the stretch that has this bead in its upper row has another there, further left.

@@ -1,0 +1,37 @@
+// Finds the best starts as a beader would have to: by printing a sheet from every bead.
+import ./beader { Tally }
+import ./chart { Chart }
+import ./plan { plan_pair }
+import ./shapes { Percent, counted, every_chart, ragged_chart }
+
+// Returns each start that a piece was seen to have, best first.
+fn tried_starts(chart: Chart) -> List<List<Tally>> {
+  sheets = chart.beads.map(bead => counted(plan_pair(chart, [:bead(bead.place)]).panel))
+  List.filled_by(sheets[0].size, piece => {
+    Set.of(sheets.map(tallies => tallies[piece]))
+      .keys()
+      .sorted_by(it => [it.longest, it.loose, it.threads, it.start.row, it.start.column])
+  })
+}
+
+fn check_starts(chart: Chart) {
+  tried = tried_starts(chart)
+  expect counted(plan_pair(chart, [:best]).panel) == tried.map(starts => starts[0])
+}
+
+test "no start that can be named beats the best, for every small shape" {
+  set_time_limit(120s)
+  (rows, columns) = each((4, 5), (5, 4), (3, 7))
+  for chart in every_chart(rows, columns) { check_starts(chart) }
+}
+
+type Extent = Int where 1 <= it <= 11
+
+test "no start that can be named beats the best, for ragged shapes" (
+  seed: u64,
+  rows: Extent,
+  columns: Extent,
+  filled: Percent,
+) {
+  check_starts(ragged_chart(seed, rows, columns, filled))
+}
