@@ -3,6 +3,8 @@ import cli
 import io
 import system
 import ./chart { Place }
+import ./comparison
+import ./pieces { find_pieces }
 import ./plan
 import ./reader
 import ./sheet
@@ -15,6 +17,9 @@ data Options {
   // ROW,COLUMN for the stretch at that bead, or best for the best start of each piece that no
   // other value is for. The later of two values for one piece counts
   start: List<Text>,
+  // in place of the sheet, list each piece's starts, best first. The best has the shortest Widen or
+  // Bridge (Longest), then the fewest columns in them all (Loose), and then the fewest Threads
+  compare: Bool,
 }
 
 Options is cli.Cli { chart as "CHART", start as "--start WHERE" }
@@ -58,20 +63,32 @@ fn explain(refusal: Refusal) -> Text {
 
 fn main() -> u8 {
   options = cli.read<Options>("beadorder") catch e { return cli.report(e) }
+  if options.compare and not options.start.is_empty() {
+    return report(bad_input, "--compare lists every start, so leave out --start")
+  }
+
   choices = options.start.map(value => read_choice(value)) catch e {
     return report(bad_input, e.message)
   }
 
   input = read_input(options.chart?.path()) catch e { return report(bad_input, "{e}") }
   chart = reader.read_chart(input) catch e { return report(bad_input, e.message()) }
-  pair = plan.plan_pair(chart, choices) catch e { return report(bad_input, explain(e)) }
-
-  text = sheet.write_sheet(pair)
-  io.with_stdout(add => add(text)) catch e {
-    return report(output_lost, "the sheet is incomplete: {e}")
+  if options.compare {
+    pieces = find_pieces(chart)
+    return print("table", comparison.write_comparison(pieces), unsupported: pieces.size - 1)
   }
 
-  if pair.panel.unsupported.is_empty() { return 0 }
-  pieces = pair.panel.unsupported.size.with_noun("piece is", "pieces are")
+  pair = plan.plan_pair(chart, choices) catch e { return report(bad_input, explain(e)) }
+  print("sheet", sheet.write_sheet(pair), unsupported: pair.panel.unsupported.size)
+}
+
+// Returns the exit code.
+fn print(what: Str, text: Str, unsupported: Int) -> u8 {
+  io.with_stdout(add => add(text)) catch e {
+    return report(output_lost, "the {what} is incomplete: {e}")
+  }
+
+  if unsupported == 0 { return 0 }
+  pieces = unsupported.with_noun("piece is", "pieces are")
   report(has_unsupported, "{pieces} not joined to the panel. See UNSUPPORTED on the sheet")
 }

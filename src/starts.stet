@@ -54,7 +54,7 @@ fn names_start(piece: [Bead], place: Place) -> Bool {
   upper_bead(piece, place) == place and not has_more_to_left(piece, place)
 }
 
-fn default_start(piece: [Bead]) -> Place { longest_start(piece, piece[0].place.row) }
+pub fn default_start(piece: [Bead]) -> Place { longest_start(piece, piece[0].place.row) }
 
 // A row is strung with the one below it, except that the last row is strung with the one above.
 fn start_in_row(piece: [Bead], row: Int) -> Place {

@@ -1,6 +1,8 @@
 // Finds the best starts as a beader would have to: by printing a sheet from every bead.
 import ./beader { Tally }
 import ./chart { Chart }
+import ./comparison { write_comparison }
+import ./pieces { find_pieces }
 import ./plan { plan_pair }
 import ./shapes { Percent, counted, every_chart, ragged_chart }
 
@@ -17,9 +19,22 @@ fn tried_starts(chart: Chart) -> List<List<Tally>> {
 fn check_starts(chart: Chart) {
   tried = tried_starts(chart)
   expect counted(plan_pair(chart, [:best]).panel) == tried.map(starts => starts[0])
+
+  usual = counted(plan_pair(chart).panel)
+  var wanted: List<Text> = ["Piece Start Longest Loose Threads"]
+  for index, starts in tried {
+    for it in starts {
+      figures = "{it.longest} {it.loose} {it.threads}"
+      mark = if it == usual[index] { " default" } else { "" }
+      wanted.push("{index + 1} {it.start.row},{it.start.column} {figures}{mark}")
+    }
+  }
+
+  printed = write_comparison(find_pieces(chart))
+  expect printed.lines().map(line => line.words().list().join(" ")) == wanted
 }
 
-test "no start that can be named beats the best, for every small shape" {
+test "the best start and the table agree with the sheets, for every small shape" {
   set_time_limit(120s)
   (rows, columns) = each((4, 5), (5, 4), (3, 7))
   for chart in every_chart(rows, columns) { check_starts(chart) }
@@ -27,7 +42,7 @@ test "no start that can be named beats the best, for every small shape" {
 
 type Extent = Int where 1 <= it <= 11
 
-test "no start that can be named beats the best, for ragged shapes" (
+test "the best start and the table agree with the sheets, for ragged shapes" (
   seed: u64,
   rows: Extent,
   columns: Extent,

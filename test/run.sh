@@ -36,4 +36,6 @@ expect_text err --start
 if [ -c /dev/full ]; then
   expect_exit 3 sh -c '"$PROGRAM" chart > /dev/full'
   expect_text err 'the sheet is incomplete'
+  expect_exit 3 sh -c '"$PROGRAM" chart --compare > /dev/full'
+  expect_text err 'the table is incomplete'
 fi
