@@ -2,7 +2,6 @@
 //
 // A start is a whole unbroken stretch that a row makes with the row below, or else a lone bead.
 // It's named by the leftmost bead of its upper row. A piece's beads are in reading order.
-import parallel
 import ./chart { Bead, Place }
 import ./figures { Figures, Mesh }
 
@@ -47,7 +46,7 @@ Rating is Ordered
 pub fn rank_starts(piece: [Bead]) -> List<Rating> {
   mesh = Mesh(piece)
   starts = piece.map(bead => bead.place).filter(place => names_start(piece, place))
-  parallel.map(starts, start => Rating { figures: mesh.figures_from(start), start }).sorted()
+  starts.map(start => Rating { figures: mesh.figures_from(start), start }).sorted()
 }
 
 fn names_start(piece: [Bead], place: Place) -> Bool {
