@@ -18,10 +18,10 @@ pub data Figures {
 Figures is Ordered
 
 // A piece's beads are numbered in reading order.
-pub type Mesh { numbers: Map<Place, Int>, rows: List<Int>, neighbors: List<[Int?; 4]> }
+pub type Mesh { numbers: Map<Place, Size>, rows: List<Int>, neighbors: List<[Size?; 4]> }
 
 pub fn Mesh.new(piece: [Bead]) -> Mesh {
-  var numbers = Map<Place, Int>()
+  var numbers = Map<Place, Size>()
   for number, bead in piece { numbers[bead.place] = number }
   Mesh {
     rows: piece.map(bead => bead.place.row),
@@ -31,7 +31,7 @@ pub fn Mesh.new(piece: [Bead]) -> Mesh {
 }
 
 // `Place.neighbors` has the upper two first, and the left one of each two.
-fn Mesh.neighbor(self, bead: Int, growth: Growth, side: Side) -> Int? {
+fn Mesh.neighbor(self, bead: Int, growth: Growth, side: Side) -> Size? {
   @neighbors[bead][2 * Int(growth is :down) + Int(side is :right)]
 }
 
@@ -50,8 +50,9 @@ pub fn Mesh.figures_from(self, start: Place) -> Figures {
 
 // One end of a pass.
 data End {
-  is_in_row: Bool,      // Whether the last bead is in the pass's own row, and not the one behind.
-  parent: Int? = none,  // The parent, if it's one, that picked up the nearest bead that's in place.
+  is_in_row: Bool,  // Whether the last bead is in the pass's own row, and not the one behind.
+  // The parent, if it's one, that picked up the nearest bead that's in place.
+  parent: Size? = none,
 }
 
 // A pass's children are next to each other in the next row, so they have consecutive indexes.
@@ -70,7 +71,7 @@ fn Sketch.end(self, side: Side) -> End {
 
 type DryRun {
   mesh: read Mesh,
-  picked_by: List<Int?>,  // The index of the pass that picks up each bead.
+  picked_by: List<Size?>,  // The index of the pass that picks up each bead.
   passes: List<Sketch> = [],
   figures: Figures = Figures {},
   growth: Growth = :down,
@@ -104,19 +105,19 @@ fn DryRun.has_room_beside(self, anchor: Int) -> Bool {
 }
 
 // Returns the next bead of a zigzag. It ends at a gap, or where its own row is already in place.
-fn DryRun.along(self, bead: Int, is_in_row: Bool, side: Side) -> Int? {
+fn DryRun.along(self, bead: Int, is_in_row: Bool, side: Side) -> Size? {
   if is_in_row { return @mesh.neighbor(bead, @growth.opposite(), side) }
   ahead = try @mesh.neighbor(bead, @growth, side)
   if @picked_by[ahead] is none { ahead } else { none }
 }
 
 // Works the zigzag through a bead of the row behind, from left to right.
-fn DryRun.add_pass(edit self, through: Int) {
+inline fn DryRun.add_pass(edit self, through: Int) {
   var bead = through, is_in_row = false
   while @along(bead, is_in_row, :left) is some(next) { (bead, is_in_row) = (next, not is_in_row) }
 
-  var left = End { is_in_row }, parent: Int? = none, parents = 0
-  var held_by: Int? = none, strung = 0  // The last bead that was in place, and the new ones since.
+  var left = End { is_in_row }, parent: Size? = none, parents = 0
+  var held_by: Size? = none, strung = 0  // The last bead that was in place, and the new ones since.
   loop {
     if @picked_by[bead] is some(picker) {
       parent = if picker >= @sweep { picker } else { none }

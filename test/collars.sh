@@ -16,7 +16,7 @@ draw() {
   }" > chart
 }
 
-# Each run takes about a second or less. The limit leaves room for a slow or busy machine, and still
+# Each run takes under three seconds. The limit leaves room for a slow or busy machine, and still
 # catches planning every start in full.
 run() {
   timeout 20 "$PROGRAM" chart "$@" || [ $? = 1 ] || { echo "$name: $* failed" >&2; exit 1; }
