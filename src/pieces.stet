@@ -21,6 +21,13 @@ pub spec fn splits_off(beads: [Bead], lot: SpecSet<Place>) -> Bool {
     }
 }
 
+pub spec fn is_in_reading_order(beads: [Bead]) -> Bool {
+  opaque
+  every later, bead in beads {
+    every earlier in 0..later { beads[earlier].place <= bead.place }
+  }
+}
+
 // Returns the largest piece first, which is the panel itself. Each piece is in reading order.
 pub fn find_pieces(chart: Chart) -> List<List<Bead>> {
   claim every bead in chart.beads {
@@ -58,13 +65,16 @@ pub fn find_pieces(chart: Chart) -> List<List<Bead>> {
 }
 
 pub spec fn is_piece_of(piece: [Bead], beads: [Bead]) -> Bool {
-  piece.size > 0 and is_one_piece(piece) and every bead in piece { beads.has(bead) }
+  piece.size > 0
+    and is_one_piece(piece)
+    and is_in_reading_order(piece)
+    and every bead in piece { beads.has(bead) }
 }
 
 // Removes a bead and all that hang together with it, and returns them in reading order.
 fn take_piece(edit unvisited: Map<Place, Color>, first: Bead) -> List<Bead> {
   proved require unvisited.get(first.place) == first.color
-  claim result.has(first) and is_one_piece(result)
+  claim result.has(first) and is_one_piece(result) and is_in_reading_order(result)
   claim is_moved(result, old unvisited, unvisited)
   claim every bead in result { is_clear_of(bead, unvisited) }
 

@@ -1,7 +1,7 @@
 // Puts a chart's passes together into the rows that a beader works.
-part proofs/plan
+part proofs/plan, proofs/unsupported
 
-import ./chart { Bead, Chart, Color, count_color, has_bead_at }
+import ./chart { Bead, Chart, Color, Place, are_neighbors, count_color, has_bead_at }
 import ./order { find_unsupported, is_finished, is_supported }
 import ./parts { Origin, Outline, is_working_order, may_follow, passes_in }
 import ./passes {
@@ -55,6 +55,15 @@ pub type Plan {
   // A bead is reported only when nothing that's left could be joined to the work so far.
   claim every index in @unsupported { is_finished(@order[..index], @chart.beads) }
   claim if is_one_piece(@chart.beads) { @unsupported.size == 0 }
+
+// However a chart is started, it has the same number of unsupported beads.
+pub proof fn as_many_are_unsupported(a: Plan, b: Plan) {
+  require a.chart.beads == b.chart.beads
+  claim a.unsupported.size == b.unsupported.size
+
+  reports_no_more(a.order, a.unsupported, b.order, b.unsupported, a.chart.beads)
+  reports_no_more(b.order, b.unsupported, a.order, a.unsupported, a.chart.beads)
+}
 
 pub type Pair { pub readonly panel: Plan, pub readonly partner: Plan }
   claim every color: Color {
