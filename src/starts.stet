@@ -126,9 +126,7 @@ pub fn rank_starts(piece: [Bead]) -> List<Rating> {
     }
   }
 
-  spec unsorted = ratings
   ratings.sort()
-  proof permutation_has_same_items(unsorted, ratings)
   ratings
 }
 

@@ -23,10 +23,6 @@ proof fn neighbors_share_piece(picked: [Bead], reported: [Int], charted: [Bead],
 
   require charted.has(a), charted.has(b), are_neighbors(a.place, b.place)
   claim piece_of(picked, reported, a.place) == piece_of(picked, reported, b.place)
-
-  prove every index in reported {
-    has_bead_at(picked[..index], a.place) == has_bead_at(picked[..index], b.place)
-  }
 }
 
 proof fn report_begins_new_piece(picked: [Bead], reported: [Int], earlier: Int, later: Int) {
@@ -35,13 +31,6 @@ proof fn report_begins_new_piece(picked: [Bead], reported: [Int], earlier: Int, 
   require 0 <= earlier < later, reported.has(later)
   claim piece_of(picked, reported, picked[earlier].place)
     > piece_of(picked, reported, picked[later].place)
-
-  prove every index in reported {
-    has_bead_at(picked[..index], picked[earlier].place) == (earlier < index)
-      and has_bead_at(picked[..index], picked[later].place) == (later < index)
-  }
-
-  prove reported.count(index => earlier < index) > reported.count(index => later < index)
 }
 
 // Whatever is the same for beads that touch, each bead shares with one that begins afresh.
@@ -62,7 +51,6 @@ proof fn goes_back_to_a_beginning(
   claim any first in [0] + reported { label(picked[first].place) == label(picked[index].place) }
 
   if index > 0 and not reported.has(index) {
-    prove is_supported(picked, index)
     if picked[..index].find_where(bead => are_neighbors(bead.place, picked[index].place))
         is some(earlier) {
       goes_back_to_a_beginning(picked, reported, label, earlier)
@@ -76,9 +64,6 @@ proof fn reports_no_more(a: [Bead], in_a: [Int], b: [Bead], in_b: [Int], charted
   claim in_a.size <= in_b.size
 
   if in_a.size > 0 {
-    permutation_has_same_items(a, charted)
-    permutation_has_same_items(b, charted)
-    permutation_distinct(a, charted, bead => bead.place)
     (firsts, others) = ([0] + in_a, [0] + in_b)
     prove every one in b {
       every other in b {
@@ -107,11 +92,7 @@ proof fn reports_no_more(a: [Bead], in_a: [Int], b: [Bead], in_b: [Int], charted
       if earlier < later { report_begins_new_piece(a, in_a, earlier, later) }
     }
 
-    prove every index in firsts { 0 <= index < a.size and b.has(a[index]) }
     named = firsts.map(index => piece_of(a, in_a, a[index].place))
-    prove firsts.all_distinct(index => index)
-    prove named.all_distinct(name => name)
-    prove every name in named { begun.has(name) }
     pigeonhole(named, name => name, begun)
   }
 }
