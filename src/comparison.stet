@@ -1,11 +1,11 @@
 // Writes the table that compares every start of every piece.
 import unicode
 import ./chart { Bead }
-import ./pieces { is_in_reading_order }
+import ./pieces { is_piece }
 import ./starts { Rating, default_start, rank_starts }
 
 pub fn write_comparison(pieces: [List<Bead>]) -> Text {
-  proved require every piece in pieces { is_in_reading_order(piece) }
+  proved require every piece in pieces { is_piece(piece) }
 
   var lines: List<List<Text>> = [["Piece", "Start", "Longest", "Loose", "Threads"]]
   for index, piece in pieces {

@@ -64,11 +64,12 @@ pub fn find_pieces(chart: Chart) -> List<List<Bead>> {
   pieces
 }
 
+pub spec fn is_piece(beads: [Bead]) -> Bool {
+  beads.size > 0 and is_one_piece(beads) and is_in_reading_order(beads)
+}
+
 pub spec fn is_piece_of(piece: [Bead], beads: [Bead]) -> Bool {
-  piece.size > 0
-    and is_one_piece(piece)
-    and is_in_reading_order(piece)
-    and every bead in piece { beads.has(bead) }
+  is_piece(piece) and every bead in piece { beads.has(bead) }
 }
 
 // Removes a bead and all that hang together with it, and returns them in reading order.

@@ -2,9 +2,11 @@
 //
 // A start is a whole unbroken stretch that a row makes with the row below, or else a lone bead.
 // It's named by the leftmost bead of its upper row. A piece's beads are in reading order.
+part proofs/starts
+
 import ./chart { Bead, Place, are_neighbors, has_bead_at }
 import ./figures { Figures, Mesh }
-import ./pieces { is_in_reading_order }
+import ./pieces { is_in_reading_order, is_piece }
 
 // What one `--start` asks for.
 pub type Choice =
@@ -55,7 +57,7 @@ pub spec fn is_chosen(choices: [Choice], index: Int, piece: [Bead]) -> Bool {
 
 // Returns each piece's start. The first piece is the panel.
 pub fn choose_starts(pieces: [List<Bead>], choices: [Choice]) -> List<Place> {
-  proved require every piece in pieces { is_in_reading_order(piece) }
+  proved require every piece in pieces { is_piece(piece) }
   claim if choices.all(choice => choice is :best) { succeeds }
 
   // Whatever is asked for, it's one of the starts that `best` has to match.
@@ -138,29 +140,31 @@ fn names_start(piece: [Bead], place: Place) -> Bool {
 }
 
 pub fn default_start(piece: [Bead]) -> Place {
-  proved require is_in_reading_order(piece)
+  proved require is_piece(piece)
 
+  proof has_start_in_row(piece, piece[0].place.row)
   longest_start(piece, piece[0].place.row)
 }
 
 // A row is strung with the one below it, except that the last row is strung with the one above.
 fn start_in_row(piece: [Bead], row: Int) -> Place {
-  proved require is_in_reading_order(piece)
+  proved require is_piece(piece)
 
   (top, bottom) = (piece[0].place.row, piece[piece.size - 1].place.row)
   if not (top <= row <= bottom) { fail Refusal.no_such_row(top, bottom) }
-  longest_start(piece, if row == bottom and row > top { row - 1 } else { row })
+  upper = if row == bottom and row > top { row - 1 } else { row }
+  proof has_start_in_row(piece, upper)
+  longest_start(piece, upper)
 }
 
 // Of the longest stretches that a row makes with the row below, returns the leftmost.
 fn longest_start(piece: [Bead], row: Int) -> Place {
   proved require is_in_reading_order(piece)
+  proved require any bead in piece { bead.place.row == row and is_start(piece, bead.place) }
   claim is_start(piece, result) and result.row == row
 
-  longest = piece
-      .filter(bead => bead.place.row == row and names_start(piece, bead.place))
-      .max_by(bead => stretch_size(piece, bead.place))
-    else panic("a piece skips no row")
+  starts = piece.filter(bead => bead.place.row == row and names_start(piece, bead.place))
+  longest = starts.max_by(bead => stretch_size(piece, bead.place)) else panic("the row has a start")
   longest.place
 }
 
