@@ -7,9 +7,11 @@ again for the mirrored partner on the costume's other side.
     stet release -o out/beadorder
     out/beadorder examples/crest.txt
     out/beadorder examples/crest.txt --start 9
+    out/beadorder examples/crest.txt --start best
+    out/beadorder examples/crest.txt --compare
 
-With no file, it reads standard input. A panel starts from its top rows. `--start ROW` starts from
-that row instead, and works down and then up. A wide row with no gaps saves most of the widening.
+With no file, it reads standard input. Each piece starts from its top rows, unless you
+[choose a start](#choosing-where-to-start).
 
 It exits with 0, or with 1 if the sheet reports unsupported beads. A chart or an option that's wrong
 gives 2 and no sheet, and a sheet that couldn't be written gives 3. If a pipe is closed early, as by
@@ -54,6 +56,49 @@ stands half a bead `high` or `low` of the second. This is the same diamond:
     GGRGG
     ..G..
 
+## Choosing where to start
+
+A start is a whole unbroken stretch of two or more beads that a row makes with the row below, so a
+row with gaps can have several. A piece of one bead has that bead as its only start. A start is
+named ROW,COLUMN, for the leftmost bead of its upper row. From there, the work goes down and then
+up. A good start saves most of the widening.
+
+- `--start best` starts every piece from its own best start.
+- `--start ROW,COLUMN` names any bead, as numbered on the PANEL drawing. Its piece starts from the
+  stretch that has the bead in its upper row, or in its lower row if no bead below touches it.
+- `--start ROW` starts the panel from its longest stretch in that row.
+
+Give `--start` several times to start several pieces. If two values are for one piece, the later
+counts, but every value is checked. `best` is only for the pieces that no other value is for,
+wherever it's given, and without it they start from the top. The partner is worked from the mirror
+image of each start.
+
+Each start has three figures, counted from its own piece's instructions, for one side:
+
+- **Longest** is the most columns in any one Widen or Bridge, or 0 if there's none.
+- **Loose** is the columns in all of them together.
+- **Threads** is how many times it says "Fasten off."
+
+The better start has the smaller Longest, then the smaller Loose, then fewer Threads, then the
+smaller row, and then the smaller column. `--compare` prints them all in place of the sheet, with
+the sheet's exit codes, and takes no `--start`. Pieces are numbered in the sheet's order, each has
+its starts best first, and `default` marks the one that it has with no `--start`. This is
+examples/collar.txt:
+
+    Piece  Start  Longest  Loose  Threads
+        1    4,2        1      2        3
+        1    5,3        1      4        3
+        1    6,4        1      6        3
+        1    3,1        4      5        3
+        1    3,7        4      5        3
+        1    2,2        4      6        3
+        1    2,8        4      6        3
+        1    1,1        4      7        2  default
+        1    1,9        4      7        2
+
+`best` and `--compare` try every start, so their time grows with a piece's beads times its starts.
+A solid collar of 10,000 beads takes a moment, and a lace or fringed one about two seconds.
+
 ## Letters and dots that are out of line
 
 A chart with a slipped letter is refused. The message gives the first such letter's line and
@@ -96,12 +141,18 @@ The rule has limits:
   at any regular spacing. In a packed chart, the dots have to keep that spacing too. So beads that
   are meant to be loose are joined, if some spacing makes one piece of them. Reading the layout line
   and the color names, and the other reasons for refusing a chart, are only tested.
-- **Each side's plan picks up every charted bead exactly once,** and no other. The partner's chart
-  is the panel's mirror image, and both sides take the chart's number of each color. No shape is
-  refused a plan. That `--start` takes just the panel's rows, and starts there, is only tested.
+- **Each side's plan picks up every charted bead exactly once,** and no other, wherever it starts.
+  The partner's chart is the panel's mirror image, and both sides take the chart's number of each
+  color. With no `--start`, no shape is refused a plan. Which values of `--start` are refused, which
+  start each one names, and that the work begins there, are only tested.
+- **No start that can be named ranks above the one that `best` chooses.** A piece's ranking has all
+  of its starts and nothing else, in the order given above. Any `--start` that's accepted gives one
+  of them, and `best` takes the first. The figures that they're ranked by come from a quick dry run.
+  That those are the sheet's figures is only tested, and so is printing them for `--compare`.
 - **Every bead after the first goes next to one that's in place, or is listed as unsupported.** A
   bead is listed only when nothing that's left touches the work so far, so it couldn't have been
-  joined, and a chart in one piece has none. That the first piece is the largest is only tested.
+  joined, and a chart in one piece has none. As many are listed wherever the pieces start. That the
+  first piece is the largest is only tested.
 - **The color table** has one line for each of the chart's colors, with the chart's number of it for
   each side and twice that for both, and its totals are right. The names, and setting the lines out
   in columns, are only tested.
@@ -117,6 +168,8 @@ is left to a check at run time.
 
 - A simulated needle follows the printed instructions for every small shape and many ragged ones. It
   has to make the chart, in the planned order, with the thread joining every two beads that touch.
+- For every small shape and many ragged ones, a sheet is made from each bead in turn, and the needle
+  counts its figures. `--compare` has to list just those, and `best` has to give the best of them.
 - Generated charts are typed out, and their whole sheets are read back and compared with what was
   typed: the first line, the color table, and each side's drawing, list and instructions.
 

@@ -14,11 +14,12 @@ import ./starts { Choice, Refusal }
 data Options {
   chart: cli.FileOrDash?,  // the chart to read, or else standard input
   // where to start, in place of the top: ROW for the panel's longest stretch in that row,
-  // ROW,COLUMN for the stretch at that bead, or best for the best start of each piece that no
-  // other value is for. The later of two values for one piece counts
+  // ROW,COLUMN for the stretch at that bead of the PANEL drawing, or best for the best start of
+  // each piece that no other value is for. The later of two values for one piece counts
   start: List<Text>,
-  // in place of the sheet, list each piece's starts, best first. The best has the shortest Widen or
-  // Bridge (Longest), then the fewest columns in them all (Loose), and then the fewest Threads
+  // in place of the sheet, list each piece's starts, best first. The best has the fewest columns
+  // in its longest Widen or Bridge (Longest), then in all of them together (Loose), and then the
+  // fewest threads to fasten off (Threads)
   compare: Bool,
 }
 

@@ -28,6 +28,8 @@ expect_text err 'no such file or folder'
 
 expect_exit 0 "$PROGRAM" --help
 expect_text out usage
+expect_text out ROW,COLUMN
+expect_text out --compare
 
 expect_exit 2 "$PROGRAM" chart --start top
 expect_text err --start
