@@ -4,7 +4,6 @@
 // makes a dry run, with beads as numbers and no record of what's picked up. It follows the rules of
 // passes.stet, parts.stet and thread.stet, and has to change when they do. figures.tests compares
 // it with the printed instructions.
-import arrays
 import ./chart { Bead, Place }
 import ./passes { Growth, Side, heading_of }
 
@@ -25,7 +24,15 @@ pub fn Mesh.new(piece: [Bead]) -> Mesh {
   for number, bead in piece { numbers[bead.place] = number }
   Mesh {
     rows: piece.map(bead => bead.place.row),
-    neighbors: piece.map(bead => arrays.map(bead.place.neighbors(), place => numbers.get(place))),
+    neighbors: piece.map(bead => {
+      around = bead.place.neighbors()
+      [
+        numbers.get(around[0]),
+        numbers.get(around[1]),
+        numbers.get(around[2]),
+        numbers.get(around[3]),
+      ]
+    }),
     numbers,
   }
 }
