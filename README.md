@@ -98,6 +98,7 @@ examples/collar.txt:
 
 `best` and `--compare` try every start, so their time grows with a piece's beads times its starts.
 A solid collar of 10,000 beads takes a moment, and a lace or fringed one about two seconds.
+A ragged piece of 100,000 beads takes some minutes.
 
 ## Letters and dots that are out of line
 
