@@ -43,8 +43,8 @@
   the first bead that's strung for it, wherever it starts.
 - Of two equally long stretches in the top row, or in a plain `--start ROW`, the left one is the
   start. A plain ROW at the bottom of the panel is paired with the row above.
-- A plain ROW is a value for the panel, so it replaces an earlier ROW,COLUMN there, and `best` leaves
-  the panel alone.
+- A plain ROW is a value for the panel, so it replaces an earlier ROW,COLUMN there, and `best`
+  leaves the panel alone.
 - `--compare` with any `--start` is refused first. Then come a value that can't be read, the chart's
   own faults, and the first value that names no row or bead.
 - A number in `--start` may have a sign or leading zeros, but no spaces. One that doesn't fit in 64
