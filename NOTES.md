@@ -2,8 +2,11 @@
 
 ## Open questions about the spec
 
-- In the `--compare` table, is a piece's number a count, with a comma from 1,000 up? It's taken as a
-  label, like a part's number on the sheet, and has none.
+- Should the Threads figure count the threads that `--thread` adds? The option is meant to change
+  nothing else that's printed, but Threads is how many times the sheet says "Fasten off.", so that
+  would break rules 8 and 9. They're kept: `--compare --thread N` has the figures of the sheets for
+  that N, and `--start best --thread N` goes by them. So where starts tie on Longest and Loose,
+  `best` can choose a different one than it does without `--thread`.
 
 ## Rules that must always hold
 
@@ -21,6 +24,9 @@
 8. No start that I could name is better than the one that `--start best` chooses.
 9. Each line of `--compare` has the figures that I'd count on the sheet for that start.
 10. Wherever I start, as many pieces are unsupported as when I start from the top.
+11. With `--thread N`, no thread picks up more than N beads, unless it works just one row.
+12. I'm only given an extra thread where the one in use can't take the next row.
+13. Without `--thread`, no thread is changed for its length, and the option costs me no time.
 
 ## Other rules
 
@@ -45,10 +51,13 @@
   start. A plain ROW at the bottom of the panel is paired with the row above.
 - A plain ROW is a value for the panel, so it replaces an earlier ROW,COLUMN there, and `best`
   leaves the panel alone.
-- `--compare` with any `--start` is refused first. Then come a value that can't be read, the chart's
-  own faults, and the first value that names no row or bead.
+- `--compare` with any `--start` is refused first. Then come a `--start` that can't be read, a wrong
+  `--thread`, the chart's own faults, and the first `--start` that names no row or bead.
 - A number in `--start` may have a sign or leading zeros, but no spaces. One that doesn't fit in 64
   bits is refused as out of range.
+- The N of `--thread` may have a plus sign or leading zeros, but no spaces or commas, and can't be
+  too large. If it's given several times, the last counts, but every one is checked.
+- A piece's number in the `--compare` table is a label, like a part's, and has no comma.
 - `--compare` gives the sheet's message about unsupported pieces, as well as its exit code.
 - The starting rows run whichever way leaves fewer rows ending on a bead of their own, which makes
   for an awkward turn, or else left to right.
