@@ -27,7 +27,7 @@ pub fn write_instructions(plan: Plan) -> Text {
     for position, row in section.rows {
       var lines = sentences(row)
       next = section.rows.get(position + 1) else plan.sections.get(index + 1)?.rows.first()
-      if not keeps_thread(next) { lines.push("Fasten off.") }
+      if not (next?.keeps_thread() else false) { lines.push("Fasten off.") }
 
       var margin = "  {label(row).pad_end(label_width)}  {arrow(row.heading)}  "
       for line in lines {
@@ -39,8 +39,6 @@ pub fn write_instructions(plan: Plan) -> Text {
 
   text
 }
-
-fn keeps_thread(next: read Row?) -> Bool { next?.approach is some(:turn | :odd_turn | :weave(_)) }
 
 fn heading(section: Section, index: Int) -> Text {
   shape = if section.is_tip { "a separate point" } else { "a branch" }
@@ -83,11 +81,11 @@ fn sentences(row: Row) -> List<Text> {
 }
 
 fn describe_approach(approach: Approach) -> Text {
-  match approach {
-    :new_thread(needle) => "New thread, {describe_needle(needle)}."
+  match approach.way {
+    :new_thread => "New thread, {describe_needle(approach.goal)}."
     :turn => "Turn."
     :odd_turn => "Odd turn."
-    :weave(needle) => "Weave through, {describe_needle(needle)}."
+    :weave => "Weave through, {describe_needle(approach.goal)}."
   }
 }
 

@@ -21,6 +21,9 @@ pub data Row {
   steps: List<Step>,
 }
 
+// Whether the row is worked with the same thread as the row before.
+pub fn Row.keeps_thread(self) -> Bool { @approach?.way is some(:turn | :odd_turn | :weave) }
+
 // The rows of one part of the outline.
 pub data Section { origin: Origin, growth: Growth, is_tip: Bool, rows: List<Row> }
 

@@ -9,11 +9,13 @@ fn rows_of(text: Str) -> List<Text> {
 
 fn describe(row: Row) -> Text {
   var words = row.narrowings.map(it => "{it.side}-{it.columns}")
-  match row.approach {
-    none => {}
-    some(:new_thread(at)) => words.push("new@{at.place.row},{at.place.column},{at.side}")
-    some(:weave(at)) => words.push("weave@{at.place.row},{at.place.column},{at.side}")
-    some(other) => words.push("{other}")
+  if row.approach is some(Approach { goal, way }) {
+    at = "{goal.place.row},{goal.place.column},{goal.side}"
+    words.push(match way {
+      :new_thread => "new@{at}"
+      :weave => "weave@{at}"
+      else => "{way}"
+    })
   }
 
   for step in row.steps {

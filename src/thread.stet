@@ -7,11 +7,14 @@ import ./passes { Cell, Pass, Side, is_start, is_unbroken, new_beads }
 // The bead that the thread comes out of, and on which side.
 pub data Needle { place: Place, side: Side }
 
-pub type Approach =
-  | new_thread(Needle)
-  | turn           // The needle is already where the row begins.
-  | odd_turn       // It's at the right bead, but on the wrong side.
-  | weave(Needle)  // It has to travel through finished beads.
+// Where the thread has to come out for a row to begin, and how it gets there.
+pub data Approach { goal: Needle, way: Way }
+
+pub type Way =
+  | new_thread
+  | turn      // The needle is already where the row begins.
+  | odd_turn  // It's at the right bead, but on the wrong side.
+  | weave     // It has to travel through finished beads.
 
 pub type Action =
   | string       // The starting rows.
@@ -55,12 +58,17 @@ pub fn approach(pass: Pass, parent: read Pass?, charted: Set<Place>) -> Approach
     Needle { place, side: pass.heading.opposite() }
   }
 
+  Approach { goal, way: way_to(goal, anchor, parent) }
+}
+
+// `anchor` is the first finished bead that the row goes through.
+fn way_to(goal: Needle, anchor: Place, parent: read Pass?) -> Way {
   // If the row begins on the far side of an opening, there are no beads to weave across.
-  previous = parent else return :new_thread(goal)
-  if not previous.cells.any(cell => cell.bead.place == anchor) { return :new_thread(goal) }
+  previous = parent else return :new_thread
+  if not previous.cells.any(cell => cell.bead.place == anchor) { return :new_thread }
 
   here = Needle { place: previous.end(previous.heading).bead.place, side: previous.heading }
-  if here == goal { :turn } else if here.place == goal.place { :odd_turn } else { :weave(goal) }
+  if here == goal { :turn } else if here.place == goal.place { :odd_turn } else { :weave }
 }
 
 pub fn steps(pass: Pass, charted: Set<Place>) -> List<Step> {
