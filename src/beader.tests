@@ -14,12 +14,17 @@ data Part {
 // What one piece's instructions came to, from the leftmost bead of its upper starting row.
 pub data Tally { start: Spot, longest: Int = 0, loose: Int = 0, threads: Int = 0 }
 
+// What one labeled row came to, and where the needle was before it picked anything up.
+pub data WorkedRow { thread: Int, from: Spot?, pointing: Int, beads: Int = 0 }
+
 pub type Beader {
   parity: Int,  // Of row + column, which tells the first bead of a strand which row it's in.
   pub readonly beads: Map<Spot, Char> = Map(),
   pub readonly links: Set<(Spot, Spot)> = Set(),  // The thread runs between these, upper one first.
   pub readonly strands: List<Spot> = [],          // The first bead of each piece.
   pub readonly tallies: List<Tally> = [],
+  pub readonly rows: List<WorkedRow> = [],
+  fastened: Int = 0,
   parts: List<Part> = [],
   part_of: Map<Spot, Int> = Map(),
   needle: Spot? = none,
@@ -111,6 +116,7 @@ fn Beader.obey(edit self, words: [Str]) {
     }
     ["Fasten", "off"] => {
       @needle = none
+      @fastened += 1
       @tallies[@tallies.size - 1].threads += 1
     }
     else => @pick_up(words)
@@ -153,6 +159,11 @@ fn Beader.pick_up(edit self, words: [Str]) {
   })
 
   first = @beads.size
+  if @columns.is_empty() {
+    @rows.push(WorkedRow { thread: @fastened, from: @needle, pointing: @pointing })
+  }
+
+  @rows[@rows.size - 1].beads += colors.size
 
   match words {
     ["String", ..] => @start(column, colors)

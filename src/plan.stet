@@ -8,6 +8,7 @@ import ./passes {
   Growth, Pass, Side, are_passes_of, find_passes, is_start, mirror_passes, new_beads, picks_up,
 }
 import ./pieces { is_one_piece }
+import ./spool { Capacity, change_threads }
 import ./starts { Choice }
 import ./thread { Approach, Step, are_held, beads_in }
 
@@ -74,7 +75,7 @@ pub type Pair { pub readonly panel: Plan, pub readonly partner: Plan }
   }
   claim @partner.order.size == @panel.chart.beads.size
 
-pub fn plan_pair(chart: Chart, choices: [Choice] = []) -> Pair {
+pub fn plan_pair(chart: Chart, choices: [Choice] = [], capacity: Capacity? = none) -> Pair {
   proved require chart.is_valid()
 
   // No shape is refused.
@@ -93,16 +94,17 @@ pub fn plan_pair(chart: Chart, choices: [Choice] = []) -> Pair {
   // The partner isn't planned afresh, so that both sides are worked alike, row for row.
   all = find_passes(chart, choices)
   Pair {
-    panel: assemble(chart, all),
-    partner: assemble(chart.mirrored(), mirror_passes(all, chart)),
+    panel: assemble(chart, all, capacity),
+    partner: assemble(chart.mirrored(), mirror_passes(all, chart), capacity),
   }
 }
 
-fn assemble(chart: Chart, all: [Pass]) -> Plan {
+fn assemble(chart: Chart, all: [Pass], capacity: Capacity?) -> Plan {
   proved require chart.is_valid() and are_passes_of(all, chart.beads)
   claim identical(result.chart, chart)
 
-  sections = write_sections(chart, all)
+  var sections = write_sections(chart, all)
+  if capacity is some(most) { change_threads(edit sections, most) }
   picked = pickups(sections)
   unsupported = find_unsupported(picked)
   proof reports_only_new_pieces(picked, unsupported, chart.beads)

@@ -32,6 +32,7 @@ pub fn every_chart(rows: Int, columns: Int) -> List<Chart> {
 
 pub type Extent = Int where 1 <= it <= 20
 pub type Percent = Int where 30 <= it <= 100
+pub type Length = Int where 1 <= it <= 60  // Of a thread, in beads.
 
 pub fn ragged_chart(seed: u64, rows: Extent, columns: Extent, filled: Percent) -> Chart {
   var rng = random.new(seed), beads = List<Bead>()
