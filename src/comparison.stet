@@ -2,15 +2,16 @@
 import unicode
 import ./chart { Bead }
 import ./pieces { is_piece }
+import ./spool { Capacity }
 import ./starts { Rating, default_start, rank_starts }
 
-pub fn write_comparison(pieces: [List<Bead>]) -> Text {
+pub fn write_comparison(pieces: [List<Bead>], capacity: Capacity?) -> Text {
   proved require every piece in pieces { is_piece(piece) }
 
   var lines: List<List<Text>> = [["Piece", "Start", "Longest", "Loose", "Threads"]]
   for index, piece in pieces {
     usual = default_start(piece)
-    for rating in rank_starts(piece) {
+    for rating in rank_starts(piece, capacity) {
       lines.push(rating_line(index + 1, rating, is_default: rating.start == usual))
     }
   }

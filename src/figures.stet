@@ -2,10 +2,11 @@
 //
 // A lace or fringed collar has thousands of starts, which is too many to plan each in full. So this
 // makes a dry run, with beads as numbers and no record of what's picked up. It follows the rules of
-// passes.stet, parts.stet and thread.stet, and has to change when they do. figures.tests compares
-// it with the printed instructions.
+// passes.stet, parts.stet, thread.stet and spool.stet, and has to change when they do.
+// figures.tests compares it with the printed instructions.
 import ./chart { Bead, Place }
 import ./passes { Growth, Side, heading_of }
+import ./spool { Capacity }
 
 // Smaller figures are better, and an earlier one matters more.
 pub data Figures {
@@ -42,7 +43,7 @@ fn Mesh.neighbor(self, bead: Int, growth: Growth, side: Side) -> Size? {
   @neighbors[bead][2 * Int(growth is :down) + Int(side is :right)]
 }
 
-pub fn Mesh.figures_from(self, start: Place) -> Figures {
+pub fn Mesh.figures_from(self, start: Place, capacity: Capacity? = none) -> Figures {
   var run = DryRun { mesh: self, picked_by: List.filled(@rows.size, none) }
   run.add_pass(@numbers[start])
   run.finish_sweep([])
@@ -52,7 +53,7 @@ pub fn Mesh.figures_from(self, start: Place) -> Figures {
     run.finish_sweep(replace(edit run.overhangs, []))
   }
 
-  Figures { ..run.figures, threads: count_threads(run.passes) }
+  Figures { ..run.figures, threads: count_threads(run.passes, capacity) }
 }
 
 // One end of a pass.
@@ -65,6 +66,7 @@ data End {
 // A pass's children are next to each other in the next row, so they have consecutive indexes.
 data Sketch {
   row: Int,
+  beads: Int,  // How many it picks up.
   left: End,
   right: End,
   parents: Int,
@@ -124,6 +126,7 @@ inline fn DryRun.add_pass(edit self, through: Int) {
   while @along(bead, is_in_row, :left) is some(next) { (bead, is_in_row) = (next, not is_in_row) }
 
   var left = End { is_in_row }, parent: Size? = none, parents = 0
+  earlier = @anchors.size + @overhangs.size
   var held_by: Size? = none, strung = 0  // The last bead that was in place, and the new ones since.
   loop {
     if @picked_by[bead] is some(picker) {
@@ -149,7 +152,8 @@ inline fn DryRun.add_pass(edit self, through: Int) {
 
   if held_by is some(anchor) { @count_widening(strung, anchor, :right) }
   row = @mesh.rows[through] + @growth.step
-  @passes.push(Sketch { row, left, right: End { is_in_row, parent }, parents })
+  beads = @anchors.size + @overhangs.size - earlier  // Each new bead joined one of those lists.
+  @passes.push(Sketch { row, beads, left, right: End { is_in_row, parent }, parents })
 }
 
 // Makes the pass that's being worked a child of an earlier one. Returns false if it already was.
@@ -174,20 +178,27 @@ fn DryRun.count_loose(edit self, columns: Int) {
 }
 
 // Goes through the passes in working order. A thread lasts while each pass begins on the one
-// before.
-fn count_threads(passes: [Sketch]) -> Int {
+// before, and its beads fit.
+fn count_threads(passes: [Sketch], capacity: Capacity?) -> Int {
   start_row = passes[0].row
   start = [Side.right, Side.left].min_by(side => passes.count(pass => {
     pass.end(heading_of(pass.row, start_row, side)).is_in_row
   })) else panic("there are two sides")
 
-  var waiting = passes.map(pass => pass.parents), ready = List<Int>(), previous = 0, threads = 0
+  var waiting = passes.map(pass => pass.parents), ready = List<Int>(), previous = 0
+  var threads = 0, used = 0
   for root in 0..passes.size {
     if passes[root].parents == 0 { ready.push(root) }
     while ready.pop() is some(index) {
       pass = passes[index]
       heading = heading_of(pass.row, start_row, start)
-      if pass.end(heading.opposite()).parent != previous { threads += 1 }
+      used += pass.beads
+      is_full = capacity is some(most) and used > most
+      if is_full or pass.end(heading.opposite()).parent != previous {
+        threads += 1
+        used = pass.beads
+      }
+
       previous = index
 
       // The child that's nearest to the needle goes on top.

@@ -11,14 +11,14 @@ fn figures_of(tally: Tally) -> Figures {
 }
 
 // Starts every piece from a bead that `choice` picks.
-fn check_figures(chart: Chart, choice: Size) {
+fn check_figures(chart: Chart, choice: Size, capacity: Capacity? = none) {
   pieces = find_pieces(chart)
-  pair = plan_pair(chart, pieces.map(piece => :bead(piece[choice % piece.size].place)))
+  pair = plan_pair(chart, pieces.map(piece => :bead(piece[choice % piece.size].place)), capacity)
   tallies = counted(pair.panel)
   expect tallies.size == pieces.size
   for index, tally in tallies {
     start = Place { row: tally.start.row, column: tally.start.column }
-    expect Mesh(pieces[index]).figures_from(start) == figures_of(tally)
+    expect Mesh(pieces[index]).figures_from(start, capacity) == figures_of(tally)
   }
 
   expect counted(pair.partner).map(figures_of) == tallies.map(figures_of)
@@ -58,4 +58,10 @@ test "the figures are those of the instructions, for large ragged shapes" {
   set_time_limit(120s)
   chart = ragged_chart(u64(each(0..25)), 20, 20, each(60, 70, 80, 90))
   for choice in 0..chart.beads.size by 23 { check_figures(chart, choice) }
+}
+
+test "the figures count the changes of a short thread, for large ragged shapes" {
+  set_time_limit(120s)
+  chart = ragged_chart(u64(each(0..10)), 20, 20, each(60, 80, 90, 100))
+  for choice in 0..chart.beads.size by 23 { check_figures(chart, choice, 1 + choice % 40) }
 }

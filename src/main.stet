@@ -76,7 +76,7 @@ fn main() -> u8 {
   chart = reader.read_chart(input) catch e { return report(bad_input, e.message()) }
   if options.compare {
     pieces = find_pieces(chart)
-    return print("table", comparison.write_comparison(pieces), unsupported: pieces.size - 1)
+    return print("table", comparison.write_comparison(pieces, none), unsupported: pieces.size - 1)
   }
 
   pair = plan.plan_pair(chart, choices) catch e { return report(bad_input, explain(e)) }

@@ -11,6 +11,7 @@ part proofs/passes, proofs/mirror
 
 import ./chart { Bead, Chart, Color, Place, are_neighbors, has_bead_at, have_own_places }
 import ./pieces { find_pieces, is_one_piece }
+import ./spool { Capacity }
 import ./starts { Choice, choose_starts }
 
 pub table Side | step: Int {
@@ -146,7 +147,7 @@ pub fn mirror_passes(passes: [Pass], chart: Chart) -> List<Pass> {
 }
 
 // Returns the passes sweep by sweep, with the panel's before those of any separate piece.
-pub fn find_passes(chart: Chart, choices: [Choice] = []) -> List<Pass> {
+pub fn find_passes(chart: Chart, choices: [Choice] = [], capacity: Capacity? = none) -> List<Pass> {
   proved require have_own_places(chart.beads)
   claim if choices.is_empty() { succeeds }
   claim if succeeds { are_passes_of(result, chart.beads) }
@@ -162,7 +163,7 @@ pub fn find_passes(chart: Chart, choices: [Choice] = []) -> List<Pass> {
   }
 
   all = find_pieces(chart)
-  starts = choose_starts(all, choices)
+  starts = choose_starts(all, choices, capacity)
   for index, piece in all {
     // Between pieces, no bead in place has a free neighbor.
     invariant tracer.is_sound() and tracer.is_settled() and identical(tracer.colors, colors)

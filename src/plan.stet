@@ -92,7 +92,7 @@ pub fn plan_pair(chart: Chart, choices: [Choice] = [], capacity: Capacity? = non
   }
 
   // The partner isn't planned afresh, so that both sides are worked alike, row for row.
-  all = find_passes(chart, choices)
+  all = find_passes(chart, choices, capacity)
   Pair {
     panel: assemble(chart, all, capacity),
     partner: assemble(chart.mirrored(), mirror_passes(all, chart), capacity),

@@ -7,6 +7,7 @@ part proofs/starts
 import ./chart { Bead, Place, are_neighbors, has_bead_at }
 import ./figures { Figures, Mesh }
 import ./pieces { is_in_reading_order, is_piece }
+import ./spool { Capacity }
 
 // What one `--start` asks for.
 pub type Choice =
@@ -56,7 +57,7 @@ pub spec fn is_chosen(choices: [Choice], index: Int, piece: [Bead]) -> Bool {
 }
 
 // Returns each piece's start. The first piece is the panel.
-pub fn choose_starts(pieces: [List<Bead>], choices: [Choice]) -> List<Place> {
+pub fn choose_starts(pieces: [List<Bead>], choices: [Choice], capacity: Capacity?) -> List<Place> {
   proved require every piece in pieces { is_piece(piece) }
   claim if choices.all(choice => choice is :best) { succeeds }
 
@@ -67,7 +68,7 @@ pub fn choose_starts(pieces: [List<Bead>], choices: [Choice]) -> List<Place> {
 
   claim if succeeds and choices.has(:best) {
     every index, piece in pieces {
-      if not is_chosen(choices, index, piece) and rank_starts(piece) returns ranked {
+      if not is_chosen(choices, index, piece) and rank_starts(piece, capacity) returns ranked {
         ranked.first()?.start == result[index]
       }
     }
@@ -96,7 +97,7 @@ pub fn choose_starts(pieces: [List<Bead>], choices: [Choice]) -> List<Place> {
   List.filled_by(pieces.size, index => {
     piece = pieces[index]
     chosen.get(index)
-      else if wants_best { rank_starts(piece)[0].start } else { default_start(piece) }
+      else if wants_best { rank_starts(piece, capacity)[0].start } else { default_start(piece) }
   })
 }
 
@@ -105,7 +106,7 @@ pub data Rating { figures: Figures, start: Place }
 Rating is Ordered
 
 // Returns every start of a piece, best first.
-pub fn rank_starts(piece: [Bead]) -> List<Rating> {
+pub fn rank_starts(piece: [Bead], capacity: Capacity? = none) -> List<Rating> {
   proved require is_in_reading_order(piece)
   claim every place: Place {
     is_start(piece, place) == any rating in result { rating.start == place }
@@ -124,7 +125,7 @@ pub fn rank_starts(piece: [Bead]) -> List<Rating> {
     }
 
     if names_start(piece, bead.place) {
-      ratings.push(Rating { figures: mesh.figures_from(bead.place), start: bead.place })
+      ratings.push(Rating { figures: mesh.figures_from(bead.place, capacity), start: bead.place })
     }
   }
 

@@ -4,11 +4,11 @@ import ./chart { Chart }
 import ./comparison { write_comparison }
 import ./pieces { find_pieces }
 import ./plan { plan_pair }
-import ./shapes { Percent, counted, every_chart, ragged_chart }
+import ./shapes { Length, Percent, counted, every_chart, ragged_chart }
 
 // Returns each start that a piece was seen to have, best first.
-fn tried_starts(chart: Chart) -> List<List<Tally>> {
-  sheets = chart.beads.map(bead => counted(plan_pair(chart, [:bead(bead.place)]).panel))
+fn tried_starts(chart: Chart, capacity: Capacity?) -> List<List<Tally>> {
+  sheets = chart.beads.map(bead => counted(plan_pair(chart, [:bead(bead.place)], capacity).panel))
   List.filled_by(sheets[0].size, piece => {
     Set.of(sheets.map(tallies => tallies[piece]))
       .keys()
@@ -16,11 +16,11 @@ fn tried_starts(chart: Chart) -> List<List<Tally>> {
   })
 }
 
-fn check_starts(chart: Chart) {
-  tried = tried_starts(chart)
-  expect counted(plan_pair(chart, [:best]).panel) == tried.map(starts => starts[0])
+fn check_starts(chart: Chart, capacity: Capacity? = none) {
+  tried = tried_starts(chart, capacity)
+  expect counted(plan_pair(chart, [:best], capacity).panel) == tried.map(starts => starts[0])
 
-  usual = counted(plan_pair(chart).panel)
+  usual = counted(plan_pair(chart, [], capacity).panel)
   var wanted: List<Text> = ["Piece Start Longest Loose Threads"]
   for index, starts in tried {
     for it in starts {
@@ -30,7 +30,7 @@ fn check_starts(chart: Chart) {
     }
   }
 
-  printed = write_comparison(find_pieces(chart))
+  printed = write_comparison(find_pieces(chart), capacity)
   expect printed.lines().map(line => line.words().list().join(" ")) == wanted
 }
 
@@ -49,4 +49,20 @@ test "the best start and the table agree with the sheets, for ragged shapes" (
   filled: Percent,
 ) {
   check_starts(ragged_chart(seed, rows, columns, filled))
+}
+
+test "they agree with the sheets for a short thread too, for every small shape" {
+  set_time_limit(120s)
+  (rows, columns) = each((4, 5), (5, 4), (3, 7))
+  for index, chart in every_chart(rows, columns) { check_starts(chart, 1 + index % 7) }
+}
+
+test "they agree with the sheets for a short thread too, for ragged shapes" (
+  seed: u64,
+  rows: Extent,
+  columns: Extent,
+  filled: Percent,
+  capacity: Length,
+) {
+  check_starts(ragged_chart(seed, rows, columns, filled), capacity)
 }
