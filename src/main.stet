@@ -8,6 +8,7 @@ import ./pieces { find_pieces }
 import ./plan
 import ./reader
 import ./sheet
+import ./spool { Capacity }
 import ./starts { Choice, Refusal }
 
 // Reads a staggered bead chart, and prints the order in which to pick up its beads.
@@ -21,9 +22,14 @@ data Options {
   // in its longest Widen or Bridge (Longest), then in all of them together (Loose), and then the
   // fewest threads to fasten off (Threads)
   compare: Bool,
+  // change thread between rows, so that none picks up more than N beads. A longer row has a thread
+  // to itself. Threads then counts these too, for --compare and best. The last N counts
+  thread: List<cli.AnyText>,
 }
 
-Options is cli.Cli { chart as "CHART", start as "--start WHERE" }
+Options is cli.Cli {
+  chart as "CHART", start as "--start WHERE", thread as "--thread N"
+}
 
 const has_unsupported: u8 = 1
 const bad_input: u8 = 2
@@ -38,6 +44,7 @@ fn report(exit_code: u8, message: Str) -> u8 {
 table BadValue | message: Str {
   malformed    | "--start has to be ROW, ROW,COLUMN or best"
   too_large    | "--start is out of range (see --help)"
+  not_beads    | "--thread has to be a number of beads, 1 or more"
 }
 
 fn read_choice(value: Str) -> Choice {
@@ -51,8 +58,19 @@ fn read_choice(value: Str) -> Choice {
 
 fn read_number(text: Str) -> Int {
   digits = text.strip_prefix("-") else text.trim_prefix("+")
-  if digits.is_empty() or not digits.bytes.all(byte => byte.is_digit()) { fail BadValue.malformed }
+  if not is_digits(digits) { fail BadValue.malformed }
   text.to_int() else fail BadValue.too_large
+}
+
+fn read_capacity(value: Str) -> Capacity {
+  if not is_digits(value.trim_prefix("+")) { fail BadValue.not_beads }
+
+  // A number that's too large for an Int is more beads than any chart has, and so is this one.
+  Capacity.of(value.to_int() else Int.max_value()) else fail BadValue.not_beads
+}
+
+fn is_digits(text: Str) -> Bool {
+  not text.is_empty() and text.bytes.all(byte => byte.is_digit())
 }
 
 fn explain(refusal: Refusal) -> Text {
@@ -72,14 +90,20 @@ fn main() -> u8 {
     return report(bad_input, e.message)
   }
 
+  capacities = options.thread.map(value => read_capacity(value.text())) catch e {
+    return report(bad_input, e.message)
+  }
+
+  capacity = capacities.last()
   input = read_input(options.chart?.path()) catch e { return report(bad_input, "{e}") }
   chart = reader.read_chart(input) catch e { return report(bad_input, e.message()) }
   if options.compare {
     pieces = find_pieces(chart)
-    return print("table", comparison.write_comparison(pieces, none), unsupported: pieces.size - 1)
+    listing = comparison.write_comparison(pieces, capacity)
+    return print("table", listing, unsupported: pieces.size - 1)
   }
 
-  pair = plan.plan_pair(chart, choices) catch e { return report(bad_input, explain(e)) }
+  pair = plan.plan_pair(chart, choices, capacity) catch e { return report(bad_input, explain(e)) }
   print("sheet", sheet.write_sheet(pair), unsupported: pair.panel.unsupported.size)
 }
 

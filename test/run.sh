@@ -30,6 +30,7 @@ expect_exit 0 "$PROGRAM" --help
 expect_text out usage
 expect_text out ROW,COLUMN
 expect_text out --compare
+expect_text out '--thread N'
 
 expect_exit 2 "$PROGRAM" chart --start top
 expect_text err --start
