@@ -53,7 +53,13 @@ pub fn Mesh.figures_from(self, start: Place, capacity: Capacity? = none) -> Figu
     run.finish_sweep(replace(edit run.overhangs, []))
   }
 
-  Figures { ..run.figures, threads: count_threads(run.passes, capacity) }
+  // Counting beads would slow every start down by a twentieth, so it's only done for a capacity.
+  threads = match capacity {
+    none => count_threads(run.passes, (_, carries_on) => carries_on)
+    some(most) => count_short_threads(run.passes, run.picked_by, most)
+  }
+
+  Figures { ..run.figures, threads }
 }
 
 // One end of a pass.
@@ -66,7 +72,6 @@ data End {
 // A pass's children are next to each other in the next row, so they have consecutive indexes.
 data Sketch {
   row: Int,
-  beads: Int,  // How many it picks up.
   left: End,
   right: End,
   parents: Int,
@@ -126,7 +131,6 @@ inline fn DryRun.add_pass(edit self, through: Int) {
   while @along(bead, is_in_row, :left) is some(next) { (bead, is_in_row) = (next, not is_in_row) }
 
   var left = End { is_in_row }, parent: Size? = none, parents = 0
-  earlier = @anchors.size + @overhangs.size
   var held_by: Size? = none, strung = 0  // The last bead that was in place, and the new ones since.
   loop {
     if @picked_by[bead] is some(picker) {
@@ -152,8 +156,7 @@ inline fn DryRun.add_pass(edit self, through: Int) {
 
   if held_by is some(anchor) { @count_widening(strung, anchor, :right) }
   row = @mesh.rows[through] + @growth.step
-  beads = @anchors.size + @overhangs.size - earlier  // Each new bead joined one of those lists.
-  @passes.push(Sketch { row, beads, left, right: End { is_in_row, parent }, parents })
+  @passes.push(Sketch { row, left, right: End { is_in_row, parent }, parents })
 }
 
 // Makes the pass that's being worked a child of an earlier one. Returns false if it already was.
@@ -177,28 +180,34 @@ fn DryRun.count_loose(edit self, columns: Int) {
   @figures.loose += columns
 }
 
-// Goes through the passes in working order. A thread lasts while each pass begins on the one
-// before, and its beads fit.
-fn count_threads(passes: [Sketch], capacity: Capacity?) -> Int {
+fn count_short_threads(passes: [Sketch], picked_by: [Size?], capacity: Capacity) -> Int {
+  var beads = List.filled(passes.size, 0), used = 0
+  for picker in picked_by {
+    beads[picker else panic("every bead has been picked up")] += 1
+  }
+
+  count_threads(passes, (index, carries_on) => {
+    is_kept = carries_on and used + beads[index] <= capacity
+    used = if is_kept { used + beads[index] } else { beads[index] }
+    is_kept
+  })
+}
+
+// Goes through the passes in working order. `keeps_thread` is given each one's index, and whether
+// it begins on the one before.
+fn count_threads(passes: [Sketch], keeps_thread: fn(Int, Bool) -> Bool) -> Int {
   start_row = passes[0].row
   start = [Side.right, Side.left].min_by(side => passes.count(pass => {
     pass.end(heading_of(pass.row, start_row, side)).is_in_row
   })) else panic("there are two sides")
 
-  var waiting = passes.map(pass => pass.parents), ready = List<Int>(), previous = 0
-  var threads = 0, used = 0
+  var waiting = passes.map(pass => pass.parents), ready = List<Int>(), previous = 0, threads = 0
   for root in 0..passes.size {
     if passes[root].parents == 0 { ready.push(root) }
     while ready.pop() is some(index) {
       pass = passes[index]
       heading = heading_of(pass.row, start_row, start)
-      used += pass.beads
-      is_full = capacity is some(most) and used > most
-      if is_full or pass.end(heading.opposite()).parent != previous {
-        threads += 1
-        used = pass.beads
-      }
-
+      if not keeps_thread(index, pass.end(heading.opposite()).parent == previous) { threads += 1 }
       previous = index
 
       // The child that's nearest to the needle goes on top.
