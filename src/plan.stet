@@ -8,7 +8,7 @@ import ./passes {
   Growth, Pass, Side, are_passes_of, find_passes, is_start, mirror_passes, new_beads, picks_up,
 }
 import ./pieces { is_one_piece }
-import ./spool { Capacity, change_threads }
+import ./spool { Capacity, change_threads, never_runs_out, rows_in }
 import ./starts { Choice }
 import ./thread { Approach, Step, are_held, beads_in }
 
@@ -28,9 +28,9 @@ pub fn Row.keeps_thread(self) -> Bool { @approach?.way is some(:turn | :odd_turn
 // The rows of one part of the outline.
 pub data Section { origin: Origin, growth: Growth, is_tip: Bool, rows: List<Row> }
 
-spec fn beads_in_rows(rows: [Row]) -> [Bead] { rows.flat_map(row => beads_in(row.steps)) }
+pub spec fn beads_in_rows(rows: [Row]) -> [Bead] { rows.flat_map(row => beads_in(row.steps)) }
 
-spec fn beads_in_sections(sections: [Section]) -> [Bead] {
+pub spec fn beads_in_sections(sections: [Section]) -> [Bead] {
   sections.flat_map(section => beads_in_rows(section.rows))
 }
 
@@ -91,6 +91,11 @@ pub fn plan_pair(chart: Chart, choices: [Choice] = [], capacity: Capacity? = non
     }
   }
 
+  claim if succeeds and capacity is some(most) {
+    never_runs_out(rows_in(result.panel.sections), most)
+      and never_runs_out(rows_in(result.partner.sections), most)
+  }
+
   // The partner isn't planned afresh, so that both sides are worked alike, row for row.
   all = find_passes(chart, choices, capacity)
   Pair {
@@ -102,6 +107,14 @@ pub fn plan_pair(chart: Chart, choices: [Choice] = [], capacity: Capacity? = non
 fn assemble(chart: Chart, all: [Pass], capacity: Capacity?) -> Plan {
   proved require chart.is_valid() and are_passes_of(all, chart.beads)
   claim identical(result.chart, chart)
+  claim if capacity is some(most) { never_runs_out(rows_in(result.sections), most) }
+  claim if write_sections(chart, all) returns usual {
+    match capacity {
+      none => result.sections == usual
+      some(most) => spool.are_same_parts(result.sections, usual)
+        and spool.are_changed_if_needed(rows_in(result.sections), rows_in(usual), most)
+    }
+  }
 
   var sections = write_sections(chart, all)
   if capacity is some(most) { change_threads(edit sections, most) }
