@@ -69,14 +69,13 @@ pub fn change_threads(edit sections: List<Section>, capacity: Capacity) {
   claim beads_in_sections(sections) == beads_in_sections(old sections)
 
   spec usual = sections
-  spec var done: [Row] = []
   var used = 0
   for finished, edit section in sections {
+    spec done = rows_in(sections[..finished])
+
     invariant sections.size == usual.size
       and every later in finished..usual.size { sections[later] == usual[later] }
-    invariant done == rows_in(sections[..finished]) and used == used_after(done)
-    invariant are_changed_if_needed(done, rows_in(usual[..finished]), capacity)
-    invariant are_same_parts(sections[..finished], usual[..finished])
+    invariant used == used_after(done)
 
     spec (earlier, was) = (rows_in(usual[..finished]), usual[finished].rows)
     for at, edit row in section.rows {
@@ -85,13 +84,8 @@ pub fn change_threads(edit sections: List<Section>, capacity: Capacity) {
       invariant used == used_after(done + section.rows[..at])
       invariant are_changed_if_needed(done + section.rows[..at], earlier + was[..at], capacity)
 
-      spec before = done + section.rows[..at]
-      prove row == was[at]
       used = work_row(edit row, used, capacity)
-      proof one_more_row(before, earlier + was[..at], row, was[at], capacity)
     }
-
-    spec done = done + section.rows
   }
 
   proof changes_suffice(rows_in(sections), rows_in(usual), capacity)

@@ -1,27 +1,13 @@
 // Why changing thread only where it's needed is enough, and leaves the beads alone.
 part of spool
 
-proof fn one_more_row(rows: [Row], usual: [Row], row: Row, usual_row: Row, capacity: Int) {
-  require are_changed_if_needed(rows, usual, capacity)
-  require is_changed_if_needed(row, usual_row, capacity - used_after(rows))
-  claim are_changed_if_needed(rows + [row], usual + [usual_row], capacity)
-  claim used_after(rows + [row])
-    == beads_in(row.steps).size + if carries_on(row) { used_after(rows) } else { 0 }
-
-  prove every index in 0..=rows.size { (rows + [row])[..index] == rows[..index] }
-}
-
 proof fn thread_has_its_rows(rows: [Row], first: Int, end: Int) {
   require 0 <= first <= end <= rows.size
   require every later in first + 1..end { carries_on(rows[later]) }
   decreases end
   claim beads_in_rows(rows[first..end]).size <= used_after(rows[..end])
 
-  if first < end {
-    thread_has_its_rows(rows, first, end - 1)
-    prove rows[first..end] == rows[first..end - 1] + [rows[end - 1]]
-    prove rows[..end][..end - 1] == rows[..end - 1]
-  }
+  if first < end { thread_has_its_rows(rows, first, end - 1) }
 }
 
 proof fn changes_suffice(rows: [Row], usual: [Row], capacity: Int) {
@@ -36,8 +22,6 @@ proof fn changes_suffice(rows: [Row], usual: [Row], capacity: Int) {
     }
   } by {
     thread_has_its_rows(rows, first, last)
-    prove rows[first..last + 1] == rows[first..last] + [rows[last]]
-    prove is_changed_if_needed(rows[last], usual[last], capacity - used_after(rows[..last]))
   }
 }
 
@@ -58,7 +42,5 @@ proof fn rows_have_the_beads(sections: [Section]) {
   if sections.last() is some(last) {
     rest = sections[..sections.size - 1]
     rows_have_the_beads(rest)
-    prove sections == rest + [last]
-    prove rows_in(sections) == rows_in(rest) + last.rows
   }
 }
