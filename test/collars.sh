@@ -19,7 +19,7 @@ draw() {
 # Each run takes under three seconds. The limit leaves room for a slow or busy machine, and still
 # catches planning every start in full.
 run() {
-  timeout 20 "$PROGRAM" chart "$@" || [ $? = 1 ] || { echo "$name: $* failed" >&2; exit 1; }
+  timeout 20 "$PROGRAM" chart $thread "$@" || [ $? = 1 ] || { echo "$name: $* failed" >&2; exit 1; }
 }
 
 # Checks a line of the table against the panel's instructions on the sheet.
@@ -39,9 +39,10 @@ check_line() {
   [ "$counted" = "$listed" ] || { echo "$name: $2 has $counted, but is listed with $listed"; exit 1; }
 }
 
-# Checks the panel's best start and its worst.
+# Checks the panel's best start and its worst. $2 is any --thread option for every run.
 check() {
   name=$1
+  thread=$2
   run --compare > table
   check_line $(awk '$1 == 1' table | tail -n 1)
   check_line $(sed -n 2p table)
@@ -51,12 +52,14 @@ check() {
 
 draw 140 280 'out >= 80 && out <= 138'
 check "a solid collar"
+check "a solid collar with a short thread" "--thread 300"
 
 draw 160 320 'out >= 80 && out <= 153 && (row % 2 == 1 || (row + column) % 4 == 2) && row > 0'
 check "a lace collar"
 
 draw 116 600 'row < 6 || column % 8 < 2'
 check "a fringed collar"
+check "a fringed collar with a short thread" "--thread 300"
 
 draw 10000 2 1
 check "a strap with a start in every row"

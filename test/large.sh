@@ -25,6 +25,17 @@ check() {
     listing { for (i = 1; i <= NF; i++) if ($i ~ /^[0-9]*[RGB]$/) total += length($i) > 1 ? $i + 0 : 1 }
     END { print total }' sheet)
   [ "$picked" -eq $((2 * charted)) ] || { echo "$1: $charted charted, but $picked picked up"; exit 1; }
+
+  # With a short thread, the same beads are picked up, and no two rows or more use too much of one.
+  code=0
+  "$PROGRAM" chart --thread 1500 > sheet 2> errors || code=$?
+  [ "$code" = "$2" ] || { echo "$1: exit code $code with --thread: $(cat errors)"; exit 1; }
+
+  counted=$(awk '/^[A-Z]+( [A-Z]+)?$/ { listing = 0 } /^Part / { listing = 1 } /^  Row/ { rows++ }
+    listing { for (i = 1; i <= NF; i++) if ($i ~ /^[0-9]*[RGB]$/) used += length($i) > 1 ? $i + 0 : 1 }
+    /Fasten off\./ { total += used; overfull += (rows > 1 && used > 1500); rows = used = 0 }
+    END { print total, overfull }' sheet)
+  [ "$counted" = "$picked 0" ] || { echo "$1: beads and overfull threads are $counted"; exit 1; }
 }
 
 draw 1000 1000 1
