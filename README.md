@@ -9,9 +9,11 @@ again for the mirrored partner on the costume's other side.
     out/beadorder examples/crest.txt --start 9
     out/beadorder examples/crest.txt --start best
     out/beadorder examples/crest.txt --compare
+    out/beadorder examples/crest.txt --thread 16
 
 With no file, it reads standard input. Each piece starts from its top rows, unless you
-[choose a start](#choosing-where-to-start).
+[choose a start](#choosing-where-to-start). A thread is taken to last as long as it's needed, unless
+you [say how much it holds](#changing-thread).
 
 It exits with 0, or with 1 if the sheet reports unsupported beads. A chart or an option that's wrong
 gives 2 and no sheet, and a sheet that couldn't be written gives 3. If a pipe is closed early, as by
@@ -100,6 +102,40 @@ examples/collar.txt:
 A solid collar of 10,000 beads takes a moment, and a lace or fringed one about two seconds.
 A ragged piece of 100,000 beads takes some minutes.
 
+## Changing thread
+
+`--thread N` says that one thread can pick up N beads at most, and the sheet then tells you to
+change it between rows. N is a whole number from 1 up. A row is one labeled entry, so the two
+starting rows count as one. Only the beads that you pick up count, and not those that the needle
+goes through.
+
+Where a row would take the thread past N beads, the row before ends with "Fasten off." The row's
+own Turn, Odd turn or Weave through becomes a New thread, which comes out of the same bead, on the
+side where that line would have left it. This is the diamond with `--thread 6`:
+
+    Part 1: the start, rows 1 to 5, worked downward
+      Rows 1+2  -->  String from column 2: 3G
+      Row 3     <--  Turn.
+                     Widen right by 1 column and come back, from column 5: G
+                     Stitch from column 3: R
+                     Widen left by 1 column, from column 1: G
+                     Fasten off.
+      Row 4     -->  New thread, coming out right of row 3, column 1.
+                     Stitch from column 2: 2G
+      Row 5     <--  Narrow the right edge by 1 column.
+                     Narrow the left edge by 1 column.
+                     Weave through, coming out left of row 4, column 4.
+                     Stitch from column 3: G
+                     Fasten off.
+
+Exactly N beads fit, and the count begins again with every new thread, including those that the
+sheet already calls for. A row is never split, so one with more than N beads has a thread to itself.
+The partner changes thread at the same rows.
+
+From any one start, nothing else on the sheet changes. But the extra threads count in that start's
+Threads figure, so give `--compare` the same `--thread` as your sheet. Where starts tie on Longest
+and Loose, `--start best` can then choose a different one than it does without `--thread`.
+
 ## Letters and dots that are out of line
 
 A chart with a slipped letter is refused. The message gives the first such letter's line and
@@ -154,6 +190,11 @@ The rule has limits:
   bead is listed only when nothing that's left touches the work so far, so it couldn't have been
   joined, and a chart in one piece has none. As many are listed wherever the pieces start. That the
   first piece is the largest is only tested.
+- **With `--thread N`, no thread in either side's plan picks up more than N beads,** unless it works
+  just one row. A row gets an extra thread only if the one in use can't take it. That thread comes
+  out where the old one would have, and the rest of the plan is as it would be from the same starts
+  without the option. Reading N, printing "Fasten off." and "New thread", and that the partner
+  changes at the same rows, are only tested.
 - **The color table** has one line for each of the chart's colors, with the chart's number of it for
   each side and twice that for both, and its totals are right. The names, and setting the lines out
   in columns, are only tested.
@@ -171,6 +212,9 @@ is left to a check at run time.
   has to make the chart, in the planned order, with the thread joining every two beads that touch.
 - For every small shape and many ragged ones, a sheet is made from each bead in turn, and the needle
   counts its figures. `--compare` has to list just those, and `best` has to give the best of them.
+  That's done with a short thread too.
+- For every small shape and many ragged ones, the instructions with `--thread` have to be the usual
+  ones as a plain model marks them up, and the needle has to make the same panel from them.
 - Generated charts are typed out, and their whole sheets are read back and compared with what was
   typed: the first line, the color table, and each side's drawing, list and instructions.
 
