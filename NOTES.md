@@ -26,7 +26,6 @@
 10. Wherever I start, as many pieces are unsupported as when I start from the top.
 11. With `--thread N`, no thread picks up more than N beads, unless it works just one row.
 12. I'm only given an extra thread where the one in use can't take the next row.
-13. Without `--thread`, no thread is changed for its length, and the option costs me no time.
 
 ## Other rules
 
@@ -55,8 +54,8 @@
   `--thread`, the chart's own faults, and the first `--start` that names no row or bead.
 - A number in `--start` may have a sign or leading zeros, but no spaces. One that doesn't fit in 64
   bits is refused as out of range.
-- The N of `--thread` may have a plus sign or leading zeros, but no spaces or commas, and can't be
-  too large. If it's given several times, the last counts, but every one is checked.
+- The N of `--thread` may have a plus sign or leading zeros, but no spaces or commas, and has no
+  upper limit. If it's given several times, the last counts, but every one is checked.
 - A piece's number in the `--compare` table is a label, like a part's, and has no comma.
 - `--compare` gives the sheet's message about unsupported pieces, as well as its exit code.
 - The starting rows run whichever way leaves fewer rows ending on a bead of their own, which makes
