@@ -167,46 +167,49 @@ The rule has limits:
 
 ## How sure it is
 
-**Proved,** for every run that finishes. Each item ends with where its proof stops.
+**Proved,** for every run that finishes. The program first makes a *plan* for each side, which is
+its own list of the rows and the beads in each, and then writes that out as instructions. The proofs
+cover the plan, but not the writing out.
 
 - **Reading keeps every letter.** In a chart that's accepted, each letter of the drawing is one bead
-  of its color, in a place of its own, and there are no other beads. At one spacing for the whole
-  chart, any two beads are as many rows and columns apart as their letters are. Which spacing is
-  chosen for a chart in several pieces is only tested, and so is finding and naming a slipped
-  letter or dot.
+  of its color, in a place of its own, and there are no other beads. The beads lie as their letters
+  do, at one spacing for the whole chart. For a chart in several pieces, it's only tested that this
+  is the spacing you meant.
 - **A chart in one piece is never refused for a slip,** and is read as that piece, in any layout and
   at any regular spacing. In a packed chart, the dots have to keep that spacing too. So beads that
-  are meant to be loose are joined, if some spacing makes one piece of them. Reading the layout line
-  and the color names, and the other reasons for refusing a chart, are only tested.
+  are meant to be loose are joined, if some spacing makes one piece of them.
 - **Each side's plan picks up every charted bead exactly once,** and no other, wherever it starts.
-  The partner's chart is the panel's mirror image, and both sides take the chart's number of each
-  color. With no `--start`, no shape is refused a plan. Which values of `--start` are refused, which
-  start each one names, and that the work begins there, are only tested.
-- **No start that can be named ranks above the one that `best` chooses.** A piece's ranking has all
-  of its starts and nothing else, in the order given above. Any `--start` that's accepted gives one
-  of them, and `best` takes the first. The figures that they're ranked by come from a quick dry run.
-  That those are the sheet's figures is only tested, and so is printing them for `--compare`.
-- **Every bead after the first goes next to one that's in place, or is listed as unsupported.** A
-  bead is listed only when nothing that's left touches the work so far, so it couldn't have been
-  joined, and a chart in one piece has none. As many are listed wherever the pieces start. That the
-  first piece is the largest is only tested.
-- **With `--thread N`, no thread in either side's plan picks up more than N beads,** unless it works
-  just one row. A row gets an extra thread only if the one in use can't take it. That thread comes
-  out where the old one would have, and the rest of the plan is as it would be from the same starts
-  without the option. Reading N, printing "Fasten off." and "New thread", and that the partner
-  changes at the same rows, are only tested.
+  The partner's chart is the panel's mirror image, and both plans take the chart's number of each
+  color. With no `--start`, every shape gets a plan.
+- **In a plan, every bead after the first goes next to one that's in place, or is listed as
+  unsupported.** A bead is listed only when no bead that's left touches the work so far, so a chart
+  in one piece has none. Starting somewhere else doesn't change how many are listed.
+- **`best` takes the start with the best figures,** out of all that you could name for that piece.
+  The figures come from a quick dry run, and it's only tested that they're the same as the sheet's.
+- **With `--thread N`, no thread in a plan picks up more than N beads,** unless it works just one
+  row. The step that adds threads adds one only where the thread in use can't take the row, has it
+  come out where the old one would have, and changes nothing else. It's only tested that this step
+  is given your N, and that the partner changes thread at the same rows.
 - **The color table** has one line for each of the chart's colors, with the chart's number of it for
-  each side and twice that for both, and its totals are right. The names, and setting the lines out
-  in columns, are only tested.
+  each side and twice that for both, and its totals are right.
 - **The drawing** has a numbered line for each row, with each bead's letter at its column and
-  nothing else, and a ruler with each column's number. Setting the ruler over those lines is only
-  tested.
+  nothing else. Its ruler has each column's number.
 - **The list of unsupported beads** has each of them once, with its color, row and column, and no
-  others. Putting the table, and each side's drawing and list, on the sheet is only tested.
+  others.
 
-**Only tested,** besides those: the turns, edge changes, headings and wording of the instructions,
-the sheet's first line, the exit codes, and that the program doesn't crash or run forever. No rule
-is left to a check at run time.
+**Only tested:**
+
+- **The printed instructions.** That includes the letters, counts and columns in them, "Fasten off."
+  and "New thread", the headings, and that the turns and edge changes really hold the beads.
+- **Pointing out a slipped letter or dot,** and the other reasons for refusing a chart.
+- **Reading the layout line, the color names and the options,** and which values are refused.
+- **Where the work begins:** which start a `--start` names, that the plan begins at the start that
+  was named or chosen, and that the panel is the largest piece.
+- **Laying the sheet out:** its first line, lining up the table and the ruler, and putting each
+  side's drawing and list under its heading. The same goes for the `--compare` table.
+- **The exit codes,** and that the program doesn't crash or run forever.
+
+No rule is left to a check at run time. These are the main tests:
 
 - A simulated needle follows the printed instructions for every small shape and many ragged ones. It
   has to make the chart, in the planned order, with the thread joining every two beads that touch.
