@@ -65,3 +65,60 @@ slash separates lines, and the packed ones begin with `packed: first column high
   becomes 5 columns wide. Two packed strips with a blank line between them become one panel, and so
   do evenly spaced spangles on a staggered grid of dots. All three exit with 0.
 - **`--start best` took 3 minutes on a ragged piece of 100,000 beads,** as README.md warns.
+
+## 2027-01-09, a second look, of 954a838
+
+One more bug in pointing out a slip, this time in a packed chart with dots. The code hasn't changed
+since the review above, so its two bugs are still open.
+
+### What I tried
+
+- About 50,000 ovals, nets, sashes, straps, scallops and other shapes with one slip each: a letter,
+  the rest of a line, several lines, a blank line, or a line left out or typed twice. Then 24,000
+  dotted ones, some with a dotted margin, and 30,000 shapes with spangles or a twin and no slip.
+- On 20,000 ragged charts with up to four `--start` values, a model of my own checked each piece's
+  starting rows, the order of the pieces, and every Narrow, including those where a part begins,
+  which the tests' needle skips. All were right, if "the first of equals" means the first typed. In
+  a packed chart, that piece can begin half a bead lower than another.
+- "Without `--thread`, every answer is as before, and no slower." A build of 7566382 printed the
+  same for those charts. It also did for ten extreme ones (a spiral, combs, a cord of 200,000 rows,
+  225,000 spangles, a million blank lines), in about the same time, and all in under a second.
+- The 32 given cases pass. I also tried odd file names, a folder, closed streams, a slow pipe,
+  options with a missing or non-UTF-8 value, color names in other scripts, and notes beside beads.
+
+### Bugs
+
+**1. Dots in the empty places hide slipped letters, and the whole chart is misread.**
+
+    { echo 'packed: first column high'
+      for i in $(seq 6); do echo 'R R R R R R R R R R R R R R R R R R R R'; done
+      for i in $(seq 16); do echo '. . . . . . . . . R R . . . . . . . . .'; done; } > good.txt
+    sed '8,$s/^/ /' good.txt | tmp/main
+
+- Right: exit code 2, no sheet, and "line 8, character 20: R is out of line, with 31 others".
+  good.txt is a yoke with a pendant, in one piece, and the pendant's lines now have a space too
+  many. Rule 6 in NOTES.md says that a slip is pointed out, and doesn't change how the rest is read.
+  README.md's rule fits too: the chart as typed is in pieces, and the 32 letters don't outnumber the
+  yoke's 120. None of its limits does. With spaces for the dots (`tr . ' '`), that's the message.
+- Seen: exit code 1, and a sheet for "152 beads in 39 columns", in place of 20. Every bead is a
+  piece of its own, even in the yoke, and nothing names the slip.
+- A yoke of 4,800 beads does the same, with 4,799 loose pieces.
+- So does a blank line too few or too many: `sed G good.txt | sed 14d | tmp/main` gives 84 rows in
+  place of 44. That looks like bug 1 of the first review, but that chart is misread with or without
+  its dots, and this one is refused properly without them.
+
+### For the owner to decide
+
+- **`--start best --thread N` can choose starting rows that don't fit on the thread,** with no
+  warning and exit code 0. An oval of 710 beads with `--thread 50` has no row of more than 30 from
+  the top, but `best` begins by stringing 60. README.md's diamond does it with `--thread 3`. The
+  ticket allows a long row, but neither the sheet nor `--compare` shows that one is too long.
+- **A note with `=` beside a lone bead removes the bead.** The lines `R G R`, ` G R` and `  B = tip`
+  give 5 beads and no B, with exit code 0, since the last is taken for a color's name.
+- **A slip among dots alone can spoil a chart whose letters are all in line.** Take 4 packed lines
+  of `R R R R R R R R R R` above 11 of dots, and indent the last 5 by a space. All 40 beads come out
+  loose, and no dot is named. README.md's rule allows it, as the 50 dots outnumber the beads, but
+  rule 6 doesn't.
+- **A strap with spangles down one side is refused, though its mirror image isn't.** Twelve packed
+  lines of `G RR` give "line 2, character 4: R is out of line", and those of `RR G` get a sheet.
+  README.md only warns of this where most beads are loose, and here a third are. `G.RR` works.
