@@ -2,11 +2,7 @@
 
 ## Open questions about the spec
 
-- Should the Threads figure count the threads that `--thread` adds? The option is meant to change
-  nothing else that's printed, but Threads is how many times the sheet says "Fasten off.", so that
-  would break rules 8 and 9. They're kept: `--compare --thread N` has the figures of the sheets for
-  that N, and `--start best --thread N` goes by them. So where starts tie on Longest and Loose,
-  `best` can choose a different one than it does without `--thread`.
+None.
 
 ## Rules that must always hold
 
