@@ -807,6 +807,17 @@ test "a chart that can't be read exits with 2, and prints no sheet" with scenari
   })
 }
 
+test "a # among the beads is refused, like any other symbol" with scenarios {
+  with_tool(() => {
+    expect run_command("", input: "R R R R\n R R R R\nR R # R\n R R R R\nR R R R\n")
+      == CommandResult {
+        exit_code: 2,
+        stderr: "beadorder: line 3, character 5: '#' isn't a bead. "
+          + "Use A to Z or a to z, and a space or a dot where there's no bead\n",
+      }
+  })
+}
+
 const keep_straight = "Keep the columns straight, with the same spacing on every line"
 
 const keep_staggered = "Each line's letters go halfway between those of the line above. "
