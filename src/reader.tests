@@ -71,6 +71,57 @@ test "only A to Z and a to z are beads" {
   expect accepted == "ABCDEFGHIJKLMNOPQRSTUVWXYZabcdefghijklmnopqrstuvwxyz"
 }
 
+// The drawing of one piece, and the layout line that goes below it, if it needs one.
+data Typed { lines: List<Text>, layout: Text }
+
+// A diamond with an eye, in each layout and spacing, with or without dots and a margin.
+fn any_diamond() -> Typed {
+  (picture, layout) = each(
+    ("...R.../..G.G../.R.b.R./G.R.R.G/.R...R./..G.G../...R...", ""),
+    ("..R../.GRG./RbRGR/RG.GR/RGRGR/.RG../..R..", "packed: first column high"),
+  )
+  (margin, gap, empty) = (each("", "  "), each("", " "), each(" ", "."))
+  lines = picture.split('/').map(line => {
+    margin + line.char_list().map(mark => "{mark}").join(gap).replace(".", empty).trim_end()
+  })
+
+  Typed { lines, layout }
+}
+
+fn Typed.with_line(self, index: Int, line: Str) -> Text {
+  var lines = copy @lines
+  lines[index] = line
+  "{lines.join("\n")}\n{@layout}"
+}
+
+test "any symbol that's typed in place of a bead is refused where it stands" {
+  typed = any_diamond()
+  note = each("", "  # a note")
+  for index, line in typed.lines {
+    for x, mark in line.char_list() {
+      if not is_color(mark) { continue }
+
+      for symbol in `!"#$%&'()*+,-/0123456789;<>?@[\]^_{|}~`.chars {
+        // This makes the whole line a comment.
+        if symbol == '#' and line[..x].is_blank() { continue }
+
+        expect error_of(typed.with_line(index, "{line[..x]}{symbol}{line[x + 1..]}{note}"))
+          .starts_with("line {index + 1}, character {x + 1}: '{symbol}' isn't a bead. ")
+      }
+    }
+  }
+}
+
+test "a note after any line's beads changes nothing" {
+  typed = any_diamond()
+  gap = each(" ", "   ", "\t")
+  note = each("widest row", "a tip", "TOP", "3", "?", "R = ruby", "note: use #401", "金")
+  for index, line in typed.lines {
+    expect read_chart(typed.with_line(index, "{line}{gap}# {note}"))
+      == read_chart(typed.with_line(index, line))
+  }
+}
+
 test "a letter that has slipped sideways is the one that's blamed" {
   step = each(1..4)
   row = each(0..4)
