@@ -22,6 +22,8 @@ None.
 10. Wherever I start, as many pieces are unsupported as when I start from the top.
 11. With `--thread N`, no thread picks up more than N beads, unless it works just one row.
 12. I'm only given an extra thread where the one in use can't take the next row.
+13. A bead that I've drawn is never quietly taken for a comment or a name, outside the limits that
+    README.md gives.
 
 ## Other rules
 

@@ -58,6 +58,15 @@ stands half a bead `high` or `low` of the second. This is the same diamond:
     GGRGG
     ..G..
 
+### Comments, notes and names
+
+A line that begins with `#` is a comment. After beads, `#` begins a note, as in
+`G   R   G  # widest row`. A note needs a word before any further `#`: two letters together, or
+anything but a letter or a dot. In a packed chart, its `#` also needs a space on each side. Any
+other `#` is refused, like any symbol that isn't a bead. The rule has a limit: a `#` that's meant as
+a bead loses the rest of its line if it comes first on that line, or passes for a note, as in packed
+`RR # RR`.
+
 ## Choosing where to start
 
 A start is a whole unbroken stretch of two or more beads that a row makes with the row below, so a

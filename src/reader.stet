@@ -123,6 +123,9 @@ fn read_page(bytes: [u8]) -> Page {
   lines = text.lines()
   var marks = List<Letter>(), names = Map<Color, Text>(), y = 0
   var packing: FirstColumn? = none
+
+  // The layout line may come after the drawing.
+  is_packed = lines.any(line => line.trim_start().starts_with("packed:"))
   for index, whole_line in lines {
     invariant y == lines[..index].count(line => is_drawing_line(line))
     invariant are_on_page(marks)
@@ -143,11 +146,27 @@ fn read_page(bytes: [u8]) -> Page {
     } else {
       prove drawn_characters(whole_line) == utf8_chars(content.trim_end())
       marks.append(read_letters(content.trim_end(), y, line))
+      if comment is some(rest) and not is_note(content, rest, is_packed) {
+        fail ChartError.not_a_letter(line, content.char_count() + 1, '#')
+      }
+
       y += 1
     }
   }
 
   Page { marks, names, packing }
+}
+
+// Whether a # after some beads begins a note, and wasn't typed as one more bead. A packed chart's
+// beads can stand together like the letters of a word, so there it also needs a space on each side.
+fn is_note(beads: Str, rest: Str, is_packed: Bool) -> Bool {
+  is_set_apart = beads.trim_end() != beads and rest.trim_start() != rest
+  has_word(rest.trim_chars("#").cut('#').0) and (is_set_apart or not is_packed)
+}
+
+// Whether the text has two letters together, or anything that a drawing can't have.
+fn has_word(text: Str) -> Bool {
+  text.replace(".", " ").words().any(word => word.size > 1 or not word[0].is_letter())
 }
 
 // Reads a line such as "R = ruby red".

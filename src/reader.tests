@@ -122,6 +122,18 @@ test "a note after any line's beads changes nothing" {
   }
 }
 
+test "a note after beads needs a word, and in a packed chart a space on each side of its #" {
+  expect beads_of(each("R G #top", "R G# top", "R G#top", "R G  ## top ##")) == "R1,1 G1,3"
+  expect error_of(each("R G #", "R G # x", "R G # # R", "R G # . R  # top"))
+    .starts_with("line 1, character 5: '#' isn't a bead. ")
+  expect error_of("packed: first column low\n{each("RR #RG", "RRR# RG", "RR ## RG")}")
+    .starts_with("line 2, character 4: '#' isn't a bead. ")
+}
+
+test "a line that begins with # is a comment, even if it looks like beads" {
+  expect beads_of("R G\n{each("# R R", "  #RR", "#")}\n B") == "R1,1 G1,3 B2,2"
+}
+
 test "a letter that has slipped sideways is the one that's blamed" {
   step = each(1..4)
   row = each(0..4)
