@@ -122,6 +122,20 @@ test "a note after any line's beads changes nothing" {
   }
 }
 
+test "whatever is typed after a line's beads, the chart keeps them all or is refused there" {
+  typed = any_diamond()
+  after = "{each("", " ", "   ")}{each("=", ":", "#", "-", "//")}{each("", " ")}{each("tip", "R")}"
+  beads = read_chart(typed.with_line(0, typed.lines[0])).beads
+  for index, line in typed.lines {
+    chart = read_chart(typed.with_line(index, line + after)) catch e {
+      expect e.message().starts_with("line {index + 1}")
+      continue
+    }
+
+    expect chart.beads == beads
+  }
+}
+
 test "a note after beads needs a word, and in a packed chart a space on each side of its #" {
   expect beads_of(each("R G #top", "R G# top", "R G#top", "R G  ## top ##")) == "R1,1 G1,3"
   expect error_of(each("R G #", "R G # x", "R G # # R", "R G # . R  # top"))
