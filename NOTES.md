@@ -41,7 +41,8 @@ None.
 - An unsupported bead is still picked up and counted. It starts a separate piece, which has its own
   instructions.
 - A tab inside the drawing, any other character that isn't a bead, and a second name for one letter
-  are refused. A name runs to the end of its line, even past a `#`.
+  are refused. A name runs to the end of its line, even past a `#`. Only spaces count toward where
+  it begins, so one that follows a tab is at the margin.
 - The panel is the chart's largest piece, or the first of equals. Each other piece is reported by
   the first bead that's strung for it, wherever it starts.
 - Of two equally long stretches in the top row, or in a plain `--start ROW`, the left one is the

@@ -67,6 +67,11 @@ other `#` is refused, like any symbol that isn't a bead. The rule has a limit: a
 a bead loses the rest of its line if it comes first on that line, or passes for a note, as in packed
 `RR # RR`.
 
+A color's name, such as `R = ruby`, begins at the left margin or at the drawing's left edge, which
+is its leftmost letter or dot. Anywhere else it's refused, since it could be a bead with a note. The
+limit is that a lone bead with `= tip` after it is still taken for a name, if it stands at the
+margin or at the left edge of the rest of the drawing.
+
 ## Choosing where to start
 
 A start is a whole unbroken stretch of two or more beads that a row makes with the row below, so a

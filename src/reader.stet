@@ -10,6 +10,7 @@ pub type ChartError =
   | tab(line: Int)
   | not_a_letter(line: Int, position: Int, found: Char)
   | bad_name(line: Int)
+  | bead_or_name(line: Int, color: Color)
   | named_twice(line: Int, color: Color)
   | bad_layout(line: Int)
   | out_of_line(OutOfLine)
@@ -22,6 +23,8 @@ pub fn ChartError.message(self) -> Text {
     :not_a_letter(line, position, found) => "line {line}, character {position}: '{printf.replace_control_chars("{found}")}' isn't a bead. "
       + "Use A to Z or a to z, and a space or a dot where there's no bead"
     :bad_name(line) => "line {line}: to name a color, write one letter and its name, as in R = ruby"
+    :bead_or_name(line, color) => "line {line}: {color} could be a bead or a color's name. "
+      + "Begin a note with #, as in R # tip, or begin a name at the left margin, as in R = ruby"
     :named_twice(line, color) => "line {line}: {color} already has a name"
     :bad_layout(line) => "line {line}: a chart may have one layout line, which is "
       + "'packed: first column high' or 'packed: first column low'"
@@ -124,8 +127,9 @@ fn read_page(bytes: [u8]) -> Page {
   var marks = List<Letter>(), names = Map<Color, Text>(), y = 0
   var packing: FirstColumn? = none
 
-  // The layout line may come after the drawing.
+  // These look ahead, since the layout line, the names and the drawing may come in any order.
   is_packed = lines.any(line => line.trim_start().starts_with("packed:"))
+  edge = left_edge(lines)
   for index, whole_line in lines {
     invariant y == lines[..index].count(line => is_drawing_line(line))
     invariant are_on_page(marks)
@@ -138,6 +142,7 @@ fn read_page(bytes: [u8]) -> Page {
     if content.has('=') {
       // A name runs to the end of its line, since catalog numbers are written with a #.
       (color, name) = read_name(whole_line) else fail ChartError.bad_name(line)
+      if not is_at_left(content, edge) { fail ChartError.bead_or_name(line, color) }
       if names.has(color) { fail ChartError.named_twice(line, color) }
       names[color] = name
     } else if content.has(':') {
@@ -168,6 +173,27 @@ fn is_note(beads: Str, rest: Str, is_packed: Bool) -> Bool {
 fn has_word(text: Str) -> Bool {
   text.replace(".", " ").words().any(word => word.size > 1 or not word[0].is_letter())
 }
+
+// Returns how far the drawing's leftmost letter or dot is from the margin, if there's a drawing.
+fn left_edge(lines: [Str]) -> Int? {
+  lines
+    .filter_map(line => {
+      content = line.cut('#').0
+      if content.is_blank() or content.has('=') or content.has(':') {
+        none
+      } else {
+        indent(content)
+      }
+    })
+    .min()
+}
+
+// Whether a line begins where a name may. Anywhere else, it could be a lone bead with a note.
+fn is_at_left(line: Str, edge: Int?) -> Bool {
+  edge is none or indent(line) == 0 or indent(line) == edge
+}
+
+fn indent(line: Str) -> Int { line.bytes.skip(0, " ") }
 
 // Reads a line such as "R = ruby red".
 fn read_name(content: Str) -> (Color, Text)? {

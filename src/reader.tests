@@ -46,8 +46,29 @@ test "a packed drawing isn't guessed at" {
 }
 
 test "colors can have names" {
-  expect read_chart("R = ruby, 8/0 #401\n b=jet\u{1b}\nR").names
+  expect read_chart("R = ruby, 8/0 #401\n b=jet\u{1b}\n R").names
     == Map.of_pairs([('R', "ruby, 8/0 #401"), ('b', "jet\u{fffd}")])
+}
+
+test "a name begins at the left margin or at the drawing's left edge, above it or below" {
+  drawing = each("    G R\n   R G", "   .G.R\n    .R", "packed: first column low\n   .G\n   .R")
+  spaces = each(0..7)
+  name = "{" ".repeat(spaces)}R = ruby"
+  (text, line) = each(("{name}\n{drawing}", 1), ("{drawing}\n\n{name}", drawing.count("\n") + 3))
+  if spaces is 0 | 3 {
+    expect read_chart(text).names == Map.of_pairs([('R', "ruby")])
+  } else {
+    expect error_of(text).starts_with("line {line}: R could be a bead or a color's name. ")
+  }
+}
+
+test "a note with = is the line that's blamed, even if its bead's color has a name" {
+  expect error_of(each("B = blue\nR R\n B = tip", "R R\n\n B = tip\nB = blue"))
+    .starts_with("line 3: B could be a bead or a color's name. ")
+}
+
+test "a name may follow a tab, since no bead can" {
+  expect read_chart("\tR = ruby\nR").names == Map.of_pairs([('R', "ruby")])
 }
 
 test "mistakes are reported with their lines" {
