@@ -931,6 +931,24 @@ test "a packed chart's slipped dot is pointed out, unless a letter has slipped" 
   })
 }
 
+test "dots in the empty places don't hide a pendant's slip" with scenarios {
+  (yoke, pendant) = ("R ".repeat(19) + "R\n", ". ".repeat(9) + "R R" + " .".repeat(9) + "\n")
+  (drawing, message) = each(
+    (
+      yoke.repeat(6) + " {pendant}".repeat(16),
+      "line 8, character 20: R is out of line, with 31 others. {keep_straight}",
+    ),
+    (
+      "\n{yoke}".repeat(6) + "{pendant}\n".repeat(16),
+      "line 14, character 19: R is out of line, with 31 others. {keep_even}",
+    ),
+  )
+  with_tool(() => {
+    expect run_command("", input: "packed: first column high\n{drawing}")
+      == CommandResult { exit_code: 2, stderr: "beadorder: {message}\n" }
+  })
+}
+
 test "a chart that keeps to its spacing gets its sheet, even with a loose bead" with scenarios {
   (chart, exit_code, size, line) = each(
     (
