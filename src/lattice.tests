@@ -146,6 +146,32 @@ test "whatever slips up or down off its spacing is blamed, and nothing else is" 
   }
 }
 
+// Moves every line from `top` down, and checks that the side with fewer letters is blamed.
+fn check_moved(style: Style, drawn: [Letter], top: Int, right: Int, down: Int) {
+  above = drawn.filter(mark => mark.y < top)
+  below = drawn
+    .filter(mark => mark.y >= top)
+    .map(mark => Letter { ..mark, x: mark.x + right, y: mark.y + down, line: mark.line + down })
+
+  // It can't be told which side has moved if they're the same size.
+  lead = above.count(mark => mark.color != dot) - below.count(mark => mark.color != dot)
+  if lead != 0 {
+    check_blamed(style, above + below, if lead < 0 { above } else { below })
+  }
+}
+
+test "the side with fewer letters is blamed, however many dots are on either side" {
+  style = Style { packing: each(FirstColumn.all), across: each(2, 3), down: each(1, 2) }
+  (yoke_top, yoke_lines) = (each(0, 6, 12), each(3, 6))
+  drawn = style.draw_dotted(style.cells(columns: 12, lines: 18), cell => {
+    yoke_top <= cell.line < yoke_top + yoke_lines or cell.column is 5 | 6
+  })
+
+  (right, down) = each((1, 0), (-1, 0), (0, 1), (0, -1))
+  if down != 0 and style.down == 1 { return }
+  for line in 1..18 { check_moved(style, drawn, line * style.down, right, down) }
+}
+
 test "a stray dot is blamed wherever it's off a packed chart's spacing, but not a staggered one's" {
   style = any_style([1, 2, 3])
   drawn = style.draw_any_panel(columns: 5, lines: 4)
