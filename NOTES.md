@@ -34,6 +34,7 @@ None.
   double-spaced chart's blank line.
 - A staggered chart that isn't staggered at that spacing, such as a single line, is read with a
   column for each character and a row for each line. None of its beads touch.
+- In a packed chart, the letters decide which side of a slip is in line. Dots only break a tie.
 - Dots are only judged if every letter keeps the usual spacing. So where letters that are off it are
   taken as meant, the dots are too.
 - A bead is held only by one in the next column, half a bead up or down, and not by the one straight

@@ -309,18 +309,27 @@ fn usual_stagger(letters: [Letter]) -> Int {
   most_common(distances) else 1
 }
 
-// Returns the marks that have the commonest phase, both across and down, and then the rest.
+// Returns the marks that have the letters' commonest phase, both across and down, and then the
+// rest. Dots only break a tie, since the empty places beside a pendant can outnumber a whole panel.
 fn split_by_phase(
   marks: [Letter],
   packing: FirstColumn?,
   spacing: Spacing,
 ) -> (List<Letter>, List<Letter>) {
-  usual = most_common(marks.map(mark => phases(mark, packing, spacing)))
+  var votes = Map<(Int, Int), Votes>()
+  for mark in marks {
+    edit tally = votes.get_or_insert(phases(mark, packing, spacing), Votes {})
+    if mark.color == dot { tally.dots += 1 } else { tally.letters += 1 }
+  }
+
+  usual = votes.keys().max_by(key => (votes[key].letters, votes[key].dots))
   (
     marks.filter(mark => phases(mark, packing, spacing) == usual),
     marks.filter(mark => phases(mark, packing, spacing) != usual),
   )
 }
+
+data Votes { letters: Int = 0, dots: Int = 0 }
 
 fn phases(mark: Letter, packing: FirstColumn?, spacing: Spacing) -> (Int, Int) {
   (if packing is none { phase(mark, spacing) } else { mark.x % spacing.x }, mark.y % spacing.y)

@@ -219,7 +219,13 @@ test "the limits on slipped letters apply to dots" {
 }
 
 test "a dot isn't blamed for keeping a narrower spacing that the letters show is meant" {
-  expect beads_of("packed: first column high\nA B . . . .\n C D E .") == "A1,1 B1,3 C4,2 D4,4 E4,6"
+  expect beads_of("packed: first column high\nA B . F . .\n C D E .")
+    == "A1,1 B1,3 F1,7 C4,2 D4,4 E4,6"
+}
+
+test "dots don't outvote letters" {
+  expect error_of("packed: first column high\n{each("A B . . . .\n C D E .", "A B\n C D E")}")
+    .starts_with("line 2, character 1: A is out of line, with 1 other. ")
 }
 
 test "a letter that's typed in place of a space is out of line" {
