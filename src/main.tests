@@ -949,6 +949,21 @@ test "dots in the empty places don't hide a pendant's slip" with scenarios {
   })
 }
 
+test "a blank line too few or too many under a fringed band is pointed out" with scenarios {
+  (narrow_band, narrow_fringe) = ("R".repeat(30), "RR..".repeat(7) + "RR")
+  (wide_band, wide_fringe) = ("R".repeat(302), "RR..".repeat(75) + "RR")
+  (drawing, others) = each(
+    ("{narrow_band}\n" + "{narrow_fringe}\n\n".repeat(8), 29),
+    ("{wide_band}\n\n".repeat(3) + "\n{wide_fringe}\n".repeat(30), 905),
+  )
+  with_tool(() => {
+    expect run_command("", input: "packed: first column high\n{drawing}") == CommandResult {
+      exit_code: 2,
+      stderr: "beadorder: line 2, character 1: R is out of line, with {others} others. {keep_even}\n",
+    }
+  })
+}
+
 test "a chart that keeps to its spacing gets its sheet, even with a loose bead" with scenarios {
   (chart, exit_code, size, line) = each(
     (
