@@ -172,6 +172,24 @@ test "the side with fewer letters is blamed, however many dots are on either sid
   for line in 1..18 { check_moved(style, drawn, line * style.down, right, down) }
 }
 
+test "a blank line too many or too few is pointed out, whichever lines hold the piece together" {
+  style = Style { ..any_style([1, 2]), down: each(2, 3) }
+  (columns, strands_apart) = each((14, 4), (42, 4), (42, 8))
+  (band_top, band_lines) = each((0, 1), (0, 3), (5, 2), (10, 2))
+  has_spangle = each(false, true)
+  cells = style.cells(columns, lines: 14)
+  dotted = style.draw_dotted(cells, cell => {
+    if cell.line >= 12 { return has_spangle and cell == Cell { column: 3, line: 13 } }
+    band_top <= cell.line < band_top + band_lines or cell.column % strands_apart < 2
+  })
+
+  has_dots = style.packing is not none and each(false, true)
+  drawn = dotted.filter(mark => has_dots or mark.color != dot)
+  for line in 1..12 {
+    for down in [-1, 1] { check_moved(style, drawn, line * style.down, right: 0, down) }
+  }
+}
+
 test "a stray dot is blamed wherever it's off a packed chart's spacing, but not a staggered one's" {
   style = any_style([1, 2, 3])
   drawn = style.draw_any_panel(columns: 5, lines: 4)
