@@ -34,6 +34,9 @@ None.
   double-spaced chart's blank line.
 - A staggered chart that isn't staggered at that spacing, such as a single line, is read with a
   column for each character and a row for each line. None of its beads touch.
+- More of the beads hang together at a taller spacing if more pairs of them share a piece there,
+  leaving out the letters that are off it. They also do if putting right each blank line too many or
+  too few would leave under a quarter as many pieces, where a letter that's still off counts as one.
 - In a packed chart, the letters decide which side of a slip is in line. Dots only break a tie.
 - Dots are only judged if every letter keeps the usual spacing. So where letters that are off it are
   taken as meant, the dots are too.

@@ -185,8 +185,26 @@ fn usual_spacing(marks: [Letter], packing: FirstColumn?, widest: Spacing) -> Spa
   taller = Spacing { x, y: most_common(drops(marks)) else widest.y }
   if taller == as_typed or is_crowded(transposed(marks), packing, taller.y) { return as_typed }
 
-  is_better = joined_pairs(marks, packing, taller) > joined_pairs(marks, packing, as_typed)
+  // Leaving out what's off the taller spacing may leave out what holds the rest together, such as
+  // the band above a fringe. So it's also tried with the blank lines put right. That has to close
+  // most of the gaps, since it always joins a band's nearest spangles to it.
+  typed = pieces_in_line(marks, packing, as_typed)
+  is_better = joined_pairs(pieces_in_line(marks, packing, taller)) > joined_pairs(typed)
+    or 4 * count_pieces(pieces_in_line(evened(marks, taller.y), packing, taller), marks)
+      < count_pieces(typed, marks)
   if is_better { taller } else { as_typed }
+}
+
+// Adds or removes a blank line wherever two lines are one short of the usual drop, or one over.
+fn evened(marks: [Letter], usual_drop: Int) -> List<Letter> {
+  var moved = copy marks, shift = 0
+  for index in 1..marks.size {
+    drop = marks[index].y - marks[index - 1].y
+    if drop > 0 and (drop - usual_drop).abs() == 1 { shift += usual_drop - drop }
+    moved[index].y += shift
+  }
+
+  moved
 }
 
 // Exchanges lines with columns, so that what looks along a line can look down a column.
@@ -194,10 +212,18 @@ fn transposed(marks: [Letter]) -> List<Letter> {
   marks.map(mark => Letter { ..mark, x: mark.y, y: mark.x }).sorted_by(mark => (mark.y, mark.x))
 }
 
-// Counts the pairs of beads that are in one piece, among the letters that keep to a spacing.
-fn joined_pairs(marks: [Letter], packing: FirstColumn?, spacing: Spacing) -> Int {
+// Counts the pairs of beads that are in one piece.
+fn joined_pairs(sizes: [Int]) -> Int { sizes.sum(size => size * (size - 1) / 2) }
+
+// Counts these pieces, and one more for each letter that's in none of them.
+fn count_pieces(sizes: [Int], marks: [Letter]) -> Int {
+  sizes.size + marks.count(mark => mark.color != dot) - sizes.sum()
+}
+
+// Returns the size of each piece, among the letters that keep to a spacing.
+fn pieces_in_line(marks: [Letter], packing: FirstColumn?, spacing: Spacing) -> List<Int> {
   (in_line, _) = split_by_phase(marks, packing, spacing)
-  pieces_at(in_line, packing, spacing).sum(size => size * (size - 1) / 2)
+  pieces_at(in_line, packing, spacing)
 }
 
 // Returns the size of each piece that the marks make at a spacing.
