@@ -964,6 +964,20 @@ test "a blank line too few or too many under a fringed band is pointed out" with
   })
 }
 
+test "with two slips, the first is named and both are counted" with scenarios {
+  (upper, lower) = ("R   R   R   R\n\n", "  R   R   R   R\n\n")
+  chart = (upper + lower).repeat(10)
+    + lower
+    + (lower + upper).repeat(9)
+    + "  R   R   R\n              R\n"
+  with_tool(() => {
+    expect run_command("", input: chart) == CommandResult {
+      exit_code: 2,
+      stderr: "beadorder: line 41, character 3: R is out of line, with 4 others. {keep_staggered}\n",
+    }
+  })
+}
+
 test "a chart that keeps to its spacing gets its sheet, even with a loose bead" with scenarios {
   (chart, exit_code, size, line) = each(
     (
