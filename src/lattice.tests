@@ -141,7 +141,7 @@ test "whatever slips up or down off its spacing is blamed, and nothing else is" 
       // If most of the chart has moved, it's the others that are out of line.
       blamed = if slipped.size < stayed.size { slipped } else { stayed }
       if blamed.is_empty() or slipped[0].y < 0 { continue }
-      check_blamed(style, (slipped + stayed).sorted_by(letter => (letter.y, letter.x)), blamed)
+      check_blamed(style, in_reading_order(slipped + stayed), blamed)
     }
   }
 }
@@ -190,6 +190,33 @@ test "a blank line too many or too few is pointed out, whichever lines hold the 
   }
 }
 
+test "with one slip sideways and one up or down, both are blamed, and nothing else is" {
+  style = Style { ..any_style([1, 2, 3]), down: each(2, 3) }
+  drawn = style.draw(style.cells(columns: 8, lines: 14))
+  gap = if style.packing is none { 2 * style.across } else { style.across }
+  (right, down) = (each(1..max(gap, 2)), each(1 - style.down, style.down - 1))
+  along = each(Along.all)
+  if right == gap { return }
+
+  // A line is pushed along, and a letter in the last few lines moves up or down.
+  for pushed in 0..14 {
+    for start in drawn.filter(letter => letter.y >= 11 * style.down and letter.x <= 9 + gap) {
+      var letters = copy drawn, slipped = List<Letter>()
+      for edit letter in letters {
+        is_pushed = letter.y == pushed * style.down
+        is_moved = moves_too(along, letter == start, letter.y - start.y)
+        if is_pushed { letter.x += right }
+        if is_moved { letter.y += down }
+        if is_pushed or is_moved { slipped.push(letter) }
+      }
+
+      check_blamed(style, in_reading_order(letters), in_reading_order(slipped))
+    }
+  }
+}
+
+fn in_reading_order(marks: [Letter]) -> List<Letter> { marks.sorted_by(mark => (mark.y, mark.x)) }
+
 test "a stray dot is blamed wherever it's off a packed chart's spacing, but not a staggered one's" {
   style = any_style([1, 2, 3])
   drawn = style.draw_any_panel(columns: 5, lines: 4)
@@ -198,7 +225,7 @@ test "a stray dot is blamed wherever it's off a packed chart's spacing, but not 
       if (x - 9) % style.across == 0 and y % style.down == 0 { continue }
 
       stray = Letter { color: dot, x, y, line: y + 1 }
-      marks = (drawn + [stray]).sorted_by(mark => (mark.y, mark.x))
+      marks = in_reading_order(drawn + [stray])
       if style.packing is none {
         expect style.read(marks) == style.read(drawn)
       } else {
