@@ -128,9 +128,7 @@ pub fn staggered(marks: [Letter]) -> List<Bead> {
   proof letters_are_on_page(marks)
   widest = widest_spacing(letters)
   misfit = find_misfit(letters, none, widest)
-
-  // The widest spacing is too wide for a drawing that skips every other row, such as a single line.
-  fitting = [widest, Spacing { x: 1, y: 1 }].first_where(spacing => fits(letters, spacing))
+  fitting = fitting_spacing(letters, widest)
   proof one_piece_fits_widest(marks, widest)
   prove if is_whole(marks, none) { fitting == widest }
   spacing = fitting
@@ -146,6 +144,11 @@ pub fn staggered(marks: [Letter]) -> List<Bead> {
 
   if misfit is some(found) and has_slipped(found, beads) { fail found.out_of_line }
   beads
+}
+
+// The widest spacing is too wide for a drawing that skips every other row, such as a single line.
+fn fitting_spacing(letters: [Letter], widest: Spacing) -> Spacing? {
+  [widest, Spacing { x: 1, y: 1 }].first_where(spacing => fits(letters, spacing))
 }
 
 // The marks that are off the usual spacing, and whether the rest show that this spacing is meant.
@@ -172,7 +175,7 @@ fn find_misfit(marks: [Letter], packing: FirstColumn?, widest: Spacing) -> Misfi
   joined = pieces_at(in_line, packing, usual).filter(size => size > 1).sum()
   Misfit {
     out_of_line: OutOfLine { first, count: blamed.size, breaks },
-    is_spacing_meant: joined >= blamed.size and not is_crowded(marks, packing, usual.x),
+    is_spacing_meant: joined >= blamed.size and squeezed_in(marks, packing, usual.x).size <= 1,
   }
 }
 
@@ -183,7 +186,7 @@ fn usual_spacing(marks: [Letter], packing: FirstColumn?, widest: Spacing) -> Spa
   x = if packing is none { usual_stagger(marks) } else { most_common(gaps(marks)) else widest.x }
   as_typed = Spacing { x, y: widest.y }
   taller = Spacing { x, y: most_common(drops(marks)) else widest.y }
-  if taller == as_typed or is_crowded(transposed(marks), packing, taller.y) { return as_typed }
+  if taller == as_typed or are_columns_crowded(marks, packing, widest, taller) { return as_typed }
 
   // Leaving out what's off the taller spacing may leave out what holds the rest together, such as
   // the band above a fringe. So it's also tried with the blank lines put right. That has to close
@@ -205,6 +208,28 @@ fn evened(marks: [Letter], usual_drop: Int) -> List<Letter> {
   }
 
   moved
+}
+
+// Whether several letters are squeezed in down a column, which shows that a shorter spacing is
+// meant.
+fn are_columns_crowded(
+  marks: [Letter],
+  packing: FirstColumn?,
+  widest: Spacing,
+  taller: Spacing,
+) -> Bool {
+  squeezed = squeezed_in(transposed(marks), packing, taller.y)
+  if squeezed.size <= 1 { return false }
+  if packing is not none or fitting_spacing(marks, widest) is not none { return true }
+
+  // Something has slipped, and a staggered line that's pushed along by a column is squeezed in too.
+  // But its letters don't touch any others as they're typed, which a solid band's do.
+  spots = Set.of(marks.map(mark => (mark.x, mark.y)))
+  transposed(squeezed).count(mark => {
+    [-taller.x, taller.x].any(right => {
+      [-widest.y, widest.y].any(below => spots.has((mark.x + right, mark.y + below)))
+    })
+  }) > 1
 }
 
 // Exchanges lines with columns, so that what looks along a line can look down a column.
@@ -236,17 +261,18 @@ fn pieces_at(marks: [Letter], packing: FirstColumn?, spacing: Spacing) -> List<I
 
 fn piece_sizes(beads: [Bead]) -> List<Int> { find_pieces(Chart { beads }).map(piece => piece.size) }
 
-// Whether several letters are squeezed between two that are no more than the usual gap apart. They
-// have no place to have slipped from, so a narrower spacing is meant, as in a band above a fringe.
-fn is_crowded(letters: [Letter], packing: FirstColumn?, usual_step: Int) -> Bool {
+// Returns the letters that are squeezed between two that are no more than the usual gap apart. They
+// have no place to have slipped from, so several show that a narrower spacing is meant, as in a
+// band above a fringe.
+fn squeezed_in(letters: [Letter], packing: FirstColumn?, usual_step: Int) -> List<Letter> {
   usual_gap = if packing is none { 2 * usual_step } else { usual_step }
-  var squeezed = 0
+  var squeezed = List<Letter>()
   for index in 2..letters.size {
     (left, right) = (letters[index - 2], letters[index])
-    if left.y == right.y and right.x - left.x <= usual_gap { squeezed += 1 }
+    if left.y == right.y and right.x - left.x <= usual_gap { squeezed.push(letters[index - 1]) }
   }
 
-  squeezed > 1
+  squeezed
 }
 
 fn widest_spacing(letters: [Letter]) -> Spacing {

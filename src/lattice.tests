@@ -275,6 +275,18 @@ test "the blank lines between a band's spangles are empty rows" {
   expect style.read(style.draw(cells)) == style.meant(cells)
 }
 
+test "a band isn't blamed for a slip, even if the loose beads below it would join triple-spaced" {
+  style = Style { packing: none, across: each(1, 2), down: 1 }
+  cells = style.cells(columns: 8, lines: 60).filter(cell => cell.line < 6 or cell.line % 3 == 0)
+  drawn = style.draw(cells)
+  expect style.read(drawn) == style.meant(cells)
+  for index in 0..drawn.size {
+    var letters = copy drawn
+    letters[index].x += style.across
+    check_blamed(style, letters, [letters[index]])
+  }
+}
+
 test "a solid panel is read as it's drawn, whichever of the lines below it are filled" {
   style = any_style([1, 2])
   for filled in 0..1 << 8 {
