@@ -37,6 +37,7 @@ None.
 - More of the beads hang together at a taller spacing if more pairs of them share a piece there,
   leaving out the letters that are off it. They also do if putting right each blank line too many or
   too few would leave under a quarter as many pieces, where a letter that's still off counts as one.
+  That's only tried if under a third of the places between lines need it.
 - In a staggered chart that no spacing fits, letters only count as squeezed in down a column if they
   touch another bead as they're typed. So a line that's pushed along by a column doesn't.
 - In a packed chart, the letters decide which side of a slip is in line. Dots only break a tie.

@@ -188,26 +188,33 @@ fn usual_spacing(marks: [Letter], packing: FirstColumn?, widest: Spacing) -> Spa
   taller = Spacing { x, y: most_common(drops(marks)) else widest.y }
   if taller == as_typed or are_columns_crowded(marks, packing, widest, taller) { return as_typed }
 
-  // Leaving out what's off the taller spacing may leave out what holds the rest together, such as
-  // the band above a fringe. So it's also tried with the blank lines put right. That has to close
-  // most of the gaps, since it always joins a band's nearest spangles to it.
   typed = pieces_in_line(marks, packing, as_typed)
-  is_better = joined_pairs(pieces_in_line(marks, packing, taller)) > joined_pairs(typed)
-    or 4 * count_pieces(pieces_in_line(evened(marks, taller.y), packing, taller), marks)
-      < count_pieces(typed, marks)
-  if is_better { taller } else { as_typed }
+  if joined_pairs(pieces_in_line(marks, packing, taller)) > joined_pairs(typed) { return taller }
+
+  // The letters that are off the taller spacing may be what holds the rest together, like the band
+  // above a fringe. So it's also tried with them put right. That has to join up most of the pieces,
+  // since it can join a band's nearest spangles to it even if nothing has slipped.
+  mended = mend_blank_lines(marks, taller.y) else return as_typed
+  pieces_left = count_pieces(pieces_in_line(mended, packing, taller), marks)
+  if 4 * pieces_left < count_pieces(typed, marks) { taller } else { as_typed }
 }
 
-// Adds or removes a blank line wherever two lines are one short of the usual drop, or one over.
-fn evened(marks: [Letter], usual_drop: Int) -> List<Letter> {
-  var moved = copy marks, shift = 0
+// Adds or removes a blank line wherever there's one too few or too many. Returns none if that's
+// nowhere, or in a third of the places between lines, which is too often for a slip.
+fn mend_blank_lines(marks: [Letter], usual_drop: Int) -> List<Letter>? {
+  var mended = copy marks, shift = 0, places = 0, slips = 0
   for index in 1..marks.size {
     drop = marks[index].y - marks[index - 1].y
-    if drop > 0 and (drop - usual_drop).abs() == 1 { shift += usual_drop - drop }
-    moved[index].y += shift
+    if drop > 0 { places += 1 }
+    if drop > 0 and (drop - usual_drop).abs() == 1 {
+      shift += usual_drop - drop
+      slips += 1
+    }
+
+    mended[index].y += shift
   }
 
-  moved
+  if 0 < 3 * slips < places { mended } else { none }
 }
 
 // Whether several letters are squeezed in down a column, which shows that a shorter spacing is

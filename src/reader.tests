@@ -243,6 +243,12 @@ test "a line that's squeezed in shows that the blank lines above it are empty ro
     .contains(" G15,1 G16,2 G15,3 G16,4 ")
 }
 
+test "one row of spangles beside a band isn't taken for a slip, though it would join the band" {
+  (spangles, band) = ("G...".repeat(5) + "G", "R".repeat(17))
+  (drawing, rows) = each(("{spangles}\n\n{band}\n{band}", 8), ("{band}\n{band}\n\n{spangles}", 7))
+  expect read_chart("packed: first column high\n{drawing}").height() == rows
+}
+
 test "dots in a packed drawing's empty places show that its beads are meant to be loose" {
   layout = "packed: first column high"
   expect error_of("{layout}\nA B C\nD E  F").contains("F is out of line")
