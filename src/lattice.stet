@@ -241,7 +241,11 @@ fn are_columns_crowded(
 
 // Exchanges lines with columns, so that what looks along a line can look down a column.
 fn transposed(marks: [Letter]) -> List<Letter> {
-  marks.map(mark => Letter { ..mark, x: mark.y, y: mark.x }).sorted_by(mark => (mark.y, mark.x))
+  var turned = marks.map(mark => Letter { ..mark, x: mark.y, y: mark.x })
+
+  // The sort is stable, so marks in reading order are in reading order afterward too.
+  turned.sort_by_int(mark => mark.y)
+  turned
 }
 
 // Counts the pairs of beads that are in one piece.
@@ -375,6 +379,10 @@ fn split_by_phase(
   packing: FirstColumn?,
   spacing: Spacing,
 ) -> (List<Letter>, List<Letter>) {
+  // Most charts have no slip, and needn't wait for a vote.
+  first = marks.first().map(mark => phases(mark, packing, spacing))
+  if marks.all(mark => phases(mark, packing, spacing) == first) { return (marks, []) }
+
   var votes = Map<(Int, Int), Votes>()
   for mark in marks {
     edit tally = votes.get_or_insert(phases(mark, packing, spacing), Votes {})
