@@ -38,6 +38,14 @@ check() {
   [ "$counted" = "$picked 0" ] || { echo "$1: beads and overfull threads are $counted"; exit 1; }
 }
 
+# Checks that the chart in the file `slipped` is refused with the message $2.
+check_refused() {
+  code=0
+  "$PROGRAM" slipped > sheet 2> errors || code=$?
+  [ "$code" = 2 ] && [ ! -s sheet ] && grep -q "$2" errors ||
+    { echo "$1: exit code $code: $(cat errors)"; exit 1; }
+}
+
 draw 1000 1000 1
 check "a solid panel" 0
 
@@ -53,17 +61,11 @@ check "a snake that winds up and down" 0
 # Spaces out a solid panel, and types two spaces too many halfway along one line.
 draw 1000 1000 1
 awk '{ gsub(/./, "&  "); print NR == 501 ? substr($0, 1, 1500) "  " substr($0, 1501) : $0 }' chart > slipped
-code=0
-"$PROGRAM" slipped > sheet 2> errors || code=$?
-[ "$code" = 2 ] && [ ! -s sheet ] && grep -q 'line 501, character 1503: . is out of line, with 249 others' errors ||
-  { echo "a slip: exit code $code: $(cat errors)"; exit 1; }
+check_refused "a slip" 'line 501, character 1503: . is out of line, with 249 others'
 
 # Double-spaces that panel, and leaves out one of the blank lines.
 awk '{ print; if (NR != 900) print "" }' chart > slipped
-code=0
-"$PROGRAM" slipped > sheet 2> errors || code=$?
-[ "$code" = 2 ] && [ ! -s sheet ] && grep -q 'line 1800, character 1: . is out of line, with 49,999 others' errors ||
-  { echo "a missing blank line: exit code $code: $(cat errors)"; exit 1; }
+check_refused "a missing blank line" 'line 1800, character 1: . is out of line, with 49,999 others'
 
 # Packs and spaces out a panel with a dotted margin, and types a full stop after one line.
 awk 'BEGIN {
@@ -73,7 +75,18 @@ awk 'BEGIN {
     print line == 300 ? "R." : "R"
   }
 }' > slipped
-code=0
-"$PROGRAM" slipped > sheet 2> errors || code=$?
-[ "$code" = 2 ] && [ ! -s sheet ] && grep -q 'line 300, character 2002: a dot is out of line\. ' errors ||
-  { echo "a stray dot: exit code $code: $(cat errors)"; exit 1; }
+check_refused "a stray dot" 'line 300, character 2002: a dot is out of line\. '
+
+# Double-spaces a yoke with a long, dotted fringe, and leaves out the blank line between them.
+awk 'BEGIN {
+  print "packed: first column high"
+  for (line = 1; line <= 500; line++) {
+    for (column = 0; column < 1000; column++) printf "%s", line <= 3 || column % 4 < 2 ? "R" : "."
+    print line == 3 ? "" : "\n"
+  }
+}' > slipped
+check_refused "a fringed yoke" 'line 2, character 1: R is out of line, with 2,999 others'
+
+# Double-spaces the solid panel, pushes one line along by a column, and drops a letter a line.
+awk '{ print NR == 501 ? " " $0 : NR == 999 ? " " substr($0, 2) : $0; print NR == 999 ? "R" : "" }' chart > slipped
+check_refused "two slips" 'line 1001, character 2: . is out of line, with 500 others'
