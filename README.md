@@ -175,7 +175,8 @@ The rule has limits:
 - It misses a slip that lands where a bead could be, that leaves the chart in one piece, or that
   moves about half of the chart. It takes two letters typed in place of spaces, or a line typed in
   place of a blank one, for a narrower spacing. In a chart of only a few lines, it can miss a whole
-  line that has slipped up or down, or name the wrong one.
+  line that has slipped up or down, or name the wrong one. It can miss a blank line too many or too
+  few in a chart that would be in many pieces anyway.
 - It can refuse a chart that's mostly loose beads or separate strips, if most of them happen to keep
   a wider spacing. To have that read as it is, draw it packed, with a dot in every empty place.
 
@@ -188,7 +189,8 @@ cover the plan, but not the writing out.
 - **Reading keeps every letter.** In a chart that's accepted, each letter of the drawing is one bead
   of its color, in a place of its own, and there are no other beads. The beads lie as their letters
   do, at one spacing for the whole chart. For a chart in several pieces, it's only tested that this
-  is the spacing you meant.
+  is the spacing you meant. The proof takes whatever follows a `#`, and any line with `=`, to be no
+  part of the drawing, so it's only tested that no bead is mistaken for a note or a name.
 - **A chart in one piece is never refused for a slip,** and is read as that piece, in any layout and
   at any regular spacing. In a packed chart, the dots have to keep that spacing too. So beads that
   are meant to be loose are joined, if some spacing makes one piece of them.
@@ -216,7 +218,7 @@ cover the plan, but not the writing out.
 - **The printed instructions.** That includes the letters, counts and columns in them, "Fasten off."
   and "New thread", the headings, and that the turns and edge changes really hold the beads.
 - **Pointing out a slipped letter or dot,** and the other reasons for refusing a chart.
-- **Reading the layout line, the color names and the options,** and which values are refused.
+- **Reading the layout line, notes, color names and the options,** and which values are refused.
 - **Where the work begins:** which start a `--start` names, that the plan begins at the start that
   was named or chosen, and that the panel is the largest piece.
 - **Laying the sheet out:** its first line, lining up the table and the ruler, and putting each
