@@ -50,6 +50,8 @@ None.
 - A tab inside the drawing, any other character that isn't a bead, and a second name for one letter
   are refused. A name runs to the end of its line, even past a `#`. Only spaces count toward where
   it begins, so one that follows a tab is at the margin.
+- A name that could be a bead is refused after the chart's other faults, since they can move the
+  drawing's left edge. But one inside the drawing comes before a slip.
 - The panel is the chart's largest piece, or the first of equals. Each other piece is reported by
   the first bead that's strung for it, wherever it starts.
 - Of two equally long stretches in the top row, or in a plain `--start ROW`, the left one is the

@@ -69,19 +69,24 @@ pub fn read_chart(bytes: [u8]) -> Chart {
   }
 
   page = read_page(bytes)
-  beads = match page.packing {
-    some(first_column) => lattice.packed(page.marks, first_column)
-    none => lattice.staggered(page.marks)
-  } catch e {
-    fail ChartError.out_of_line(e)
-  }
-
+  beads = page.beads()
   if beads.is_empty() { fail ChartError.no_beads }
   Chart { beads, names: page.names }
 }
 
 // A chart as it's typed, before its lattice is known. The marks are its letters and its dots.
 data Page { marks: List<Letter>, names: Map<Color, Text>, packing: FirstColumn? }
+
+fn Page.beads(self) -> List<Bead> {
+  proved require are_on_page(@marks)
+
+  match @packing {
+    some(first_column) => lattice.packed(@marks, first_column)
+    none => lattice.staggered(@marks)
+  } catch e {
+    fail ChartError.out_of_line(e)
+  }
+}
 
 // Only the drawing's own lines take up a row, and that includes blank ones.
 spec fn is_drawing_line(line: [u8]) -> Bool {
@@ -125,7 +130,7 @@ fn read_page(bytes: [u8]) -> Page {
   text = bytes.utf8() else fail ChartError.not_utf8
   lines = text.lines()
   var marks = List<Letter>(), names = Map<Color, Text>(), y = 0
-  var packing: FirstColumn? = none
+  var packing: FirstColumn? = none, misplaced: (Int, Color)? = none
 
   // These look ahead, since the layout line, the names and the drawing may come in any order.
   is_packed = lines.any(line => line.trim_start().starts_with("packed:"))
@@ -142,7 +147,11 @@ fn read_page(bytes: [u8]) -> Page {
     if content.has('=') {
       // A name runs to the end of its line, since catalog numbers are written with a #.
       (color, name) = read_name(whole_line) else fail ChartError.bad_name(line)
-      if not is_at_left(content, edge) { fail ChartError.bead_or_name(line, color) }
+      if not is_at_left(content, edge) {
+        if misplaced is none { misplaced = (line, color) }
+        continue
+      }
+
       if names.has(color) { fail ChartError.named_twice(line, color) }
       names[color] = name
     } else if content.has(':') {
@@ -159,7 +168,14 @@ fn read_page(bytes: [u8]) -> Page {
     }
   }
 
-  Page { marks, names, packing }
+  page = Page { marks, names, packing }
+  (line, color) = misplaced else return page
+
+  // A slip can move the drawing's left edge away from a name, so it's pointed out first. But a
+  // bead's line that's missing from inside the drawing would itself look like a slip.
+  is_inside = page.marks.any(mark => mark.line < line) and page.marks.any(mark => mark.line > line)
+  if not is_inside { _ = page.beads() }
+  fail ChartError.bead_or_name(line, color)
 }
 
 // Whether a # after some beads begins a note, and wasn't typed as one more bead. A packed chart's

@@ -67,6 +67,22 @@ test "a note with = is the line that's blamed, even if its bead's color has a na
     .starts_with("line 3: B could be a bead or a color's name. ")
 }
 
+test "a mistake that moves the drawing's left edge is blamed, and not a name at that edge" {
+  (widest, message) = each(
+    ("   G   R   G", "line 4, character 4: G is out of line, with 2 others. "),
+    ("     G  R   G", "line 4, character 6: G is out of line. "),
+    ("  * G   R   G", "line 4, character 3: '*' isn't a bead. "),
+    ("\tG   R   G", "line 4: line the beads up with spaces"),
+  )
+  drawing = "        G\n      G   G\n{widest}\n      G   G\n        G"
+  expect error_of("    G = gold\n{drawing}\n    R = ruby").starts_with(message)
+}
+
+test "a note with = inside the drawing is blamed, and not the lines around it" {
+  expect error_of("R G R\n G R\n  B = waist\n G R\nR G R")
+    .starts_with("line 3: B could be a bead or a color's name. ")
+}
+
 test "a name may follow a tab, since no bead can" {
   expect read_chart("\tR = ruby\nR").names == Map.of_pairs([('R', "ruby")])
 }
