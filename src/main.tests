@@ -1,12 +1,10 @@
 // These tests run the real main on a simulated machine.
 import server/scenarios { CommandResult, run_command, start_command }
-import ./instructions
-
-const band = "R = ruby\nR   B\n  G   R\nR   B\n  G   R\n"
-
-fn with_tool(scene: fn()) {
-  scenarios.run(main, autostart: false, files: [("band", band)], scene)
+import ./command/charts {
+  band, band_and_diamond, collar, crest, diamond, notched, odd_band, scrap, strap, three_pieces,
 }
+import ./command/tool { check_refused, strands, with_tool, work }
+import ./instructions
 
 test "prints the sheet of a file or of standard input" with scenarios {
   sheet = """
@@ -84,69 +82,15 @@ test "the message counts the loose pieces" with scenarios {
 }
 
 test "--start has to be a row of the panel, and not of a loose piece" with scenarios {
-  with_tool(() => {
-    expect run_command("--start 1", input: "S\n\nR R\n G") == CommandResult {
-      exit_code: 2,
-      stderr: "beadorder: --start has to be a row of the panel, from 3 to 4\n",
-    }
-  })
+  check_refused("--start 1", "S\n\nR R\n G", "--start has to be a row of the panel, from 3 to 4")
 }
 
 test "--start chooses the starting rows" with scenarios {
   with_tool(() => {
     expect run_command("band --start 3").stdout.contains("Rows 3+4")
-    expect run_command("band --start 5") == CommandResult {
-      exit_code: 2,
-      stderr: "beadorder: --start has to be a row of the panel, from 1 to 4\n",
-    }
   })
-}
 
-const collar = """
-  # A small collar
-  G = gold
-  R = ruby
-  G               G
-    R           R
-  G   G       G   G
-    R   R   R   R
-      G   R   G
-        G   G
-          G
-  """
-
-const scrap = """
-  R           B
-    G   G   G   G
-  R   R   B       R
-        G   R   R   G
-      B       G   G
-  """
-
-const notched = """
-  G   G   G   G   G
-    R   R   R   R
-  G   B       B   G
-    G       R   R
-              B
-  """
-
-const three_pieces = """
-        G               R
-      G   G           R   R
-    G   B   G       R   T   R
-  G   G       G
-    G       G
-      G   G               T
-        G
-  """
-
-// The line that strings each piece's starting rows, for the panel and then for its partner.
-fn strands(arguments: Str, chart: Str) -> List<Text> {
-  run_command(arguments, input: chart).stdout
-    .lines()
-    .filter(line => line.contains("String from"))
-    .map(line => line.words().list().join(" "))
+  check_refused("band --start 5", "", "--start has to be a row of the panel, from 1 to 4")
 }
 
 test "--start ROW,COLUMN starts from the stretch that has the bead" with scenarios {
@@ -202,13 +146,6 @@ test "best is only for the pieces that no value is for, wherever it's given" wit
     expect result.stdout.contains("piece.\n  R at row 3, column 10\n  T at row 6, column 13\n")
     expect result.stdout.contains("piece.\n  R at row 3, column 5\n  T at row 6, column 2\n")
   })
-}
-
-// The panel's instructions on the sheet.
-fn work(arguments: Str, chart: Str) -> Text {
-  sheet = run_command(arguments, input: chart).stdout
-  from = sheet.find_bytes("Part 1:") else panic("no instructions")
-  sheet[from..].cut_text("\nMIRRORED PARTNER").0
 }
 
 test "a collar is worked from its best start" with scenarios {
@@ -436,13 +373,11 @@ test "--compare has commas in its counts, and none in a start's row or column" w
 }
 
 test "--compare takes no --start" with scenarios {
-  with_tool(() => {
-    expect run_command("--compare --start {each("best", "1", "4,2")}", input: collar)
-      == CommandResult {
-        exit_code: 2,
-        stderr: "beadorder: --compare lists every start, so leave out --start\n",
-      }
-  })
+  check_refused(
+    "--compare --start {each("best", "1", "4,2")}",
+    collar,
+    "--compare lists every start, so leave out --start",
+  )
 }
 
 const malformed = "--start has to be ROW, ROW,COLUMN or best"
@@ -464,71 +399,8 @@ test "a wrong --start is refused, even if a later one replaces it" with scenario
     ("1,1,1", malformed),
     ("1.5", malformed),
   )
-  with_tool(() => {
-    expect run_command("--start={value}{each("", " --start 1")}", input: collar)
-      == CommandResult { exit_code: 2, stderr: "beadorder: {message}\n" }
-  })
+  check_refused("--start={value}{each("", " --start 1")}", collar, message)
 }
-
-const strap = """
-  G = gold
-  R = ruby
-  G R G
-   G R G
-  R G R
-   R G R
-  G R G
-   G R G
-  R G R
-   R G R
-  """
-
-const diamond = """
-    G
-   G G
-  G R G
-   G G
-    G
-  """
-
-const odd_band = """
-  R G R
-   G G
-  R T R
-   G G
-  R G R
-   G G
-  """
-
-const crest = """
-  # A shoulder crest, with two horns, an eye and three points.
-  G = gold
-  R = ruby
-  T = turquoise
-
-        G
-      G   G               G
-    G   R   G           G   G
-      R   R   G   G   G   R   G
-    G   R   R   T   R   R   R
-  G   R   R   T   T   R   R   G
-    G   R   T       T   R   G
-  G   R   R   T   T   R   R   G
-    G   R   R   T   R   R   G
-  G   R   G   R   R   G   R   G
-    G   G   G   R   G   G   G
-      G       G   G       G
-                G
-  """
-
-const band_and_diamond = """
-  G G G
-   R R
-  G T G   B
-   R R   B B
-  G G G   B
-   R R
-  """
 
 test "a thread is changed before the row that would take it past --thread" with scenarios {
   with_tool(() => {
@@ -771,13 +643,11 @@ test "--thread takes any whole number from 1 up, and the last one counts" with s
 
 test "a wrong --thread is refused, even if a later one replaces it" with scenarios {
   value = each("0", "long", "-1", "-x", "-99999999999999999999", "+", "2.5", "1,000", "''", "' 5'")
-  with_tool(() => {
-    expect run_command("--thread {value}{each("", " --thread 5", " --compare")}", input: diamond)
-      == CommandResult {
-        exit_code: 2,
-        stderr: "beadorder: --thread has to be a number of beads, 1 or more\n",
-      }
-  })
+  check_refused(
+    "--thread {value}{each("", " --thread 5", " --compare")}",
+    diamond,
+    "--thread has to be a number of beads, 1 or more",
+  )
 }
 
 test "--compare and best count the threads that --thread adds" with scenarios {
@@ -799,33 +669,27 @@ test "--compare and best count the threads that --thread adds" with scenarios {
 }
 
 test "a chart that can't be read exits with 2, and prints no sheet" with scenarios {
-  with_tool(() => {
-    expect run_command("x")
-      == CommandResult { exit_code: 2, stderr: "beadorder: \"x\": no such file or folder\n" }
-    expect run_command("", input: "\n")
-      == CommandResult { exit_code: 2, stderr: "beadorder: the chart has no beads\n" }
-  })
+  (arguments, chart, message) =
+    each(("x", "", `"x": no such file or folder`), ("", "\n", "the chart has no beads"))
+  check_refused(arguments, chart, message)
 }
 
 test "a # among the beads is refused, like any other symbol" with scenarios {
-  with_tool(() => {
-    expect run_command("", input: "R R R R\n R R R R\nR R # R\n R R R R\nR R R R\n")
-      == CommandResult {
-        exit_code: 2,
-        stderr: "beadorder: line 3, character 5: '#' isn't a bead. "
-          + "Use A to Z or a to z, and a space or a dot where there's no bead\n",
-      }
-  })
+  check_refused(
+    "",
+    "R R R R\n R R R R\nR R # R\n R R R R\nR R R R\n",
+    "line 3, character 5: '#' isn't a bead. "
+      + "Use A to Z or a to z, and a space or a dot where there's no bead",
+  )
 }
 
 test "a note with = beside a lone bead is refused" with scenarios {
-  with_tool(() => {
-    expect run_command("", input: "R G R\n G R\n  B = tip\n") == CommandResult {
-      exit_code: 2,
-      stderr: "beadorder: line 3: B could be a bead or a color's name. Begin a note with #, "
-        + "as in R # tip, or begin a name at the left margin, as in R = ruby\n",
-    }
-  })
+  check_refused(
+    "",
+    "R G R\n G R\n  B = tip\n",
+    "line 3: B could be a bead or a color's name. Begin a note with #, "
+      + "as in R # tip, or begin a name at the left margin, as in R = ruby",
+  )
 }
 
 test "a chart with a comment, a note and names at its left edge gets its sheet" with scenarios {
@@ -869,10 +733,7 @@ test "a slipped letter is pointed out, and there's no sheet" with scenarios {
       "line 5, character 11: B is out of line. {keep_staggered}",
     ),
   )
-  with_tool(() => {
-    expect run_command("", input: chart)
-      == CommandResult { exit_code: 2, stderr: "beadorder: {message}\n" }
-  })
+  check_refused("", chart, message)
 }
 
 const keep_even = "Leave the same number of blank lines between every two lines of beads"
@@ -896,10 +757,7 @@ test "a letter or a line that has slipped up or down is pointed out" with scenar
       "line 11, character 1: B is out of line, with 2 others. {keep_even}",
     ),
   )
-  with_tool(() => {
-    expect run_command("", input: chart)
-      == CommandResult { exit_code: 2, stderr: "beadorder: {message}\n" }
-  })
+  check_refused("", chart, message)
 }
 
 test "a packed chart's slipped dot is pointed out, unless a letter has slipped" with scenarios {
@@ -925,10 +783,7 @@ test "a packed chart's slipped dot is pointed out, unless a letter has slipped" 
       "line 4, character 8: B is out of line. {keep_straight}",
     ),
   )
-  with_tool(() => {
-    expect run_command("", input: chart)
-      == CommandResult { exit_code: 2, stderr: "beadorder: {message}\n" }
-  })
+  check_refused("", chart, message)
 }
 
 test "dots in the empty places don't hide a pendant's slip" with scenarios {
@@ -943,10 +798,7 @@ test "dots in the empty places don't hide a pendant's slip" with scenarios {
       "line 14, character 19: R is out of line, with 31 others. {keep_even}",
     ),
   )
-  with_tool(() => {
-    expect run_command("", input: "packed: first column high\n{drawing}")
-      == CommandResult { exit_code: 2, stderr: "beadorder: {message}\n" }
-  })
+  check_refused("", "packed: first column high\n{drawing}", message)
 }
 
 test "a blank line too few or too many under a fringed band is pointed out" with scenarios {
@@ -956,12 +808,11 @@ test "a blank line too few or too many under a fringed band is pointed out" with
     ("{narrow_band}\n" + "{narrow_fringe}\n\n".repeat(8), 29),
     ("{wide_band}\n\n".repeat(3) + "\n{wide_fringe}\n".repeat(30), 905),
   )
-  with_tool(() => {
-    expect run_command("", input: "packed: first column high\n{drawing}") == CommandResult {
-      exit_code: 2,
-      stderr: "beadorder: line 2, character 1: R is out of line, with {others} others. {keep_even}\n",
-    }
-  })
+  check_refused(
+    "",
+    "packed: first column high\n{drawing}",
+    "line 2, character 1: R is out of line, with {others} others. {keep_even}",
+  )
 }
 
 test "with two slips, the first is named and both are counted" with scenarios {
@@ -970,12 +821,11 @@ test "with two slips, the first is named and both are counted" with scenarios {
     + lower
     + (lower + upper).repeat(9)
     + "  R   R   R\n              R\n"
-  with_tool(() => {
-    expect run_command("", input: chart) == CommandResult {
-      exit_code: 2,
-      stderr: "beadorder: line 41, character 3: R is out of line, with 4 others. {keep_staggered}\n",
-    }
-  })
+  check_refused(
+    "",
+    chart,
+    "line 41, character 3: R is out of line, with 4 others. {keep_staggered}",
+  )
 }
 
 test "a chart that keeps to its spacing gets its sheet, even with a loose bead" with scenarios {
