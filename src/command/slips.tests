@@ -126,6 +126,14 @@ test "with two slips, the first is named and both are counted" with scenarios {
   )
 }
 
+test "a slip that moves the left edge is pointed out, and not the name there" with scenarios {
+  check_refused(
+    "",
+    "    G = gold\n        G\n      G   G\n   G   R   G\n      G   G\n        G\n",
+    "line 4, character 4: G is out of line, with 2 others. {keep_staggered}",
+  )
+}
+
 test "a chart that keeps to its spacing gets its sheet, even with a loose bead" with scenarios {
   (chart, exit_code, size, line) = each(
     (

@@ -1,6 +1,6 @@
 // Tests --start through the command.
 import server/scenarios { run_command }
-import ./charts { collar, notched, scrap, three_pieces }
+import ./charts { collar, diamond, notched, scrap, three_pieces }
 import ./tool { check_refused, strands, with_tool, work }
 
 const malformed = "--start has to be ROW, ROW,COLUMN or best"
@@ -235,6 +235,7 @@ test "a plain ROW and best start different pieces" with scenarios {
 
 test "--start has to be a row of the panel, and not of a loose piece" with scenarios {
   check_refused("--start 1", "S\n\nR R\n G", "--start has to be a row of the panel, from 3 to 4")
+  check_refused("--start 6", diamond, "--start has to be a row of the panel, from 1 to 5")
 }
 
 test "a wrong --start is refused, even if a later one replaces it" with scenarios {
@@ -255,4 +256,8 @@ test "a wrong --start is refused, even if a later one replaces it" with scenario
     ("1.5", malformed),
   )
   check_refused("--start={value}{each("", " --start 1")}", collar, message)
+}
+
+test "a --start that can't be read is refused before a wrong --thread or chart" with scenarios {
+  check_refused("--thread 0 --start top", "R * R\n", malformed)
 }
