@@ -4,13 +4,13 @@ part proofs/lattice
 import ./chart { Bead, Chart, Color, Place, are_neighbors, is_lattice, is_same_shape }
 import ./pieces { find_pieces, is_one_piece }
 
-// x counts characters from the left margin, and y counts the lines of the drawing. `line` is the
-// line's number in the file.
-pub data Letter { color: Color, x: Int, y: Int, line: Int }
+// A letter or a dot. x counts characters from the left margin, and y counts the lines of the
+// drawing. `line` is the line's number in the file.
+pub data Mark { symbol: Color, x: Int, y: Int, line: Int }
 
 // The first letter that doesn't fit the lattice, and how many there are in all. If every letter of
 // a packed drawing fits, it's the same for its dots.
-pub data OutOfLine { first: Letter, count: Int, breaks: Rule }
+pub data OutOfLine { first: Mark, count: Int, breaks: Rule }
 
 // What a drawing has to keep to, and that first mark doesn't.
 pub type Rule = straight_columns | staggered_lines | even_lines
@@ -26,7 +26,7 @@ pub const dot: Char = '.'
 pub type FirstColumn = high | low
 
 // Whether each mark has a spot of its own on the page.
-pub spec fn are_on_page(marks: [Letter]) -> Bool {
+pub spec fn are_on_page(marks: [Mark]) -> Bool {
   marks.all_distinct(mark => (mark.x, mark.y))
     and every mark in marks { mark.x >= 0 and mark.y >= 0 }
 }
@@ -34,15 +34,15 @@ pub spec fn are_on_page(marks: [Letter]) -> Bool {
 // Whether the marks are a drawing of the beads at this spacing: each letter is one bead of its
 // color, and any two beads are as many columns and rows apart as their letters are.
 pub spec fn is_drawing_of(
-  marks: [Letter],
+  marks: [Mark],
   packing: FirstColumn?,
   spacing: Spacing,
   beads: [Bead],
 ) -> Bool {
-  letters = marks.filter(mark => mark.color != dot)
+  letters = marks.filter(mark => mark.symbol != dot)
   keeps_spacing(if packing is none { letters } else { marks }, spacing)
     and beads.size == letters.size
-    and (every i in 0..beads.size { beads[i].color == letters[i].color })
+    and (every i in 0..beads.size { beads[i].color == letters[i].symbol })
     and every i in 0..beads.size {
       every j in 0..beads.size {
         beads[i].place.column - beads[j].place.column
@@ -54,7 +54,7 @@ pub spec fn is_drawing_of(
     }
 }
 
-spec fn keeps_spacing(marks: [Letter], spacing: Spacing) -> Bool {
+spec fn keeps_spacing(marks: [Mark], spacing: Spacing) -> Bool {
   every a in marks {
     every b in marks {
       a.x % spacing.x == b.x % spacing.x and a.y % spacing.y == b.y % spacing.y
@@ -62,18 +62,18 @@ spec fn keeps_spacing(marks: [Letter], spacing: Spacing) -> Bool {
   }
 }
 
-spec fn left_edge(marks: [Letter]) -> Int {
+spec fn left_edge(marks: [Mark]) -> Int {
   opaque
   marks.map(mark => mark.x).min() else 0
 }
 
 // How many spacings a mark is from the page's left edge, and from its top.
-spec fn across(mark: Letter, spacing: Spacing) -> Int { mark.x / spacing.x }
+spec fn across(mark: Mark, spacing: Spacing) -> Int { mark.x / spacing.x }
 
-spec fn down(mark: Letter, spacing: Spacing) -> Int { mark.y / spacing.y }
+spec fn down(mark: Mark, spacing: Spacing) -> Int { mark.y / spacing.y }
 
 // How many half beads a letter's bead is from the top of the page.
-spec fn level(letter: Letter, left: Int, packing: FirstColumn?, spacing: Spacing) -> Int {
+spec fn level(letter: Mark, left: Int, packing: FirstColumn?, spacing: Spacing) -> Int {
   from_first = across(letter, spacing) - left / spacing.x
   match packing {
     none => down(letter, spacing)
@@ -84,7 +84,7 @@ spec fn level(letter: Letter, left: Int, packing: FirstColumn?, spacing: Spacing
 
 // Places the letters of a drawing that has a bead of every column on each line, and which have to
 // be in reading order. Its dots count toward the spacing, and toward which column is the first.
-pub fn packed(marks: [Letter], first_column: FirstColumn) -> List<Bead> {
+pub fn packed(marks: [Mark], first_column: FirstColumn) -> List<Bead> {
   proved require are_on_page(marks)
   claim if succeeds {
     is_lattice(result)
@@ -110,7 +110,7 @@ pub fn packed(marks: [Letter], first_column: FirstColumn) -> List<Bead> {
 }
 
 // Places the letters of a staggered drawing, which have to be in reading order.
-pub fn staggered(marks: [Letter]) -> List<Bead> {
+pub fn staggered(marks: [Mark]) -> List<Bead> {
   proved require are_on_page(marks)
   claim if succeeds {
     is_lattice(result) and any spacing: Spacing { is_drawing_of(marks, none, spacing, result) }
@@ -124,7 +124,7 @@ pub fn staggered(marks: [Letter]) -> List<Bead> {
     }
   }
 
-  letters = marks.filter(mark => mark.color != dot)
+  letters = marks.filter(mark => mark.symbol != dot)
   proof letters_are_on_page(marks)
   widest = widest_spacing(letters)
   misfit = find_misfit(letters, none, widest)
@@ -147,7 +147,7 @@ pub fn staggered(marks: [Letter]) -> List<Bead> {
 }
 
 // The widest spacing is too wide for a drawing that skips every other row, such as a single line.
-fn fitting_spacing(letters: [Letter], widest: Spacing) -> Spacing? {
+fn fitting_spacing(letters: [Mark], widest: Spacing) -> Spacing? {
   [widest, Spacing { x: 1, y: 1 }].first_where(spacing => fits(letters, spacing))
 }
 
@@ -164,10 +164,10 @@ fn has_slipped(misfit: Misfit, as_typed: [Bead]) -> Bool {
 
 // Blames the letters that are off the usual spacing, or if there are none, the dots. That spacing
 // is meant if the marks aren't crowded, and those blamed don't outnumber the beads that join at it.
-fn find_misfit(marks: [Letter], packing: FirstColumn?, widest: Spacing) -> Misfit? {
+fn find_misfit(marks: [Mark], packing: FirstColumn?, widest: Spacing) -> Misfit? {
   usual = usual_spacing(marks, packing, widest)
   (in_line, strays) = split_by_phase(marks, packing, usual)
-  letters = strays.filter(mark => mark.color != dot)
+  letters = strays.filter(mark => mark.symbol != dot)
   blamed = if letters.is_empty() { strays } else { letters }
   first = try blamed.first()
   sideways = if packing is none { Rule.staggered_lines } else { Rule.straight_columns }
@@ -182,7 +182,7 @@ fn find_misfit(marks: [Letter], packing: FirstColumn?, widest: Spacing) -> Misfi
 // Returns the commonest spacing. But blank lines may be empty rows, as between a band and its
 // spangles, so they only count as spacing if the columns aren't crowded, and more of the beads hang
 // together that way.
-fn usual_spacing(marks: [Letter], packing: FirstColumn?, widest: Spacing) -> Spacing {
+fn usual_spacing(marks: [Mark], packing: FirstColumn?, widest: Spacing) -> Spacing {
   x = if packing is none { usual_stagger(marks) } else { most_common(gaps(marks)) else widest.x }
   as_typed = Spacing { x, y: widest.y }
   taller = Spacing { x, y: most_common(drops(marks)) else widest.y }
@@ -201,7 +201,7 @@ fn usual_spacing(marks: [Letter], packing: FirstColumn?, widest: Spacing) -> Spa
 
 // Adds or removes a blank line wherever there's one too few or too many. Returns none if that's
 // nowhere, or in a third of the places between lines, which is too often for a slip.
-fn mend_blank_lines(marks: [Letter], usual_drop: Int) -> List<Letter>? {
+fn mend_blank_lines(marks: [Mark], usual_drop: Int) -> List<Mark>? {
   var mended = copy marks, shift = 0, places = 0, slips = 0
   for index in 1..marks.size {
     drop = marks[index].y - marks[index - 1].y
@@ -220,7 +220,7 @@ fn mend_blank_lines(marks: [Letter], usual_drop: Int) -> List<Letter>? {
 // Whether several letters are squeezed in down a column, which shows that a shorter spacing is
 // meant.
 fn are_columns_crowded(
-  marks: [Letter],
+  marks: [Mark],
   packing: FirstColumn?,
   widest: Spacing,
   taller: Spacing,
@@ -240,8 +240,8 @@ fn are_columns_crowded(
 }
 
 // Exchanges lines with columns, so that what looks along a line can look down a column.
-fn transposed(marks: [Letter]) -> List<Letter> {
-  var turned = marks.map(mark => Letter { ..mark, x: mark.y, y: mark.x })
+fn transposed(marks: [Mark]) -> List<Mark> {
+  var turned = marks.map(mark => Mark { ..mark, x: mark.y, y: mark.x })
 
   // The sort is stable, so marks in reading order are in reading order afterward too.
   turned.sort_by_int(mark => mark.y)
@@ -252,18 +252,18 @@ fn transposed(marks: [Letter]) -> List<Letter> {
 fn joined_pairs(sizes: [Int]) -> Int { sizes.sum(size => size * (size - 1) / 2) }
 
 // Counts these pieces, and one more for each letter that's in none of them.
-fn count_pieces(sizes: [Int], marks: [Letter]) -> Int {
-  sizes.size + marks.count(mark => mark.color != dot) - sizes.sum()
+fn count_pieces(sizes: [Int], marks: [Mark]) -> Int {
+  sizes.size + marks.count(mark => mark.symbol != dot) - sizes.sum()
 }
 
 // Returns the size of each piece, among the letters that keep to a spacing.
-fn pieces_in_line(marks: [Letter], packing: FirstColumn?, spacing: Spacing) -> List<Int> {
+fn pieces_in_line(marks: [Mark], packing: FirstColumn?, spacing: Spacing) -> List<Int> {
   (in_line, _) = split_by_phase(marks, packing, spacing)
   pieces_at(in_line, packing, spacing)
 }
 
 // Returns the size of each piece that the marks make at a spacing.
-fn pieces_at(marks: [Letter], packing: FirstColumn?, spacing: Spacing) -> List<Int> {
+fn pieces_at(marks: [Mark], packing: FirstColumn?, spacing: Spacing) -> List<Int> {
   piece_sizes(match packing {
     some(first_column) => place_packed(marks, spacing, first_column)
     none => place(marks, spacing)
@@ -272,28 +272,25 @@ fn pieces_at(marks: [Letter], packing: FirstColumn?, spacing: Spacing) -> List<I
 
 fn piece_sizes(beads: [Bead]) -> List<Int> { find_pieces(Chart { beads }).map(piece => piece.size) }
 
-// Returns the letters that are squeezed between two that are no more than the usual gap apart. They
+// Returns the marks that are squeezed between two that are no more than the usual gap apart. They
 // have no place to have slipped from, so several show that a narrower spacing is meant, as in a
 // band above a fringe.
-fn squeezed_in(letters: [Letter], packing: FirstColumn?, usual_step: Int) -> List<Letter> {
+fn squeezed_in(marks: [Mark], packing: FirstColumn?, usual_step: Int) -> List<Mark> {
   usual_gap = if packing is none { 2 * usual_step } else { usual_step }
-  var squeezed = List<Letter>()
-  for index in 2..letters.size {
-    (left, right) = (letters[index - 2], letters[index])
-    if left.y == right.y and right.x - left.x <= usual_gap { squeezed.push(letters[index - 1]) }
+  var squeezed = List<Mark>()
+  for index in 2..marks.size {
+    (left, right) = (marks[index - 2], marks[index])
+    if left.y == right.y and right.x - left.x <= usual_gap { squeezed.push(marks[index - 1]) }
   }
 
   squeezed
 }
 
-fn widest_spacing(letters: [Letter]) -> Spacing {
-  proved require are_on_page(letters)
-  claim keeps_spacing(letters, result) and is_widest(letters, result)
+fn widest_spacing(marks: [Mark]) -> Spacing {
+  proved require are_on_page(marks)
+  claim keeps_spacing(marks, result) and is_widest(marks, result)
 
-  Spacing {
-    x: common_step(letters.map(letter => letter.x)),
-    y: common_step(letters.map(letter => letter.y)),
-  }
+  Spacing { x: common_step(marks.map(mark => mark.x)), y: common_step(marks.map(mark => mark.y)) }
 }
 
 // Returns the largest step that reaches all of the positions.
@@ -324,21 +321,21 @@ fn common_step(positions: [Int]) -> Distance {
   max(step, 1)
 }
 
-// Returns the distance from each letter to the next one on its line.
-fn gaps(letters: [Letter]) -> List<Int> {
+// Returns the distance from each mark to the next one on its line.
+fn gaps(marks: [Mark]) -> List<Int> {
   var distances = List<Int>()
-  for index in 1..letters.size {
-    (left, right) = (letters[index - 1], letters[index])
+  for index in 1..marks.size {
+    (left, right) = (marks[index - 1], marks[index])
     if left.y == right.y { distances.push(right.x - left.x) }
   }
 
   distances
 }
 
-// Returns the distance from each line down to the next, once for each letter of the shorter one. So
-// a letter that has slipped onto a line of its own counts for little.
-fn drops(letters: [Letter]) -> List<Int> {
-  lines = letters.chunks_by(letter => letter.y)
+// Returns the distance from each line down to the next, once for each mark of the shorter one. So
+// a mark that has slipped onto a line of its own counts for little.
+fn drops(marks: [Mark]) -> List<Int> {
+  lines = marks.chunks_by(mark => mark.y)
   var distances = List<Int>()
   for index in 1..lines.size {
     (upper, lower) = (lines[index - 1], lines[index])
@@ -349,7 +346,7 @@ fn drops(letters: [Letter]) -> List<Int> {
 }
 
 // Returns how far sideways most letters are from the nearest one on the next line.
-fn usual_stagger(letters: [Letter]) -> Int {
+fn usual_stagger(letters: [Mark]) -> Int {
   lines = letters.chunks_by(letter => letter.y)
   var distances = List<Int>()
   for index in 1..lines.size {
@@ -375,10 +372,10 @@ fn usual_stagger(letters: [Letter]) -> Int {
 // Returns the marks that have the letters' commonest phase, both across and down, and then the
 // rest. Dots only break a tie, since the empty places beside a pendant can outnumber a whole panel.
 fn split_by_phase(
-  marks: [Letter],
+  marks: [Mark],
   packing: FirstColumn?,
   spacing: Spacing,
-) -> (List<Letter>, List<Letter>) {
+) -> (List<Mark>, List<Mark>) {
   // Most charts have no slip, and needn't wait for a vote.
   first = marks.first().map(mark => phases(mark, packing, spacing))
   if marks.all(mark => phases(mark, packing, spacing) == first) { return (marks, []) }
@@ -386,7 +383,7 @@ fn split_by_phase(
   var votes = Map<(Int, Int), Votes>()
   for mark in marks {
     edit tally = votes.get_or_insert(phases(mark, packing, spacing), Votes {})
-    if mark.color == dot { tally.dots += 1 } else { tally.letters += 1 }
+    if mark.symbol == dot { tally.dots += 1 } else { tally.letters += 1 }
   }
 
   usual = votes.keys().max_by(key => (votes[key].letters, votes[key].dots))
@@ -398,19 +395,19 @@ fn split_by_phase(
 
 data Votes { letters: Int = 0, dots: Int = 0 }
 
-fn phases(mark: Letter, packing: FirstColumn?, spacing: Spacing) -> (Int, Int) {
+fn phases(mark: Mark, packing: FirstColumn?, spacing: Spacing) -> (Int, Int) {
   (if packing is none { phase(mark, spacing) } else { mark.x % spacing.x }, mark.y % spacing.y)
 }
 
 // On a lattice, each row is shifted by one column and repeats every two, so all of its letters have
 // the same phase.
-fn fits(letters: [Letter], spacing: Spacing) -> Bool {
+fn fits(letters: [Mark], spacing: Spacing) -> Bool {
   claim result == is_in_phase(letters, spacing)
 
   letters.all(letter => phase(letter, spacing) == phase(letters[0], spacing))
 }
 
-fn phase(letter: Letter, spacing: Spacing) -> Int {
+fn phase(letter: Mark, spacing: Spacing) -> Int {
   claim result == exact_phase(letter, spacing)
 
   (letter.x + letter.y / spacing.y * spacing.x) % (2 * spacing.x)
@@ -423,13 +420,13 @@ fn most_common<T: Key + Plain>(values: [T]) -> T? {
   votes.keys().max_by(value => votes[value])
 }
 
-fn place_packed(marks: [Letter], spacing: Spacing, first_column: FirstColumn) -> List<Bead> {
+fn place_packed(marks: [Mark], spacing: Spacing, first_column: FirstColumn) -> List<Bead> {
   claim if are_on_page(marks) and keeps_spacing(marks, spacing) {
     is_lattice(result) and is_drawing_of(marks, first_column, spacing, result)
   }
 
   left = marks.map(mark => mark.x).min() else return []
-  letters = marks.filter(mark => mark.color != dot)
+  letters = marks.filter(mark => mark.symbol != dot)
   shifted = letters.map(letter => unpack(letter, left, spacing, first_column))
   prove if are_on_page(marks) and keeps_spacing(marks, spacing) {
     is_unpacking(letters, left, first_column, spacing, shifted)
@@ -446,8 +443,8 @@ fn place_packed(marks: [Letter], spacing: Spacing, first_column: FirstColumn) ->
 }
 
 // Moves a packed letter to where the narrowest staggered drawing would have it.
-fn unpack(letter: Letter, left: Int, spacing: Spacing, first_column: FirstColumn) -> Letter {
-  claim result.color == letter.color
+fn unpack(letter: Mark, left: Int, spacing: Spacing, first_column: FirstColumn) -> Mark {
+  claim result.symbol == letter.symbol
   claim if 0 <= left <= letter.x and left % spacing.x == letter.x % spacing.x {
     result.x == across(letter, spacing) - left / spacing.x
       and result.x >= 0
@@ -456,10 +453,10 @@ fn unpack(letter: Letter, left: Int, spacing: Spacing, first_column: FirstColumn
 
   column = (letter.x - left) / spacing.x
   is_low = (column % 2 == 0) == (first_column is :low)
-  Letter { ..letter, x: column, y: letter.y / spacing.y * 2 + Int(is_low) }
+  Mark { ..letter, x: column, y: letter.y / spacing.y * 2 + Int(is_low) }
 }
 
-fn place(letters: [Letter], spacing: Spacing) -> List<Bead> {
+fn place(letters: [Mark], spacing: Spacing) -> List<Bead> {
   claim if are_on_page(letters) and is_staggered(letters, spacing) {
     is_lattice(result) and is_placing(letters, spacing, result)
   }
@@ -471,7 +468,7 @@ fn place(letters: [Letter], spacing: Spacing) -> List<Bead> {
       row: (letter.y - top) / spacing.y + 1,
       column: (letter.x - left) / spacing.x + 1,
     },
-    color: letter.color,
+    color: letter.symbol,
   })
 
   prove if are_on_page(letters) and is_staggered(letters, spacing) {

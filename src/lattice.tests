@@ -19,14 +19,14 @@ fn Style.cells(self, columns: Int, lines: Int) -> List<Cell> {
     .filter(cell => @packing is not none or (cell.column + cell.line) % 2 == 0)
 }
 
-fn Style.draw(self, cells: [Cell]) -> List<Letter> {
+fn Style.draw(self, cells: [Cell]) -> List<Mark> {
   cells.map(cell => {
     y = cell.line * @down
-    Letter { color: 'R', x: 9 + cell.column * @across, y, line: y + 1 }
+    Mark { symbol: 'R', x: 9 + cell.column * @across, y, line: y + 1 }
   })
 }
 
-fn Style.read(self, letters: [Letter]) -> List<Bead> {
+fn Style.read(self, letters: [Mark]) -> List<Bead> {
   match @packing {
     some(first_column) => packed(letters, first_column)
     none => staggered(letters)
@@ -49,10 +49,10 @@ fn Style.meant(self, cells: [Cell]) -> List<Bead> {
 }
 
 // Draws a letter in each cell that has a bead, and a dot in the others.
-fn Style.draw_dotted(self, cells: [Cell], has_bead: fn(Cell) -> Bool) -> List<Letter> {
+fn Style.draw_dotted(self, cells: [Cell], has_bead: fn(Cell) -> Bool) -> List<Mark> {
   var marks = @draw(cells)
   for index, cell in cells {
-    if not has_bead(cell) { marks[index].color = dot }
+    if not has_bead(cell) { marks[index].symbol = dot }
   }
 
   marks
@@ -61,7 +61,7 @@ fn Style.draw_dotted(self, cells: [Cell], has_bead: fn(Cell) -> Bool) -> List<Le
 // A packed panel may have a border, which is all dots, or is beads with a dot in each corner.
 type Border = absent | dotted | dotted_corners
 
-fn Style.draw_any_panel(self, columns: Int, lines: Int) -> List<Letter> {
+fn Style.draw_any_panel(self, columns: Int, lines: Int) -> List<Mark> {
   border = if @packing is none { Border.absent } else { each(Border.all) }
   if border is :absent { return @draw(@cells(columns, lines)) }
 
@@ -76,8 +76,8 @@ fn Style.draw_any_panel(self, columns: Int, lines: Int) -> List<Letter> {
 }
 
 // Dots are only blamed if no letter has slipped.
-fn check_blamed(style: Style, marks: [Letter], slipped: [Letter]) {
-  letters = slipped.filter(mark => mark.color != dot)
+fn check_blamed(style: Style, marks: [Mark], slipped: [Mark]) {
+  letters = slipped.filter(mark => mark.symbol != dot)
   blamed = if letters.is_empty() { slipped } else { letters }
   _ = style.read(marks) catch e {
     expect (e.first, e.count) == (blamed[0], blamed.size)
@@ -97,7 +97,7 @@ test "whatever slips off its spacing is blamed, and nothing else is" {
 
       // The letter slips alone, or a stray space takes the rest of its line along.
       for last in [start.x, Int.max_value()] {
-        var letters = copy drawn, slipped = List<Letter>()
+        var letters = copy drawn, slipped = List<Mark>()
         for edit letter in letters {
           if letter.y == start.y and start.x <= letter.x <= last {
             letter.x += slip
@@ -129,10 +129,10 @@ test "whatever slips up or down off its spacing is blamed, and nothing else is" 
     for slip in 1 - style.down..style.down {
       if slip == 0 { continue }
 
-      var slipped = List<Letter>(), stayed = List<Letter>()
+      var slipped = List<Mark>(), stayed = List<Mark>()
       for letter in drawn {
         if moves_too(along, letter == start, letter.y - start.y) {
-          slipped.push(Letter { ..letter, y: letter.y + slip, line: letter.line + slip })
+          slipped.push(Mark { ..letter, y: letter.y + slip, line: letter.line + slip })
         } else {
           stayed.push(letter)
         }
@@ -147,14 +147,14 @@ test "whatever slips up or down off its spacing is blamed, and nothing else is" 
 }
 
 // Moves every line from `top` down, and checks that the side with fewer letters is blamed.
-fn check_moved(style: Style, drawn: [Letter], top: Int, right: Int, down: Int) {
+fn check_moved(style: Style, drawn: [Mark], top: Int, right: Int, down: Int) {
   above = drawn.filter(mark => mark.y < top)
   below = drawn
     .filter(mark => mark.y >= top)
-    .map(mark => Letter { ..mark, x: mark.x + right, y: mark.y + down, line: mark.line + down })
+    .map(mark => Mark { ..mark, x: mark.x + right, y: mark.y + down, line: mark.line + down })
 
   // It can't be told which side has moved if they're the same size.
-  lead = above.count(mark => mark.color != dot) - below.count(mark => mark.color != dot)
+  lead = above.count(mark => mark.symbol != dot) - below.count(mark => mark.symbol != dot)
   if lead != 0 {
     check_blamed(style, above + below, if lead < 0 { above } else { below })
   }
@@ -184,7 +184,7 @@ test "a blank line too many or too few is pointed out, whichever lines hold the 
   })
 
   has_dots = style.packing is not none and each(false, true)
-  drawn = dotted.filter(mark => has_dots or mark.color != dot)
+  drawn = dotted.filter(mark => has_dots or mark.symbol != dot)
   for line in 1..12 {
     for down in [-1, 1] { check_moved(style, drawn, line * style.down, right: 0, down) }
   }
@@ -201,7 +201,7 @@ test "with one slip sideways and one up or down, both are blamed, and nothing el
   // A line is pushed along, and a letter in the last few lines moves up or down.
   for pushed in 0..14 {
     for start in drawn.filter(letter => letter.y >= 11 * style.down and letter.x <= 9 + gap) {
-      var letters = copy drawn, slipped = List<Letter>()
+      var letters = copy drawn, slipped = List<Mark>()
       for edit letter in letters {
         is_pushed = letter.y == pushed * style.down
         is_moved = moves_too(along, letter == start, letter.y - start.y)
@@ -215,7 +215,7 @@ test "with one slip sideways and one up or down, both are blamed, and nothing el
   }
 }
 
-fn in_reading_order(marks: [Letter]) -> List<Letter> { marks.sorted_by(mark => (mark.y, mark.x)) }
+fn in_reading_order(marks: [Mark]) -> List<Mark> { marks.sorted_by(mark => (mark.y, mark.x)) }
 
 test "a stray dot is blamed wherever it's off a packed chart's spacing, but not a staggered one's" {
   style = any_style([1, 2, 3])
@@ -224,7 +224,7 @@ test "a stray dot is blamed wherever it's off a packed chart's spacing, but not 
     for x in 0..9 + 9 * style.across {
       if (x - 9) % style.across == 0 and y % style.down == 0 { continue }
 
-      stray = Letter { color: dot, x, y, line: y + 1 }
+      stray = Mark { symbol: dot, x, y, line: y + 1 }
       marks = in_reading_order(drawn + [stray])
       if style.packing is none {
         expect style.read(marks) == style.read(drawn)

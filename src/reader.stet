@@ -1,7 +1,7 @@
 // Reads the text of a chart: its drawing, its layout, its color names and its comments.
 import printf
 import ./chart { Bead, Chart, Color, is_color, is_lattice, is_same_shape }
-import ./lattice { FirstColumn, Letter, OutOfLine, Spacing, are_on_page, dot, is_drawing_of }
+import ./lattice { FirstColumn, Mark, OutOfLine, Spacing, are_on_page, dot, is_drawing_of }
 import ./pieces { is_one_piece }
 
 pub type ChartError =
@@ -29,7 +29,7 @@ pub fn ChartError.message(self) -> Text {
     :bad_layout(line) => "line {line}: a chart may have one layout line, which is "
       + "'packed: first column high' or 'packed: first column low'"
     :out_of_line(OutOfLine { first, count, breaks }) => {
-      mark = if first.color == dot { "a dot" } else { "{first.color}" }
+      mark = if first.symbol == dot { "a dot" } else { "{first.symbol}" }
       others = if count > 1 { ", with {(count - 1).with_noun("other")}" } else { "" }
       advice = match breaks {
         :straight_columns => "Keep the columns straight, with the same spacing on every line"
@@ -75,7 +75,7 @@ pub fn read_chart(bytes: [u8]) -> Chart {
 }
 
 // A chart as it's typed, before its lattice is known. The marks are its letters and its dots.
-data Page { marks: List<Letter>, names: Map<Color, Text>, packing: FirstColumn? }
+data Page { marks: List<Mark>, names: Map<Color, Text>, packing: FirstColumn? }
 
 fn Page.beads(self) -> List<Bead> {
   proved require are_on_page(@marks)
@@ -101,13 +101,13 @@ spec fn drawn_characters(line: [u8]) -> [Int] {
 }
 
 // Whether the drawing has this mark, just where the mark says.
-spec fn is_typed(mark: Letter, lines: [Str]) -> Bool {
+spec fn is_typed(mark: Mark, lines: [Str]) -> Bool {
   1 <= mark.line <= lines.size
-    and drawn_characters(lines[mark.line - 1]).get(mark.x) == Int(mark.color)
+    and drawn_characters(lines[mark.line - 1]).get(mark.x) == Int(mark.symbol)
     and mark.y == lines[..mark.line - 1].count(line => is_drawing_line(line))
 }
 
-spec fn has_marks_of(marks: [Letter], characters: [Int], line: Int) -> Bool {
+spec fn has_marks_of(marks: [Mark], characters: [Int], line: Int) -> Bool {
   every x, character in characters {
     character == ' ' or any mark in marks { mark.line == line and mark.x == x }
   }
@@ -124,12 +124,12 @@ fn read_page(bytes: [u8]) -> Page {
 
   claim if succeeds { are_on_page(result.marks) }
   claim if succeeds {
-    every mark in result.marks { is_color(mark.color) or mark.color == dot }
+    every mark in result.marks { is_color(mark.symbol) or mark.symbol == dot }
   }
 
   text = bytes.utf8() else fail ChartError.not_utf8
   lines = text.lines()
-  var marks = List<Letter>(), names = Map<Color, Text>(), y = 0
+  var marks = List<Mark>(), names = Map<Color, Text>(), y = 0
   var packing: FirstColumn? = none, misplaced: (Int, Color)? = none
 
   // These look ahead, since the layout line, the names and the drawing may come in any order.
@@ -138,7 +138,7 @@ fn read_page(bytes: [u8]) -> Page {
   for index, whole_line in lines {
     invariant y == lines[..index].count(line => is_drawing_line(line))
     invariant are_on_page(marks)
-    invariant every mark in marks { mark.y < y and (is_color(mark.color) or mark.color == dot) }
+    invariant every mark in marks { mark.y < y and (is_color(mark.symbol) or mark.symbol == dot) }
     invariant every i in 0..index { has_marks_of(marks, drawn_characters(lines[i]), i + 1) }
 
     line = index + 1
@@ -159,7 +159,7 @@ fn read_page(bytes: [u8]) -> Page {
       packing = read_packing(content) else fail ChartError.bad_layout(line)
     } else {
       prove drawn_characters(whole_line) == utf8_chars(content.trim_end())
-      marks.append(read_letters(content.trim_end(), y, line))
+      marks.append(read_marks(content.trim_end(), y, line))
       if comment is some(rest) and not is_note(content, rest, is_packed) {
         fail ChartError.not_a_letter(line, content.char_count() + 1, '#')
       }
@@ -225,24 +225,24 @@ fn read_packing(content: Str) -> FirstColumn? {
   FirstColumn.from_name(height)
 }
 
-spec fn is_on_line(mark: Letter, characters: [Int], y: Int, line: Int) -> Bool {
-  characters.get(mark.x) == Int(mark.color)
+spec fn is_on_line(mark: Mark, characters: [Int], y: Int, line: Int) -> Bool {
+  characters.get(mark.x) == Int(mark.symbol)
     and mark.y == y
     and mark.line == line
-    and (is_color(mark.color) or mark.color == dot)
+    and (is_color(mark.symbol) or mark.symbol == dot)
 }
 
-fn read_letters(content: Str, y: Int, line: Int) -> List<Letter> {
+fn read_marks(content: Str, y: Int, line: Int) -> List<Mark> {
   claim if succeeds { has_marks_of(result, utf8_chars(content), line) }
   claim if succeeds { result.all_distinct(mark => mark.x) }
   claim if succeeds {
     every mark in result { is_on_line(mark, utf8_chars(content), y, line) }
   }
 
-  var letters = List<Letter>()
+  var marks = List<Mark>()
   characters = content.char_list()
   for x, character in characters {
-    invariant every mark in letters {
+    invariant every mark in marks {
       mark.x < x and is_on_line(mark, utf8_chars(content), y, line)
     }
 
@@ -250,10 +250,10 @@ fn read_letters(content: Str, y: Int, line: Int) -> List<Letter> {
       ' ' => {}
       '\t' => fail ChartError.tab(line)
       _ if is_color(character) or character == dot =>
-        letters.push(Letter { color: character, x, y, line })
+        marks.push(Mark { symbol: character, x, y, line })
       else => fail ChartError.not_a_letter(line, x + 1, character)
     }
   }
 
-  letters
+  marks
 }

@@ -15,36 +15,36 @@ proof fn same_remainder(a: Int, b: Int, step: Int) {
   claim (a % step == b % step) == divides(step, a - b)
 }
 
-spec fn exact_phase(letter: Letter, spacing: Spacing) -> Int {
+spec fn exact_phase(letter: Mark, spacing: Spacing) -> Int {
   opaque
   (letter.x + down(letter, spacing) * spacing.x) % (2 * spacing.x)
 }
 
-spec fn is_in_phase(letters: [Letter], spacing: Spacing) -> Bool {
+spec fn is_in_phase(letters: [Mark], spacing: Spacing) -> Bool {
   every letter in letters {
     exact_phase(letter, spacing) == exact_phase(letters[0], spacing)
   }
 }
 
 // Which of a checkerboard's two colors a letter is on.
-spec fn shade(letter: Letter, spacing: Spacing) -> Int {
+spec fn shade(letter: Mark, spacing: Spacing) -> Int {
   (across(letter, spacing) + down(letter, spacing)) % 2
 }
 
-spec fn is_staggered(letters: [Letter], spacing: Spacing) -> Bool {
+spec fn is_staggered(letters: [Mark], spacing: Spacing) -> Bool {
   keeps_spacing(letters, spacing) and every a in letters {
     every b in letters { shade(a, spacing) == shade(b, spacing) }
   }
 }
 
-proof fn phase_parts(letter: Letter, spacing: Spacing) {
+proof fn phase_parts(letter: Mark, spacing: Spacing) {
   require letter.x >= 0, letter.y >= 0
   claim 0 <= letter.x % spacing.x < spacing.x and 0 <= shade(letter, spacing) <= 1
   claim exact_phase(letter, spacing)
     == letter.x % spacing.x + if shade(letter, spacing) == 0 { 0 } else { spacing.x }
 }
 
-proof fn in_phase_is_staggered(letters: [Letter], spacing: Spacing) {
+proof fn in_phase_is_staggered(letters: [Mark], spacing: Spacing) {
   require are_on_page(letters)
   require every a in letters {
     every b in letters { a.y % spacing.y == b.y % spacing.y }
@@ -62,14 +62,14 @@ proof fn in_phase_is_staggered(letters: [Letter], spacing: Spacing) {
   }
 }
 
-proof fn letters_are_on_page(marks: [Letter]) {
+proof fn letters_are_on_page(marks: [Mark]) {
   require are_on_page(marks)
-  claim are_on_page(marks.filter(mark => mark.color != dot))
+  claim are_on_page(marks.filter(mark => mark.symbol != dot))
 }
 
-spec fn is_placing(letters: [Letter], spacing: Spacing, beads: [Bead]) -> Bool {
+spec fn is_placing(letters: [Mark], spacing: Spacing, beads: [Bead]) -> Bool {
   beads.size == letters.size
-    and (every i in 0..beads.size { beads[i].color == letters[i].color })
+    and (every i in 0..beads.size { beads[i].color == letters[i].symbol })
     and every i in 0..beads.size {
       every j in 0..beads.size {
         beads[i].place.column - beads[j].place.column
@@ -81,7 +81,7 @@ spec fn is_placing(letters: [Letter], spacing: Spacing, beads: [Bead]) -> Bool {
 }
 
 proof fn counted_from_corner(
-  letters: [Letter],
+  letters: [Mark],
   spacing: Spacing,
   left: Int,
   top: Int,
@@ -93,7 +93,7 @@ proof fn counted_from_corner(
   require every i, letter in letters {
     left <= letter.x
       and top <= letter.y
-      and beads[i].color == letter.color
+      and beads[i].color == letter.symbol
       and beads[i].place.column == (letter.x - left) / spacing.x + 1
       and beads[i].place.row == (letter.y - top) / spacing.y + 1
   }
@@ -113,14 +113,14 @@ proof fn counted_from_corner(
 }
 
 spec fn is_unpacking(
-  letters: [Letter],
+  letters: [Mark],
   left: Int,
   first_column: FirstColumn,
   spacing: Spacing,
-  shifted: [Letter],
+  shifted: [Mark],
 ) -> Bool {
   shifted.size == letters.size and every i, moved in shifted {
-    moved.color == letters[i].color
+    moved.symbol == letters[i].symbol
       and moved.x >= 0
       and moved.x == across(letters[i], spacing) - left / spacing.x
       and moved.y == level(letters[i], left, first_column, spacing)
@@ -128,11 +128,11 @@ spec fn is_unpacking(
 }
 
 proof fn unpacked_is_staggered(
-  letters: [Letter],
+  letters: [Mark],
   left: Int,
   first_column: FirstColumn,
   spacing: Spacing,
-  shifted: [Letter],
+  shifted: [Mark],
 ) {
   require are_on_page(letters), keeps_spacing(letters, spacing)
   require is_unpacking(letters, left, first_column, spacing, shifted)
@@ -147,19 +147,19 @@ spec fn is_step_of(positions: [Int], step: Distance) -> Bool {
   }
 }
 
-spec fn is_widest(marks: [Letter], widest: Spacing) -> Bool {
+spec fn is_widest(marks: [Mark], widest: Spacing) -> Bool {
   every step: Distance {
     (if is_step_of(marks.map(mark => mark.x), step) { widest.x == step })
       and if is_step_of(marks.map(mark => mark.y), step) { widest.y == step }
   }
 }
 
-spec fn spaced_marks(marks: [Letter], packing: FirstColumn?) -> [Letter] {
-  if packing is none { marks.filter(mark => mark.color != dot) } else { marks }
+spec fn spaced_marks(marks: [Mark], packing: FirstColumn?) -> [Mark] {
+  if packing is none { marks.filter(mark => mark.symbol != dot) } else { marks }
 }
 
 // Whether the marks are a drawing of one piece, at any spacing.
-spec fn is_whole(marks: [Letter], packing: FirstColumn?) -> Bool {
+spec fn is_whole(marks: [Mark], packing: FirstColumn?) -> Bool {
   any spacing: Spacing {
     any meant: List<Bead> {
       is_drawing_of(marks, packing, spacing, meant) and is_one_piece(meant)
@@ -167,7 +167,7 @@ spec fn is_whole(marks: [Letter], packing: FirstColumn?) -> Bool {
   }
 }
 
-spec fn is_as_meant(marks: [Letter], packing: FirstColumn?, beads: [Bead]) -> Bool {
+spec fn is_as_meant(marks: [Mark], packing: FirstColumn?, beads: [Bead]) -> Bool {
   every spacing: Spacing {
     every meant: List<Bead> {
       if is_drawing_of(marks, packing, spacing, meant) and is_one_piece(meant) {
@@ -177,7 +177,7 @@ spec fn is_as_meant(marks: [Letter], packing: FirstColumn?, beads: [Bead]) -> Bo
   }
 }
 
-proof fn one_step_apart(marks: [Letter], spacing: Spacing, widest: Spacing, a: Letter, b: Letter) {
+proof fn one_step_apart(marks: [Mark], spacing: Spacing, widest: Spacing, a: Mark, b: Mark) {
   require keeps_spacing(marks, spacing), is_widest(marks, widest), marks.has(a), marks.has(b)
   claim if across(a, spacing) == across(b, spacing) + 1 { widest.x == spacing.x }
   claim if down(a, spacing) == down(b, spacing) + 1 { widest.y == spacing.y }
@@ -185,7 +185,7 @@ proof fn one_step_apart(marks: [Letter], spacing: Spacing, widest: Spacing, a: L
 
 // Two beads that touch are one column apart, so no wider spacing fits. The same goes for lines.
 proof fn one_piece_has_widest(
-  marks: [Letter],
+  marks: [Mark],
   packing: FirstColumn?,
   spacing: Spacing,
   widest: Spacing,
@@ -196,9 +196,9 @@ proof fn one_piece_has_widest(
   claim meant.size <= 1 or widest.x == spacing.x
   claim meant.size <= 1
     or widest.y == spacing.y
-    or (packing is not none and is_one_line(marks.filter(mark => mark.color != dot)))
+    or (packing is not none and is_one_line(marks.filter(mark => mark.symbol != dot)))
 
-  letters = marks.filter(mark => mark.color != dot)
+  letters = marks.filter(mark => mark.symbol != dot)
   spaced = spaced_marks(marks, packing)
   letters_are_on_page(marks)
   prove every letter in letters { spaced.has(letter) }
@@ -228,11 +228,11 @@ proof fn one_piece_has_widest(
   }
 }
 
-spec fn is_one_line(letters: [Letter]) -> Bool {
+spec fn is_one_line(letters: [Mark]) -> Bool {
   every letter in letters { letter.y == letters[0].y }
 }
 
-proof fn one_piece_fits_widest(marks: [Letter], widest: Spacing) {
+proof fn one_piece_fits_widest(marks: [Mark], widest: Spacing) {
   require are_on_page(marks),
     is_widest(spaced_marks(marks, none), widest),
     keeps_spacing(spaced_marks(marks, none), widest)
@@ -256,7 +256,7 @@ proof fn one_piece_fits_widest(marks: [Letter], widest: Spacing) {
   in_phase_is_staggered(letters, widest)
 }
 
-proof fn one_piece_has_one_shade(letters: [Letter], spacing: Spacing, meant: [Bead]) {
+proof fn one_piece_has_one_shade(letters: [Mark], spacing: Spacing, meant: [Bead]) {
   require are_on_page(letters),
     keeps_spacing(letters, spacing),
     is_placing(letters, spacing, meant),
@@ -269,7 +269,7 @@ proof fn one_piece_has_one_shade(letters: [Letter], spacing: Spacing, meant: [Be
 }
 
 proof fn one_piece_is_as_meant(
-  marks: [Letter],
+  marks: [Mark],
   packing: FirstColumn?,
   widest: Spacing,
   beads: [Bead],
