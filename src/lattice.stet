@@ -22,6 +22,10 @@ pub type Distance = Int where it > 0
 // A dot holds a place where there's no bead.
 pub const dot: Char = '.'
 
+pub type Layout =
+  | staggered            // Each line is a row, so it has a bead of every other column.
+  | packed(FirstColumn)  // Each line has a bead of every column, so it's two rows.
+
 // Whether the first column of a packed drawing stands half a bead above or below the second.
 pub type FirstColumn = high | low
 
@@ -33,14 +37,9 @@ pub spec fn are_on_page(marks: [Mark]) -> Bool {
 
 // Whether the marks are a drawing of the beads at this spacing: each letter is one bead of its
 // color, and any two beads are as many columns and rows apart as their letters are.
-pub spec fn is_drawing_of(
-  marks: [Mark],
-  packing: FirstColumn?,
-  spacing: Spacing,
-  beads: [Bead],
-) -> Bool {
+pub spec fn is_drawing_of(marks: [Mark], layout: Layout, spacing: Spacing, beads: [Bead]) -> Bool {
   letters = marks.filter(mark => mark.symbol != dot)
-  keeps_spacing(if packing is none { letters } else { marks }, spacing)
+  keeps_spacing(if layout is :staggered { letters } else { marks }, spacing)
     and beads.size == letters.size
     and (every i in 0..beads.size { beads[i].color == letters[i].symbol })
     and every i in 0..beads.size {
@@ -48,8 +47,8 @@ pub spec fn is_drawing_of(
         beads[i].place.column - beads[j].place.column
             == across(letters[i], spacing) - across(letters[j], spacing)
           and beads[i].place.row - beads[j].place.row
-            == level(letters[i], left_edge(marks), packing, spacing)
-              - level(letters[j], left_edge(marks), packing, spacing)
+            == level(letters[i], left_edge(marks), layout, spacing)
+              - level(letters[j], left_edge(marks), layout, spacing)
       }
     }
 }
@@ -73,12 +72,12 @@ spec fn across(mark: Mark, spacing: Spacing) -> Int { mark.x / spacing.x }
 spec fn down(mark: Mark, spacing: Spacing) -> Int { mark.y / spacing.y }
 
 // How many half beads a letter's bead is from the top of the page.
-spec fn level(letter: Mark, left: Int, packing: FirstColumn?, spacing: Spacing) -> Int {
+spec fn level(letter: Mark, left: Int, layout: Layout, spacing: Spacing) -> Int {
   from_first = across(letter, spacing) - left / spacing.x
-  match packing {
-    none => down(letter, spacing)
-    some(:high) => 2 * down(letter, spacing) + from_first % 2
-    some(:low) => 2 * down(letter, spacing) + 1 - from_first % 2
+  match layout {
+    :staggered => down(letter, spacing)
+    :packed(:high) => 2 * down(letter, spacing) + from_first % 2
+    :packed(:low) => 2 * down(letter, spacing) + 1 - from_first % 2
   }
 }
 
@@ -88,12 +87,12 @@ pub fn packed(marks: [Mark], first_column: FirstColumn) -> List<Bead> {
   proved require are_on_page(marks)
   claim if succeeds {
     is_lattice(result)
-      and any spacing: Spacing { is_drawing_of(marks, first_column, spacing, result) }
+      and any spacing: Spacing { is_drawing_of(marks, :packed(first_column), spacing, result) }
   }
 
   claim every spacing: Spacing {
     every meant: List<Bead> {
-      if is_drawing_of(marks, first_column, spacing, meant) and is_one_piece(meant) {
+      if is_drawing_of(marks, :packed(first_column), spacing, meant) and is_one_piece(meant) {
         succeeds and is_same_shape(result, meant)
       }
     }
@@ -101,8 +100,9 @@ pub fn packed(marks: [Mark], first_column: FirstColumn) -> List<Bead> {
 
   widest = widest_spacing(marks)
   as_typed = place_packed(marks, widest, first_column)
-  proof one_piece_is_as_meant(marks, first_column, widest, as_typed)
-  if find_misfit(marks, first_column, widest) is some(misfit) and has_slipped(misfit, as_typed) {
+  proof one_piece_is_as_meant(marks, :packed(first_column), widest, as_typed)
+  if find_misfit(marks, :packed(first_column), widest) is some(misfit)
+      and has_slipped(misfit, as_typed) {
     fail misfit.out_of_line
   }
 
@@ -113,12 +113,13 @@ pub fn packed(marks: [Mark], first_column: FirstColumn) -> List<Bead> {
 pub fn staggered(marks: [Mark]) -> List<Bead> {
   proved require are_on_page(marks)
   claim if succeeds {
-    is_lattice(result) and any spacing: Spacing { is_drawing_of(marks, none, spacing, result) }
+    is_lattice(result)
+      and any spacing: Spacing { is_drawing_of(marks, :staggered, spacing, result) }
   }
 
   claim every spacing: Spacing {
     every meant: List<Bead> {
-      if is_drawing_of(marks, none, spacing, meant) and is_one_piece(meant) {
+      if is_drawing_of(marks, :staggered, spacing, meant) and is_one_piece(meant) {
         succeeds and is_same_shape(result, meant)
       }
     }
@@ -127,19 +128,19 @@ pub fn staggered(marks: [Mark]) -> List<Bead> {
   letters = marks.filter(mark => mark.symbol != dot)
   proof letters_are_on_page(marks)
   widest = widest_spacing(letters)
-  misfit = find_misfit(letters, none, widest)
+  misfit = find_misfit(letters, :staggered, widest)
   fitting = fitting_spacing(letters, widest)
   proof one_piece_fits_widest(marks, widest)
-  prove if is_whole(marks, none) { fitting == widest }
+  prove if is_whole(marks, :staggered) { fitting == widest }
   spacing = fitting
     else fail (misfit else panic("if the usual spacing fits, so does one of those two")).out_of_line
 
   prove is_in_phase(letters, spacing)
   proof in_phase_is_staggered(letters, spacing)
   beads = place(letters, spacing)
-  prove is_drawing_of(marks, none, spacing, beads)
-  prove if is_whole(marks, none) { is_as_meant(marks, none, beads) } by {
-    one_piece_is_as_meant(marks, none, widest, beads)
+  prove is_drawing_of(marks, :staggered, spacing, beads)
+  prove if is_whole(marks, :staggered) { is_as_meant(marks, :staggered, beads) } by {
+    one_piece_is_as_meant(marks, :staggered, widest, beads)
   }
 
   if misfit is some(found) and has_slipped(found, beads) { fail found.out_of_line }
@@ -164,38 +165,43 @@ fn has_slipped(misfit: Misfit, as_typed: [Bead]) -> Bool {
 
 // Blames the letters that are off the usual spacing, or if there are none, the dots. That spacing
 // is meant if the marks aren't crowded, and those blamed don't outnumber the beads that join at it.
-fn find_misfit(marks: [Mark], packing: FirstColumn?, widest: Spacing) -> Misfit? {
-  usual = usual_spacing(marks, packing, widest)
-  (in_line, strays) = split_by_phase(marks, packing, usual)
+fn find_misfit(marks: [Mark], layout: Layout, widest: Spacing) -> Misfit? {
+  usual = usual_spacing(marks, layout, widest)
+  (in_line, strays) = split_by_phase(marks, layout, usual)
   letters = strays.filter(mark => mark.symbol != dot)
   blamed = if letters.is_empty() { strays } else { letters }
   first = try blamed.first()
-  sideways = if packing is none { Rule.staggered_lines } else { Rule.straight_columns }
+  sideways = if layout is :staggered { Rule.staggered_lines } else { Rule.straight_columns }
   breaks = if first.y % usual.y == in_line[0].y % usual.y { sideways } else { Rule.even_lines }
-  joined = pieces_at(in_line, packing, usual).filter(size => size > 1).sum()
+  joined = pieces_at(in_line, layout, usual).filter(size => size > 1).sum()
   Misfit {
     out_of_line: OutOfLine { first, count: blamed.size, breaks },
-    is_spacing_meant: joined >= blamed.size and squeezed_in(marks, packing, usual.x).size <= 1,
+    is_spacing_meant: joined >= blamed.size and squeezed_in(marks, layout, usual.x).size <= 1,
   }
 }
 
 // Returns the commonest spacing. But blank lines may be empty rows, as between a band and its
 // spangles, so they only count as spacing if the columns aren't crowded, and more of the beads hang
 // together that way.
-fn usual_spacing(marks: [Mark], packing: FirstColumn?, widest: Spacing) -> Spacing {
-  x = if packing is none { usual_stagger(marks) } else { most_common(gaps(marks)) else widest.x }
+fn usual_spacing(marks: [Mark], layout: Layout, widest: Spacing) -> Spacing {
+  x = if layout is :staggered {
+    usual_stagger(marks)
+  } else {
+    most_common(gaps(marks)) else widest.x
+  }
+
   as_typed = Spacing { x, y: widest.y }
   taller = Spacing { x, y: most_common(drops(marks)) else widest.y }
-  if taller == as_typed or are_columns_crowded(marks, packing, widest, taller) { return as_typed }
+  if taller == as_typed or are_columns_crowded(marks, layout, widest, taller) { return as_typed }
 
-  typed = pieces_in_line(marks, packing, as_typed)
-  if joined_pairs(pieces_in_line(marks, packing, taller)) > joined_pairs(typed) { return taller }
+  typed = pieces_in_line(marks, layout, as_typed)
+  if joined_pairs(pieces_in_line(marks, layout, taller)) > joined_pairs(typed) { return taller }
 
   // The letters that are off the taller spacing may be what holds the rest together, like the band
   // above a fringe. So it's also tried with them put right. That has to join up most of the pieces,
   // since it can join a band's nearest spangles to it even if nothing has slipped.
   mended = mend_blank_lines(marks, taller.y) else return as_typed
-  pieces_left = count_pieces(pieces_in_line(mended, packing, taller), marks)
+  pieces_left = count_pieces(pieces_in_line(mended, layout, taller), marks)
   if 4 * pieces_left < count_pieces(typed, marks) { taller } else { as_typed }
 }
 
@@ -219,15 +225,10 @@ fn mend_blank_lines(marks: [Mark], usual_drop: Int) -> List<Mark>? {
 
 // Whether several letters are squeezed in down a column, which shows that a shorter spacing is
 // meant.
-fn are_columns_crowded(
-  marks: [Mark],
-  packing: FirstColumn?,
-  widest: Spacing,
-  taller: Spacing,
-) -> Bool {
-  squeezed = squeezed_in(transposed(marks), packing, taller.y)
+fn are_columns_crowded(marks: [Mark], layout: Layout, widest: Spacing, taller: Spacing) -> Bool {
+  squeezed = squeezed_in(transposed(marks), layout, taller.y)
   if squeezed.size <= 1 { return false }
-  if packing is not none or fitting_spacing(marks, widest) is not none { return true }
+  if layout is not :staggered or fitting_spacing(marks, widest) is not none { return true }
 
   // Something has slipped, and a staggered line that's pushed along by a column is squeezed in too.
   // But its letters don't touch any others as they're typed, which a solid band's do.
@@ -257,16 +258,16 @@ fn count_pieces(sizes: [Int], marks: [Mark]) -> Int {
 }
 
 // Returns the size of each piece, among the letters that keep to a spacing.
-fn pieces_in_line(marks: [Mark], packing: FirstColumn?, spacing: Spacing) -> List<Int> {
-  (in_line, _) = split_by_phase(marks, packing, spacing)
-  pieces_at(in_line, packing, spacing)
+fn pieces_in_line(marks: [Mark], layout: Layout, spacing: Spacing) -> List<Int> {
+  (in_line, _) = split_by_phase(marks, layout, spacing)
+  pieces_at(in_line, layout, spacing)
 }
 
 // Returns the size of each piece that the marks make at a spacing.
-fn pieces_at(marks: [Mark], packing: FirstColumn?, spacing: Spacing) -> List<Int> {
-  piece_sizes(match packing {
-    some(first_column) => place_packed(marks, spacing, first_column)
-    none => place(marks, spacing)
+fn pieces_at(marks: [Mark], layout: Layout, spacing: Spacing) -> List<Int> {
+  piece_sizes(match layout {
+    :packed(first_column) => place_packed(marks, spacing, first_column)
+    :staggered => place(marks, spacing)
   })
 }
 
@@ -275,8 +276,8 @@ fn piece_sizes(beads: [Bead]) -> List<Int> { find_pieces(Chart { beads }).map(pi
 // Returns the marks that are squeezed between two that are no more than the usual gap apart. They
 // have no place to have slipped from, so several show that a narrower spacing is meant, as in a
 // band above a fringe.
-fn squeezed_in(marks: [Mark], packing: FirstColumn?, usual_step: Int) -> List<Mark> {
-  usual_gap = if packing is none { 2 * usual_step } else { usual_step }
+fn squeezed_in(marks: [Mark], layout: Layout, usual_step: Int) -> List<Mark> {
+  usual_gap = if layout is :staggered { 2 * usual_step } else { usual_step }
   var squeezed = List<Mark>()
   for index in 2..marks.size {
     (left, right) = (marks[index - 2], marks[index])
@@ -371,32 +372,28 @@ fn usual_stagger(letters: [Mark]) -> Int {
 
 // Returns the marks that have the letters' commonest phase, both across and down, and then the
 // rest. Dots only break a tie, since the empty places beside a pendant can outnumber a whole panel.
-fn split_by_phase(
-  marks: [Mark],
-  packing: FirstColumn?,
-  spacing: Spacing,
-) -> (List<Mark>, List<Mark>) {
+fn split_by_phase(marks: [Mark], layout: Layout, spacing: Spacing) -> (List<Mark>, List<Mark>) {
   // Most charts have no slip, and needn't wait for a vote.
-  first = marks.first().map(mark => phases(mark, packing, spacing))
-  if marks.all(mark => phases(mark, packing, spacing) == first) { return (marks, []) }
+  first = marks.first().map(mark => phases(mark, layout, spacing))
+  if marks.all(mark => phases(mark, layout, spacing) == first) { return (marks, []) }
 
   var votes = Map<(Int, Int), Votes>()
   for mark in marks {
-    edit tally = votes.get_or_insert(phases(mark, packing, spacing), Votes {})
+    edit tally = votes.get_or_insert(phases(mark, layout, spacing), Votes {})
     if mark.symbol == dot { tally.dots += 1 } else { tally.letters += 1 }
   }
 
   usual = votes.keys().max_by(key => (votes[key].letters, votes[key].dots))
   (
-    marks.filter(mark => phases(mark, packing, spacing) == usual),
-    marks.filter(mark => phases(mark, packing, spacing) != usual),
+    marks.filter(mark => phases(mark, layout, spacing) == usual),
+    marks.filter(mark => phases(mark, layout, spacing) != usual),
   )
 }
 
 data Votes { letters: Int = 0, dots: Int = 0 }
 
-fn phases(mark: Mark, packing: FirstColumn?, spacing: Spacing) -> (Int, Int) {
-  (if packing is none { phase(mark, spacing) } else { mark.x % spacing.x }, mark.y % spacing.y)
+fn phases(mark: Mark, layout: Layout, spacing: Spacing) -> (Int, Int) {
+  (if layout is :staggered { phase(mark, spacing) } else { mark.x % spacing.x }, mark.y % spacing.y)
 }
 
 // On a lattice, each row is shifted by one column and repeats every two, so all of its letters have
@@ -422,7 +419,7 @@ fn most_common<T: Key + Plain>(values: [T]) -> T? {
 
 fn place_packed(marks: [Mark], spacing: Spacing, first_column: FirstColumn) -> List<Bead> {
   claim if are_on_page(marks) and keeps_spacing(marks, spacing) {
-    is_lattice(result) and is_drawing_of(marks, first_column, spacing, result)
+    is_lattice(result) and is_drawing_of(marks, :packed(first_column), spacing, result)
   }
 
   left = marks.map(mark => mark.x).min() else return []
@@ -448,7 +445,7 @@ fn unpack(letter: Mark, left: Int, spacing: Spacing, first_column: FirstColumn) 
   claim if 0 <= left <= letter.x and left % spacing.x == letter.x % spacing.x {
     result.x == across(letter, spacing) - left / spacing.x
       and result.x >= 0
-      and result.y == level(letter, left, first_column, spacing)
+      and result.y == level(letter, left, :packed(first_column), spacing)
   }
 
   column = (letter.x - left) / spacing.x

@@ -2,21 +2,20 @@
 import ./chart { Chart }
 import ./pieces { find_pieces }
 
-// A chart is staggered if it has no packing.
-data Style { packing: FirstColumn?, across: Int, down: Int }
+data Style { layout: Layout, across: Int, down: Int }
 
 // A bead's column and line in a drawing, counting from 0.
 data Cell { column: Int, line: Int }
 
 fn any_style(widths: [Int]) -> Style {
-  packings: [FirstColumn?; 3] = [none, :high, :low]
-  Style { packing: each(packings), across: each(widths), down: each(1, 2) }
+  layout = each(Layout.staggered, :packed(:high), :packed(:low))
+  Style { layout, across: each(widths), down: each(1, 2) }
 }
 
 fn Style.cells(self, columns: Int, lines: Int) -> List<Cell> {
   List
     .filled_by(columns * lines, index => Cell { column: index % columns, line: index / columns })
-    .filter(cell => @packing is not none or (cell.column + cell.line) % 2 == 0)
+    .filter(cell => @layout is not :staggered or (cell.column + cell.line) % 2 == 0)
 }
 
 fn Style.draw(self, cells: [Cell]) -> List<Mark> {
@@ -27,18 +26,18 @@ fn Style.draw(self, cells: [Cell]) -> List<Mark> {
 }
 
 fn Style.read(self, letters: [Mark]) -> List<Bead> {
-  match @packing {
-    some(first_column) => packed(letters, first_column)
-    none => staggered(letters)
+  match @layout {
+    :packed(first_column) => packed(letters, first_column)
+    :staggered => staggered(letters)
   }
 }
 
 // The beads that the cells stand for, if the first column and the first line have one.
 fn Style.meant(self, cells: [Cell]) -> List<Bead> {
-  rows = cells.map(cell => match @packing {
-    none => cell.line
-    some(:high) => 2 * cell.line + cell.column % 2
-    some(:low) => 2 * cell.line + 1 - cell.column % 2
+  rows = cells.map(cell => match @layout {
+    :staggered => cell.line
+    :packed(:high) => 2 * cell.line + cell.column % 2
+    :packed(:low) => 2 * cell.line + 1 - cell.column % 2
   })
 
   top = rows.min() else 0
@@ -62,7 +61,7 @@ fn Style.draw_dotted(self, cells: [Cell], has_bead: fn(Cell) -> Bool) -> List<Ma
 type Border = absent | dotted | dotted_corners
 
 fn Style.draw_any_panel(self, columns: Int, lines: Int) -> List<Mark> {
-  border = if @packing is none { Border.absent } else { each(Border.all) }
+  border = if @layout is :staggered { Border.absent } else { each(Border.all) }
   if border is :absent { return @draw(@cells(columns, lines)) }
 
   @draw_dotted(@cells(columns + 2, lines + 2), cell => {
@@ -90,7 +89,7 @@ fn check_blamed(style: Style, marks: [Mark], slipped: [Mark]) {
 test "whatever slips off its spacing is blamed, and nothing else is" {
   style = any_style([1, 2, 3, 4, 6])
   drawn = style.draw_any_panel(each(5, 6), lines: each(4, 5))
-  gap = if style.packing is none { 2 * style.across } else { style.across }
+  gap = if style.layout is :staggered { 2 * style.across } else { style.across }
   for start in drawn {
     for slip in 1 - gap..gap {
       if slip == 0 { continue }
@@ -161,7 +160,7 @@ fn check_moved(style: Style, drawn: [Mark], top: Int, right: Int, down: Int) {
 }
 
 test "the side with fewer letters is blamed, however many dots are on either side" {
-  style = Style { packing: each(FirstColumn.all), across: each(2, 3), down: each(1, 2) }
+  style = Style { layout: :packed(each(FirstColumn.all)), across: each(2, 3), down: each(1, 2) }
   (yoke_top, yoke_lines) = (each(0, 6, 12), each(3, 6))
   drawn = style.draw_dotted(style.cells(columns: 12, lines: 18), cell => {
     yoke_top <= cell.line < yoke_top + yoke_lines or cell.column is 5 | 6
@@ -183,7 +182,7 @@ test "a blank line too many or too few is pointed out, whichever lines hold the 
     band_top <= cell.line < band_top + band_lines or cell.column % strands_apart < 2
   })
 
-  has_dots = style.packing is not none and each(false, true)
+  has_dots = style.layout is not :staggered and each(false, true)
   drawn = dotted.filter(mark => has_dots or mark.symbol != dot)
   for line in 1..12 {
     for down in [-1, 1] { check_moved(style, drawn, line * style.down, right: 0, down) }
@@ -193,7 +192,7 @@ test "a blank line too many or too few is pointed out, whichever lines hold the 
 test "with one slip sideways and one up or down, both are blamed, and nothing else is" {
   style = Style { ..any_style([1, 2, 3]), down: each(2, 3) }
   drawn = style.draw(style.cells(columns: 8, lines: 14))
-  gap = if style.packing is none { 2 * style.across } else { style.across }
+  gap = if style.layout is :staggered { 2 * style.across } else { style.across }
   (right, down) = (each(1..max(gap, 2)), each(1 - style.down, style.down - 1))
   along = each(Along.all)
   if right == gap { return }
@@ -226,7 +225,7 @@ test "a stray dot is blamed wherever it's off a packed chart's spacing, but not 
 
       stray = Mark { symbol: dot, x, y, line: y + 1 }
       marks = in_reading_order(drawn + [stray])
-      if style.packing is none {
+      if style.layout is :staggered {
         expect style.read(marks) == style.read(drawn)
       } else {
         check_blamed(style, marks, [stray])
@@ -237,7 +236,12 @@ test "a stray dot is blamed wherever it's off a packed chart's spacing, but not 
 
 test "a shape that's all one piece is read as it's drawn" {
   style = any_style([1, 3])
-  (columns, lines) = if style.packing is none { each((7, 3), (4, 5)) } else { each((6, 2), (4, 3)) }
+  (columns, lines) = if style.layout is :staggered {
+    each((7, 3), (4, 5))
+  } else {
+    each((6, 2), (4, 3))
+  }
+
   all = style.cells(columns, lines)
   for shape in 1..1 << all.size {
     cells = List
@@ -276,7 +280,7 @@ test "the blank lines between a band's spangles are empty rows" {
 }
 
 test "a band isn't blamed for a slip, even if the loose beads below it would join triple-spaced" {
-  style = Style { packing: none, across: each(1, 2), down: 1 }
+  style = Style { layout: :staggered, across: each(1, 2), down: 1 }
   cells = style.cells(columns: 8, lines: 60).filter(cell => cell.line < 6 or cell.line % 3 == 0)
   drawn = style.draw(cells)
   expect style.read(drawn) == style.meant(cells)
@@ -322,7 +326,7 @@ test "a panel with loose beads scattered above or below it is read as it's drawn
 test "any shape is read as it's drawn, if it's packed with a dot in every empty place" (
   scatter: Bits,
 ) {
-  style = Style { packing: each(FirstColumn.all), across: each(1, 2, 3), down: each(1, 2) }
+  style = Style { layout: :packed(each(FirstColumn.all)), across: each(1, 2, 3), down: each(1, 2) }
   all = style.cells(columns: 6, lines: 4)
 
   // The bead in the top left corner settles the numbering.

@@ -1,7 +1,7 @@
 // Reads the text of a chart: its drawing, its layout, its color names and its comments.
 import printf
 import ./chart { Bead, Chart, Color, is_color, is_lattice, is_same_shape }
-import ./lattice { FirstColumn, Mark, OutOfLine, Spacing, are_on_page, dot, is_drawing_of }
+import ./lattice { FirstColumn, Layout, Mark, OutOfLine, Spacing, are_on_page, dot, is_drawing_of }
 import ./pieces { is_one_piece }
 
 pub type ChartError =
@@ -51,7 +51,7 @@ pub fn read_chart(bytes: [u8]) -> Chart {
   // No letter is dropped, added, recolored or moved.
   claim if succeeds and read_page(bytes) returns page {
     any spacing: Spacing {
-      is_drawing_of(page.marks, page.packing, spacing, result.beads)
+      is_drawing_of(page.marks, page.layout, spacing, result.beads)
     }
   }
 
@@ -61,7 +61,7 @@ pub fn read_chart(bytes: [u8]) -> Chart {
       every meant: List<Bead> {
         if meant.size > 0
             and is_one_piece(meant)
-            and is_drawing_of(page.marks, page.packing, spacing, meant) {
+            and is_drawing_of(page.marks, page.layout, spacing, meant) {
           succeeds and is_same_shape(result.beads, meant)
         }
       }
@@ -75,14 +75,14 @@ pub fn read_chart(bytes: [u8]) -> Chart {
 }
 
 // A chart as it's typed, before its lattice is known. The marks are its letters and its dots.
-data Page { marks: List<Mark>, names: Map<Color, Text>, packing: FirstColumn? }
+data Page { marks: List<Mark>, names: Map<Color, Text>, layout: Layout }
 
 fn Page.beads(self) -> List<Bead> {
   proved require are_on_page(@marks)
 
-  match @packing {
-    some(first_column) => lattice.packed(@marks, first_column)
-    none => lattice.staggered(@marks)
+  match @layout {
+    :packed(first_column) => lattice.packed(@marks, first_column)
+    :staggered => lattice.staggered(@marks)
   } catch e {
     fail ChartError.out_of_line(e)
   }
@@ -130,7 +130,7 @@ fn read_page(bytes: [u8]) -> Page {
   text = bytes.utf8() else fail ChartError.not_utf8
   lines = text.lines()
   var marks = List<Mark>(), names = Map<Color, Text>(), y = 0
-  var packing: FirstColumn? = none, misplaced: (Int, Color)? = none
+  var layout = Layout.staggered, misplaced: (Int, Color)? = none
 
   // These look ahead, since the layout line, the names and the drawing may come in any order.
   is_packed = lines.any(line => line.trim_start().starts_with("packed:"))
@@ -155,8 +155,8 @@ fn read_page(bytes: [u8]) -> Page {
       if names.has(color) { fail ChartError.named_twice(line, color) }
       names[color] = name
     } else if content.has(':') {
-      if packing is not none { fail ChartError.bad_layout(line) }
-      packing = read_packing(content) else fail ChartError.bad_layout(line)
+      if layout is not :staggered { fail ChartError.bad_layout(line) }
+      layout = read_layout(content) else fail ChartError.bad_layout(line)
     } else {
       prove drawn_characters(whole_line) == utf8_chars(content.trim_end())
       marks.append(read_marks(content.trim_end(), y, line))
@@ -168,7 +168,7 @@ fn read_page(bytes: [u8]) -> Page {
     }
   }
 
-  page = Page { marks, names, packing }
+  page = Page { marks, names, layout }
   (line, color) = misplaced else return page
 
   // A slip can move the drawing's left edge away from a name, so it's pointed out first. But a
@@ -220,9 +220,9 @@ fn read_name(content: Str) -> (Color, Text)? {
   (color, printf.replace_control_chars(name))
 }
 
-fn read_packing(content: Str) -> FirstColumn? {
+fn read_layout(content: Str) -> Layout? {
   ["packed:", "first", "column", height] = content.words().list() else return none
-  FirstColumn.from_name(height)
+  Layout.packed(try FirstColumn.from_name(height))
 }
 
 spec fn is_on_line(mark: Mark, characters: [Int], y: Int, line: Int) -> Bool {

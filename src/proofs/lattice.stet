@@ -123,7 +123,7 @@ spec fn is_unpacking(
     moved.symbol == letters[i].symbol
       and moved.x >= 0
       and moved.x == across(letters[i], spacing) - left / spacing.x
-      and moved.y == level(letters[i], left, first_column, spacing)
+      and moved.y == level(letters[i], left, :packed(first_column), spacing)
   }
 }
 
@@ -154,23 +154,23 @@ spec fn is_widest(marks: [Mark], widest: Spacing) -> Bool {
   }
 }
 
-spec fn spaced_marks(marks: [Mark], packing: FirstColumn?) -> [Mark] {
-  if packing is none { marks.filter(mark => mark.symbol != dot) } else { marks }
+spec fn spaced_marks(marks: [Mark], layout: Layout) -> [Mark] {
+  if layout is :staggered { marks.filter(mark => mark.symbol != dot) } else { marks }
 }
 
 // Whether the marks are a drawing of one piece, at any spacing.
-spec fn is_whole(marks: [Mark], packing: FirstColumn?) -> Bool {
+spec fn is_whole(marks: [Mark], layout: Layout) -> Bool {
   any spacing: Spacing {
     any meant: List<Bead> {
-      is_drawing_of(marks, packing, spacing, meant) and is_one_piece(meant)
+      is_drawing_of(marks, layout, spacing, meant) and is_one_piece(meant)
     }
   }
 }
 
-spec fn is_as_meant(marks: [Mark], packing: FirstColumn?, beads: [Bead]) -> Bool {
+spec fn is_as_meant(marks: [Mark], layout: Layout, beads: [Bead]) -> Bool {
   every spacing: Spacing {
     every meant: List<Bead> {
-      if is_drawing_of(marks, packing, spacing, meant) and is_one_piece(meant) {
+      if is_drawing_of(marks, layout, spacing, meant) and is_one_piece(meant) {
         is_same_shape(beads, meant) and is_one_piece(beads)
       }
     }
@@ -186,20 +186,20 @@ proof fn one_step_apart(marks: [Mark], spacing: Spacing, widest: Spacing, a: Mar
 // Two beads that touch are one column apart, so no wider spacing fits. The same goes for lines.
 proof fn one_piece_has_widest(
   marks: [Mark],
-  packing: FirstColumn?,
+  layout: Layout,
   spacing: Spacing,
   widest: Spacing,
   meant: [Bead],
 ) {
-  require are_on_page(marks), is_widest(spaced_marks(marks, packing), widest)
-  require is_drawing_of(marks, packing, spacing, meant), is_one_piece(meant)
+  require are_on_page(marks), is_widest(spaced_marks(marks, layout), widest)
+  require is_drawing_of(marks, layout, spacing, meant), is_one_piece(meant)
   claim meant.size <= 1 or widest.x == spacing.x
   claim meant.size <= 1
     or widest.y == spacing.y
-    or (packing is not none and is_one_line(marks.filter(mark => mark.symbol != dot)))
+    or (layout is not :staggered and is_one_line(marks.filter(mark => mark.symbol != dot)))
 
   letters = marks.filter(mark => mark.symbol != dot)
-  spaced = spaced_marks(marks, packing)
+  spaced = spaced_marks(marks, layout)
   letters_are_on_page(marks)
   prove every letter in letters { spaced.has(letter) }
   prove keeps_spacing(letters, spacing)
@@ -211,7 +211,7 @@ proof fn one_piece_has_widest(
     every j in 0..meant.size {
       if are_neighbors(meant[i].place, meant[j].place) {
         widest.x == spacing.x
-          and (widest.y == spacing.y or (packing is not none and letters[i].y == letters[j].y))
+          and (widest.y == spacing.y or (layout is not :staggered and letters[i].y == letters[j].y))
       }
     }
   } by {
@@ -234,22 +234,22 @@ spec fn is_one_line(letters: [Mark]) -> Bool {
 
 proof fn one_piece_fits_widest(marks: [Mark], widest: Spacing) {
   require are_on_page(marks),
-    is_widest(spaced_marks(marks, none), widest),
-    keeps_spacing(spaced_marks(marks, none), widest)
-  claim if is_whole(marks, none) {
-    is_in_phase(spaced_marks(marks, none), widest)
-      and is_staggered(spaced_marks(marks, none), widest)
+    is_widest(spaced_marks(marks, :staggered), widest),
+    keeps_spacing(spaced_marks(marks, :staggered), widest)
+  claim if is_whole(marks, :staggered) {
+    is_in_phase(spaced_marks(marks, :staggered), widest)
+      and is_staggered(spaced_marks(marks, :staggered), widest)
   }
 
-  letters = spaced_marks(marks, none)
+  letters = spaced_marks(marks, :staggered)
   prove every spacing: Spacing {
     every meant: List<Bead> {
-      if is_drawing_of(marks, none, spacing, meant) and is_one_piece(meant) {
+      if is_drawing_of(marks, :staggered, spacing, meant) and is_one_piece(meant) {
         is_staggered(letters, widest)
       }
     }
   } by {
-    one_piece_has_widest(marks, none, spacing, widest, meant)
+    one_piece_has_widest(marks, :staggered, spacing, widest, meant)
     one_piece_has_one_shade(letters, spacing, meant)
   }
 
@@ -268,24 +268,19 @@ proof fn one_piece_has_one_shade(letters: [Mark], spacing: Spacing, meant: [Bead
   }
 }
 
-proof fn one_piece_is_as_meant(
-  marks: [Mark],
-  packing: FirstColumn?,
-  widest: Spacing,
-  beads: [Bead],
-) {
-  require are_on_page(marks), is_widest(spaced_marks(marks, packing), widest)
-  require is_drawing_of(marks, packing, widest, beads)
-  claim is_as_meant(marks, packing, beads)
+proof fn one_piece_is_as_meant(marks: [Mark], layout: Layout, widest: Spacing, beads: [Bead]) {
+  require are_on_page(marks), is_widest(spaced_marks(marks, layout), widest)
+  require is_drawing_of(marks, layout, widest, beads)
+  claim is_as_meant(marks, layout, beads)
 
   prove every spacing: Spacing {
     every meant: List<Bead> {
-      if is_drawing_of(marks, packing, spacing, meant) and is_one_piece(meant) {
+      if is_drawing_of(marks, layout, spacing, meant) and is_one_piece(meant) {
         is_same_shape(beads, meant) and is_one_piece(beads)
       }
     }
   } by {
-    one_piece_has_widest(marks, packing, spacing, widest, meant)
+    one_piece_has_widest(marks, layout, spacing, widest, meant)
     pieces.same_shape_is_one_piece(beads, meant)
   }
 }
