@@ -1,6 +1,7 @@
 // Draws known shapes in every layout and spacing, and checks what's made of them.
 import ./chart { Chart }
 import ./pieces { find_pieces }
+import ./slips { place_unless_slipped }
 
 data Style { layout: Layout, across: Int, down: Int }
 
@@ -25,12 +26,7 @@ fn Style.draw(self, cells: [Cell]) -> List<Mark> {
   })
 }
 
-fn Style.read(self, letters: [Mark]) -> List<Bead> {
-  match @layout {
-    :packed(first_column) => packed(letters, first_column)
-    :staggered => staggered(letters)
-  }
-}
+fn Style.read(self, marks: [Mark]) -> List<Bead> { place_unless_slipped(marks, @layout) }
 
 // The beads that the cells stand for, if the first column and the first line have one.
 fn Style.meant(self, cells: [Cell]) -> List<Bead> {

@@ -1,8 +1,9 @@
 // Reads the text of a chart: its drawing, its layout, its color names and its comments.
 import printf
 import ./chart { Bead, Chart, Color, is_color, is_lattice, is_same_shape }
-import ./lattice { FirstColumn, Layout, Mark, OutOfLine, Spacing, are_on_page, dot, is_drawing_of }
+import ./lattice { FirstColumn, Layout, Mark, Spacing, are_on_page, dot, is_drawing_of }
 import ./pieces { is_one_piece }
+import ./slips { OutOfLine, place_unless_slipped }
 
 pub type ChartError =
   | not_utf8
@@ -80,12 +81,7 @@ data Page { marks: List<Mark>, names: Map<Color, Text>, layout: Layout }
 fn Page.beads(self) -> List<Bead> {
   proved require are_on_page(@marks)
 
-  match @layout {
-    :packed(first_column) => lattice.packed(@marks, first_column)
-    :staggered => lattice.staggered(@marks)
-  } catch e {
-    fail ChartError.out_of_line(e)
-  }
+  place_unless_slipped(@marks, @layout) catch e { fail ChartError.out_of_line(e) }
 }
 
 // Only the drawing's own lines take up a row, and that includes blank ones.
