@@ -160,14 +160,14 @@ fn common_step(positions: [Int]) -> Distance {
   max(step, 1)
 }
 
-// On a lattice, each row is shifted by one column and repeats every two, so all of its letters have
-// the same phase.
 fn fits(letters: [Mark], spacing: Spacing) -> Bool {
   claim result == is_in_phase(letters, spacing)
 
   letters.all(letter => phase(letter, spacing) == phase(letters[0], spacing))
 }
 
+// Where a staggered letter falls in its row's pattern. On a lattice, each row is shifted by one
+// column and repeats every two, so all of its letters have the same phase.
 pub fn phase(letter: Mark, spacing: Spacing) -> Int {
   claim result == exact_phase(letter, spacing)
 

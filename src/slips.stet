@@ -15,6 +15,18 @@ pub data OutOfLine { first: Mark, count: Int, breaks: Rule }
 // What a drawing has to keep to, and that first mark doesn't.
 pub type Rule = straight_columns | staggered_lines | even_lines
 
+// One mark that's squeezed in may have slipped, but this many show that a narrower spacing is
+// meant.
+const min_crowd = 2
+
+// A slip is an exception, so blank lines are only evened out if fewer than one in this many of the
+// places between lines need it.
+const places_per_slip = 3
+
+// Evening out the blank lines can join a band's nearest spangles to it even if nothing has slipped.
+// So it only counts if it divides the number of pieces by more than this.
+const min_joining_factor = 4
+
 // Returns the beads as they're typed, or fails with an OutOfLine.
 pub fn place_unless_slipped(take marks: List<Mark>, layout: Layout) -> List<Bead> {
   proved require are_on_page(marks)
@@ -52,127 +64,43 @@ fn has_slipped(misfit: Misfit, as_typed: [Bead]) -> Bool {
 }
 
 // Blames the letters that are off the usual spacing, or if there are none, the dots. That spacing
-// is meant if the marks aren't crowded, and those blamed don't outnumber the beads that join at it.
+// is meant if the lines aren't crowded, and those blamed don't outnumber the beads that join at it.
 fn find_misfit(typed: AsTyped) -> Misfit? {
   AsTyped { marks, layout, .. } = typed
   usual = usual_spacing(typed)
-  (in_line, strays) = split_by_phase(marks, layout, usual)
+  (in_line, strays) = split_by_offset(marks, layout, usual)
   letters = strays.filter(mark => mark.symbol != dot)
   blamed = if letters.is_empty() { strays } else { letters }
   first = try blamed.first()
-  sideways = if layout is :staggered { Rule.staggered_lines } else { Rule.straight_columns }
-  breaks = if first.y % usual.y == in_line[0].y % usual.y { sideways } else { Rule.even_lines }
-  joined = pieces_at(in_line, layout, usual).filter(size => size > 1).sum()
+  is_level = offset(first, layout, usual).down == offset(in_line[0], layout, usual).down
+  joined = piece_sizes(place_at(in_line, layout, usual)).filter(size => size > 1).sum()
   Misfit {
-    out_of_line: OutOfLine { first, count: blamed.size, breaks },
-    is_spacing_meant: joined >= blamed.size and squeezed_in(marks, layout, usual.x).size <= 1,
+    out_of_line: OutOfLine { first, count: blamed.size, breaks: broken_rule(layout, is_level) },
+    is_spacing_meant: joined >= blamed.size and not are_lines_crowded(typed, usual),
   }
+}
+
+// A mark that's level with those in line has slipped sideways.
+table broken_rule(layout: Layout, is_level: Bool) -> Rule {
+  _          | false => :even_lines
+  :staggered | true  => :staggered_lines
+  :packed(_) | true  => :straight_columns
 }
 
 // Returns the commonest spacing. But blank lines may be empty rows, as between a band and its
 // spangles, so they only count as spacing if the columns aren't crowded, and more of the beads hang
 // together that way.
 fn usual_spacing(typed: AsTyped) -> Spacing {
-  AsTyped { marks, layout, widest, .. } = typed
-  x = if layout is :staggered {
-    usual_stagger(marks)
-  } else {
-    most_common(gaps(marks)) else widest.x
+  x = match typed.layout {
+    :staggered => usual_stagger(typed.marks)
+    :packed(_) => most_common(gaps(typed.marks)) else typed.widest.x
   }
 
-  as_typed = Spacing { x, y: widest.y }
-  taller = Spacing { x, y: most_common(drops(marks)) else widest.y }
-  if taller == as_typed or are_columns_crowded(typed, taller) { return as_typed }
-
-  sizes = pieces_in_line(marks, layout, as_typed)
-  if joined_pairs(pieces_in_line(marks, layout, taller)) > joined_pairs(sizes) { return taller }
-
-  // The letters that are off the taller spacing may be what holds the rest together, like the band
-  // above a fringe. So it's also tried with them put right. That has to join up most of the pieces,
-  // since it can join a band's nearest spangles to it even if nothing has slipped.
-  mended = mend_blank_lines(marks, taller.y) else return as_typed
-  pieces_left = count_pieces(pieces_in_line(mended, layout, taller), marks)
-  if 4 * pieces_left < count_pieces(sizes, marks) { taller } else { as_typed }
-}
-
-// Adds or removes a blank line wherever there's one too few or too many. Returns none if that's
-// nowhere, or in a third of the places between lines, which is too often for a slip.
-fn mend_blank_lines(marks: [Mark], usual_drop: Int) -> List<Mark>? {
-  var mended = copy marks, shift = 0, places = 0, slips = 0
-  for index in 1..marks.size {
-    drop = marks[index].y - marks[index - 1].y
-    if drop > 0 { places += 1 }
-    if drop > 0 and (drop - usual_drop).abs() == 1 {
-      shift += usual_drop - drop
-      slips += 1
-    }
-
-    mended[index].y += shift
-  }
-
-  if 0 < 3 * slips < places { mended } else { none }
-}
-
-// Whether several letters are squeezed in down a column, which shows that a shorter spacing is
-// meant.
-fn are_columns_crowded(typed: AsTyped, taller: Spacing) -> Bool {
-  AsTyped { marks, layout, widest, .. } = typed
-  squeezed = squeezed_in(transposed(marks), layout, taller.y)
-  if squeezed.size <= 1 { return false }
-  if typed.beads is not none { return true }
-
-  // Something has slipped, and a staggered line that's pushed along by a column is squeezed in too.
-  // But its letters don't touch any others as they're typed, which a solid band's do.
-  spots = Set.of(marks.map(mark => (mark.x, mark.y)))
-  transposed(squeezed).count(mark => {
-    [-taller.x, taller.x].any(right => {
-      [-widest.y, widest.y].any(below => spots.has((mark.x + right, mark.y + below)))
-    })
-  }) > 1
-}
-
-// Exchanges lines with columns, so that what looks along a line can look down a column.
-fn transposed(marks: [Mark]) -> List<Mark> {
-  var turned = marks.map(mark => Mark { ..mark, x: mark.y, y: mark.x })
-
-  // The sort is stable, so marks in reading order are in reading order afterward too.
-  turned.sort_by_int(mark => mark.y)
-  turned
-}
-
-// Counts the pairs of beads that are in one piece.
-fn joined_pairs(sizes: [Int]) -> Int { sizes.sum(size => size * (size - 1) / 2) }
-
-// Counts these pieces, and one more for each letter that's in none of them.
-fn count_pieces(sizes: [Int], marks: [Mark]) -> Int {
-  sizes.size + marks.count(mark => mark.symbol != dot) - sizes.sum()
-}
-
-// Returns the size of each piece, among the letters that keep to a spacing.
-fn pieces_in_line(marks: [Mark], layout: Layout, spacing: Spacing) -> List<Int> {
-  (in_line, _) = split_by_phase(marks, layout, spacing)
-  pieces_at(in_line, layout, spacing)
-}
-
-// Returns the size of each piece that the marks make at a spacing.
-fn pieces_at(marks: [Mark], layout: Layout, spacing: Spacing) -> List<Int> {
-  piece_sizes(place_at(marks, layout, spacing))
-}
-
-fn piece_sizes(beads: [Bead]) -> List<Int> { find_pieces(Chart { beads }).map(piece => piece.size) }
-
-// Returns the marks that are squeezed between two that are no more than the usual gap apart. They
-// have no place to have slipped from, so several show that a narrower spacing is meant, as in a
-// band above a fringe.
-fn squeezed_in(marks: [Mark], layout: Layout, usual_step: Int) -> List<Mark> {
-  usual_gap = if layout is :staggered { 2 * usual_step } else { usual_step }
-  var squeezed = List<Mark>()
-  for index in 2..marks.size {
-    (left, right) = (marks[index - 2], marks[index])
-    if left.y == right.y and right.x - left.x <= usual_gap { squeezed.push(marks[index - 1]) }
-  }
-
-  squeezed
+  short = Spacing { x, y: typed.widest.y }
+  tall = Spacing { x, y: most_common(drops(typed.marks)) else typed.widest.y }
+  is_tall =
+    tall != short and not are_columns_crowded(typed, tall) and joins_more(typed, tall, short)
+  if is_tall { tall } else { short }
 }
 
 // Returns the distance from each mark to the next one on its line.
@@ -223,35 +151,142 @@ fn usual_stagger(letters: [Mark]) -> Int {
   most_common(distances) else 1
 }
 
-// Returns the marks that have the letters' commonest phase, both across and down, and then the
-// rest. Dots only break a tie, since the empty places beside a pendant can outnumber a whole panel.
-fn split_by_phase(marks: [Mark], layout: Layout, spacing: Spacing) -> (List<Mark>, List<Mark>) {
-  // Most charts have no slip, and needn't wait for a vote.
-  first = marks.first().map(mark => phases(mark, layout, spacing))
-  if marks.all(mark => phases(mark, layout, spacing) == first) { return (marks, []) }
-
-  var votes = Map<(Int, Int), Votes>()
-  for mark in marks {
-    edit tally = votes.get_or_insert(phases(mark, layout, spacing), Votes {})
-    if mark.symbol == dot { tally.dots += 1 } else { tally.letters += 1 }
-  }
-
-  usual = votes.keys().max_by(key => (votes[key].letters, votes[key].dots))
-  (
-    marks.filter(mark => phases(mark, layout, spacing) == usual),
-    marks.filter(mark => phases(mark, layout, spacing) != usual),
-  )
-}
-
-data Votes { letters: Int = 0, dots: Int = 0 }
-
-fn phases(mark: Mark, layout: Layout, spacing: Spacing) -> (Int, Int) {
-  (if layout is :staggered { phase(mark, spacing) } else { mark.x % spacing.x }, mark.y % spacing.y)
-}
-
 // A tie goes to the value that comes first.
 fn most_common<T: Key + Plain>(values: [T]) -> T? {
   var votes = Map<T, Int>()
   for value in values { votes.increment(value) }
   votes.keys().max_by(value => votes[value])
 }
+
+// Marks that are squeezed in have no place to have slipped from, so a crowd of them shows that the
+// spacing is too wide, as in a solid band above a fringe.
+fn are_lines_crowded(typed: AsTyped, spacing: Spacing) -> Bool {
+  squeezed_in(typed.marks, typed.layout, spacing.x).size >= min_crowd
+}
+
+// The same goes for a spacing that's too tall. But if no spacing fits, then something has slipped,
+// and a staggered line that's pushed along by a column is squeezed in too. So there it only takes
+// the marks that touch another, as a solid band's do and that line's don't.
+fn are_columns_crowded(typed: AsTyped, spacing: Spacing) -> Bool {
+  squeezed = squeezed_in(transposed(typed.marks), typed.layout, spacing.y)
+  if squeezed.size < min_crowd { return false }
+  if typed.beads is not none { return true }
+
+  count_touching(transposed(squeezed), typed.marks, Spacing { ..spacing, y: typed.widest.y })
+    >= min_crowd
+}
+
+// Returns the marks that stand between two on their line that are already neighbors, if the columns
+// are this far apart.
+fn squeezed_in(marks: [Mark], layout: Layout, step: Int) -> List<Mark> {
+  gap = if layout is :staggered { 2 * step } else { step }
+  var squeezed = List<Mark>()
+  for index in 2..marks.size {
+    (left, right) = (marks[index - 2], marks[index])
+    if left.y == right.y and right.x - left.x <= gap { squeezed.push(marks[index - 1]) }
+  }
+
+  squeezed
+}
+
+// Exchanges lines with columns, so that what looks along a line can look down a column.
+fn transposed(marks: [Mark]) -> List<Mark> {
+  var turned = marks.map(mark => Mark { ..mark, x: mark.y, y: mark.x })
+
+  // The sort is stable, so marks in reading order are in reading order afterward too.
+  turned.sort_by_int(mark => mark.y)
+  turned
+}
+
+// Counts the marks that touch any of the others, in a staggered drawing with this spacing.
+fn count_touching(marks: [Mark], others: [Mark], spacing: Spacing) -> Int {
+  spots = Set.of(others.map(other => (other.x, other.y)))
+  marks.count(mark => {
+    [-spacing.x, spacing.x].any(right => {
+      [-spacing.y, spacing.y].any(below => spots.has((mark.x + right, mark.y + below)))
+    })
+  })
+}
+
+// Whether more of the beads hang together at the tall spacing than at the short one. The letters
+// that are off it may be what holds the rest together, like the band above a fringe, so it's tried
+// both without them and with the blank lines evened out.
+fn joins_more(typed: AsTyped, tall: Spacing, short: Spacing) -> Bool {
+  AsTyped { marks, layout, .. } = typed
+  at_short = pieces_in_line(marks, layout, short)
+  if pieces_in_line(marks, layout, tall).joined_pairs() > at_short.joined_pairs() { return true }
+
+  evened = even_out_blank_lines(marks, tall.y) else return false
+  min_joining_factor * pieces_in_line(evened, layout, tall).count() < at_short.count()
+}
+
+// Adds or removes a blank line wherever there's one too few or too many. Returns none if that's
+// nowhere, or too often for a slip.
+fn even_out_blank_lines(marks: [Mark], usual_drop: Int) -> List<Mark>? {
+  var evened = copy marks, shift = 0, places = 0, slips = 0
+  for index in 1..marks.size {
+    drop = marks[index].y - marks[index - 1].y
+    if drop > 0 { places += 1 }
+    if drop > 0 and (drop - usual_drop).abs() == 1 {
+      shift += usual_drop - drop
+      slips += 1
+    }
+
+    evened[index].y += shift
+  }
+
+  if 0 < places_per_slip * slips < places { evened } else { none }
+}
+
+// The size of each piece that the letters in line make at some spacing, and how many aren't in
+// line.
+data Pieces { sizes: List<Int>, strays: Int }
+
+fn pieces_in_line(marks: [Mark], layout: Layout, spacing: Spacing) -> Pieces {
+  (in_line, strays) = split_by_offset(marks, layout, spacing)
+  Pieces {
+    sizes: piece_sizes(place_at(in_line, layout, spacing)),
+    strays: strays.count(mark => mark.symbol != dot),
+  }
+}
+
+// Counts the pairs of beads that are in one piece.
+fn Pieces.joined_pairs(self) -> Int { @sizes.sum(size => size * (size - 1) / 2) }
+
+// Each stray letter counts as a piece.
+fn Pieces.count(self) -> Int { @sizes.size + @strays }
+
+fn piece_sizes(beads: [Bead]) -> List<Int> { find_pieces(Chart { beads }).map(piece => piece.size) }
+
+// How far a mark is off a lattice that begins in the page's corner. Marks are in line with each
+// other if their offsets are the same.
+data Offset { across: Int, down: Int }
+
+fn offset(mark: Mark, layout: Layout, spacing: Spacing) -> Offset {
+  Offset {
+    across: if layout is :staggered { phase(mark, spacing) } else { mark.x % spacing.x },
+    down: mark.y % spacing.y,
+  }
+}
+
+// Returns the marks that have the letters' commonest offset, and then the rest. Dots only break a
+// tie, since the empty places beside a pendant can outnumber a whole panel.
+fn split_by_offset(marks: [Mark], layout: Layout, spacing: Spacing) -> (List<Mark>, List<Mark>) {
+  // Most charts have no slip, and needn't wait for a vote.
+  first = marks.first().map(mark => offset(mark, layout, spacing))
+  if marks.all(mark => offset(mark, layout, spacing) == first) { return (marks, []) }
+
+  var votes = Map<Offset, Votes>()
+  for mark in marks {
+    edit tally = votes.get_or_insert(offset(mark, layout, spacing), Votes {})
+    if mark.symbol == dot { tally.dots += 1 } else { tally.letters += 1 }
+  }
+
+  usual = votes.keys().max_by(key => (votes[key].letters, votes[key].dots))
+  (
+    marks.filter(mark => offset(mark, layout, spacing) == usual),
+    marks.filter(mark => offset(mark, layout, spacing) != usual),
+  )
+}
+
+data Votes { letters: Int = 0, dots: Int = 0 }
