@@ -57,7 +57,7 @@ pub fn read_chart(bytes: [u8]) -> Chart {
   }
 
   // A drawing of one piece, at any spacing, is never refused for a slip, and is read as that piece.
-  claim if read_page(bytes) returns page {
+  claim if read_page(bytes) returns page and page.misplaced is none {
     every spacing: Spacing {
       every meant: List<Bead> {
         if meant.size > 0
@@ -70,19 +70,35 @@ pub fn read_chart(bytes: [u8]) -> Chart {
   }
 
   page = read_page(bytes)
-  beads = page.beads()
+
+  // A slip can move the drawing's left edge away from a name, so it's pointed out first. But a
+  // bead's line that's missing from inside the drawing would itself look like a slip.
+  if page.misplaced is some(name) and page.is_inside_drawing(name.line) { fail name.error() }
+  beads = place_unless_slipped(take page.marks, page.layout) catch e {
+    fail ChartError.out_of_line(e)
+  }
+
+  if page.misplaced is some(name) { fail name.error() }
   if beads.is_empty() { fail ChartError.no_beads }
   Chart { beads, names: page.names }
 }
 
-// A chart as it's typed, before its lattice is known. The marks are its letters and its dots.
-data Page { marks: List<Mark>, names: Map<Color, Text>, layout: Layout }
-
-fn Page.beads(self) -> List<Bead> {
-  proved require are_on_page(@marks)
-
-  place_unless_slipped(@marks, @layout) catch e { fail ChartError.out_of_line(e) }
+// A chart as it's typed, before its lattice is known.
+data Page {
+  marks: List<Mark>,
+  layout: Layout,
+  names: Map<Color, Text>,
+  misplaced: MisplacedName?,  // The first, if there are several.
 }
+
+fn Page.is_inside_drawing(self, line: Int) -> Bool {
+  @marks.any(mark => mark.line < line) and @marks.any(mark => mark.line > line)
+}
+
+// A name that stands where it could be a lone bead with a note.
+data MisplacedName { line: Int, color: Color }
+
+fn MisplacedName.error(self) -> ChartError { :bead_or_name(@line, @color) }
 
 // Only the drawing's own lines take up a row, and that includes blank ones.
 spec fn is_drawing_line(line: [u8]) -> Bool {
@@ -125,12 +141,9 @@ fn read_page(bytes: [u8]) -> Page {
 
   text = bytes.utf8() else fail ChartError.not_utf8
   lines = text.lines()
+  survey = survey_lines(lines)
   var marks = List<Mark>(), names = Map<Color, Text>(), y = 0
-  var layout = Layout.staggered, misplaced: (Int, Color)? = none
-
-  // These look ahead, since the layout line, the names and the drawing may come in any order.
-  is_packed = lines.any(line => line.trim_start().starts_with("packed:"))
-  edge = left_edge(lines)
+  var layout = Layout.staggered, misplaced: MisplacedName? = none
   for index, whole_line in lines {
     invariant y == lines[..index].count(line => is_drawing_line(line))
     invariant are_on_page(marks)
@@ -138,40 +151,133 @@ fn read_page(bytes: [u8]) -> Page {
     invariant every i in 0..index { has_marks_of(marks, drawn_characters(lines[i]), i + 1) }
 
     line = index + 1
-    (content, comment) = whole_line.cut('#')
-    if comment is not none and content.is_blank() { continue }
-    if content.has('=') {
-      // A name runs to the end of its line, since catalog numbers are written with a #.
-      (color, name) = read_name(whole_line) else fail ChartError.bad_name(line)
-      if not is_at_left(content, edge) {
-        if misplaced is none { misplaced = (line, color) }
-        continue
+    match survey.kinds[index] {
+      :comment => {}
+      :name => {
+        (color, name) = read_name(whole_line) else fail ChartError.bad_name(line)
+        if survey.may_be_name(whole_line) {
+          if names.put(color, name) is not none { fail ChartError.named_twice(line, color) }
+        } else if misplaced is none {
+          misplaced = MisplacedName { line, color }
+        }
       }
-
-      if names.has(color) { fail ChartError.named_twice(line, color) }
-      names[color] = name
-    } else if content.has(':') {
-      if layout is not :staggered { fail ChartError.bad_layout(line) }
-      layout = read_layout(content) else fail ChartError.bad_layout(line)
-    } else {
-      prove drawn_characters(whole_line) == utf8_chars(content.trim_end())
-      marks.append(read_marks(content.trim_end(), y, line))
-      if comment is some(rest) and not is_note(content, rest, is_packed) {
-        fail ChartError.not_a_letter(line, content.char_count() + 1, '#')
+      :layout => {
+        if layout is not :staggered { fail ChartError.bad_layout(line) }
+        layout = read_layout(whole_line) else fail ChartError.bad_layout(line)
       }
+      :blank | :marks => {
+        if not whole_line.is_empty() {
+          marks.append(read_marks(whole_line, y, line, survey.is_packed))
+        }
 
-      y += 1
+        y += 1
+      }
     }
   }
 
-  page = Page { marks, names, layout }
-  (line, color) = misplaced else return page
+  Page { marks, layout, names, misplaced }
+}
 
-  // A slip can move the drawing's left edge away from a name, so it's pointed out first. But a
-  // bead's line that's missing from inside the drawing would itself look like a slip.
-  is_inside = page.marks.any(mark => mark.line < line) and page.marks.any(mark => mark.line > line)
-  if not is_inside { _ = page.beads() }
-  fail ChartError.bead_or_name(line, color)
+type LineKind = comment | name | layout | blank | marks
+
+fn kind_of(line: Str) -> LineKind {
+  claim (result is :blank | :marks) == is_drawing_line(line)
+
+  (content, note) = line.cut('#')
+  if content.is_blank() {
+    return if note is none { :blank } else { :comment }
+  }
+
+  if content.has('=') { :name } else if content.has(':') { :layout } else { :marks }
+}
+
+// What has to be known of all the lines before any is read, since the layout line, the names and
+// the drawing may come in any order.
+data Survey {
+  kinds: List<LineKind>,
+  is_packed: Bool,       // Whether a line says so, even one that's then refused.
+  drawing_indent: Int?,  // How far the leftmost mark is from the margin, if there is one.
+}
+
+fn survey_lines(lines: [Str]) -> Survey {
+  claim result.kinds.size == lines.size
+  claim every index, line in lines {
+    (result.kinds[index] is :blank | :marks) == is_drawing_line(line)
+  }
+
+  kinds = lines.map(kind_of)
+  var is_packed = false, drawing_indent: Int? = none
+  for index, line in lines {
+    match kinds[index] {
+      :comment | :blank => {}
+      :name | :layout => if line.trim_start().starts_with("packed:") { is_packed = true }
+      :marks => drawing_indent = min(indent(line), drawing_indent else indent(line))
+    }
+  }
+
+  Survey { kinds, is_packed, drawing_indent }
+}
+
+// Whether a line begins where a name may. Anywhere else, it could be a lone bead with a note.
+fn Survey.may_be_name(self, line: Str) -> Bool {
+  @drawing_indent is none or indent(line) == 0 or indent(line) == @drawing_indent
+}
+
+fn indent(line: Str) -> Int { line.bytes.skip(0, " ") }
+
+// Reads a line such as "R = ruby red". A name runs to the end of its line, since catalog numbers
+// are written with a #.
+fn read_name(line: Str) -> (Color, Text)? {
+  (key, value) = line.cut('=')
+  name = (try value).trim()
+  [color] = key.trim().char_list() else return none
+  if not is_color(color) or name.is_empty() { return none }
+  (color, printf.replace_control_chars(name))
+}
+
+fn read_layout(line: Str) -> Layout? {
+  ["packed:", "first", "column", height] = line.cut('#').0.words().list() else return none
+  Layout.packed(try FirstColumn.from_name(height))
+}
+
+spec fn is_on_line(mark: Mark, characters: [Int], y: Int, line: Int) -> Bool {
+  characters.get(mark.x) == Int(mark.symbol)
+    and mark.y == y
+    and mark.line == line
+    and (is_color(mark.symbol) or mark.symbol == dot)
+}
+
+fn read_marks(whole_line: Str, y: Int, line: Int, is_packed: Bool) -> List<Mark> {
+  proved require is_drawing_line(whole_line)
+  claim if succeeds { has_marks_of(result, drawn_characters(whole_line), line) }
+  claim if succeeds { result.all_distinct(mark => mark.x) }
+  claim if succeeds {
+    every mark in result { is_on_line(mark, drawn_characters(whole_line), y, line) }
+  }
+
+  (content, note) = whole_line.cut('#')
+  prove drawn_characters(whole_line) == utf8_chars(content.trim_end())
+  var marks = List<Mark>()
+  characters = content.trim_end().char_list()
+  for x, character in characters {
+    invariant every mark in marks {
+      mark.x < x and is_on_line(mark, drawn_characters(whole_line), y, line)
+    }
+
+    match character {
+      ' ' => {}
+      '\t' => fail ChartError.tab(line)
+      _ if is_color(character) or character == dot =>
+        marks.push(Mark { symbol: character, x, y, line })
+      else => fail ChartError.not_a_letter(line, x + 1, character)
+    }
+  }
+
+  if note is some(rest) and not is_note(content, rest, is_packed) {
+    fail ChartError.not_a_letter(line, content.char_count() + 1, '#')
+  }
+
+  marks
 }
 
 // Whether a # after some beads begins a note, and wasn't typed as one more bead. A packed chart's
@@ -184,72 +290,4 @@ fn is_note(beads: Str, rest: Str, is_packed: Bool) -> Bool {
 // Whether the text has two letters together, or anything that a drawing can't have.
 fn has_word(text: Str) -> Bool {
   text.replace(".", " ").words().any(word => word.size > 1 or not word[0].is_letter())
-}
-
-// Returns how far the drawing's leftmost letter or dot is from the margin, if there's a drawing.
-fn left_edge(lines: [Str]) -> Int? {
-  lines
-    .filter_map(line => {
-      content = line.cut('#').0
-      if content.is_blank() or content.has('=') or content.has(':') {
-        none
-      } else {
-        indent(content)
-      }
-    })
-    .min()
-}
-
-// Whether a line begins where a name may. Anywhere else, it could be a lone bead with a note.
-fn is_at_left(line: Str, edge: Int?) -> Bool {
-  edge is none or indent(line) == 0 or indent(line) == edge
-}
-
-fn indent(line: Str) -> Int { line.bytes.skip(0, " ") }
-
-// Reads a line such as "R = ruby red".
-fn read_name(content: Str) -> (Color, Text)? {
-  (key, value) = content.cut('=')
-  name = (try value).trim()
-  [color] = key.trim().char_list() else return none
-  if not is_color(color) or name.is_empty() { return none }
-  (color, printf.replace_control_chars(name))
-}
-
-fn read_layout(content: Str) -> Layout? {
-  ["packed:", "first", "column", height] = content.words().list() else return none
-  Layout.packed(try FirstColumn.from_name(height))
-}
-
-spec fn is_on_line(mark: Mark, characters: [Int], y: Int, line: Int) -> Bool {
-  characters.get(mark.x) == Int(mark.symbol)
-    and mark.y == y
-    and mark.line == line
-    and (is_color(mark.symbol) or mark.symbol == dot)
-}
-
-fn read_marks(content: Str, y: Int, line: Int) -> List<Mark> {
-  claim if succeeds { has_marks_of(result, utf8_chars(content), line) }
-  claim if succeeds { result.all_distinct(mark => mark.x) }
-  claim if succeeds {
-    every mark in result { is_on_line(mark, utf8_chars(content), y, line) }
-  }
-
-  var marks = List<Mark>()
-  characters = content.char_list()
-  for x, character in characters {
-    invariant every mark in marks {
-      mark.x < x and is_on_line(mark, utf8_chars(content), y, line)
-    }
-
-    match character {
-      ' ' => {}
-      '\t' => fail ChartError.tab(line)
-      _ if is_color(character) or character == dot =>
-        marks.push(Mark { symbol: character, x, y, line })
-      else => fail ChartError.not_a_letter(line, x + 1, character)
-    }
-  }
-
-  marks
 }

@@ -181,6 +181,12 @@ test "a note after beads needs a word, and in a packed chart a space on each sid
     .starts_with("line 2, character 4: '#' isn't a bead. ")
 }
 
+test "a line that says packed makes the rule for notes stricter, even if it's mistyped" {
+  expect error_of("RG #top\n{each("packed: yes", " packed: first column = high")}")
+    .starts_with("line 1, character 4: '#' isn't a bead. ")
+  expect error_of("RG #top\nlayout: packed").starts_with("line 2: a chart may have one layout line")
+}
+
 test "a line that begins with # is a comment, even if it looks like beads" {
   expect beads_of("R G\n{each("# R R", "  #RR", "#")}\n B") == "R1,1 G1,3 B2,2"
 }
