@@ -1,10 +1,10 @@
 // Lists each bead as its color, row and column.
-fn beads_of(text: Str) -> Text {
+pub fn beads_of(text: Str) -> Text {
   beads = read_chart(text).beads
   beads.map(bead => "{bead.color}{bead.place.row},{bead.place.column}").join(" ")
 }
 
-fn error_of(text: [u8]) -> Text {
+pub fn error_of(text: [u8]) -> Text {
   _ = read_chart(text) catch e { return e.message() }
   "no error"
 }
@@ -189,98 +189,6 @@ test "a line that says packed makes the rule for notes stricter, even if it's mi
 
 test "a line that begins with # is a comment, even if it looks like beads" {
   expect beads_of("R G\n{each("# R R", "  #RR", "#")}\n B") == "R1,1 G1,3 B2,2"
-}
-
-test "a letter that has slipped sideways is the one that's blamed" {
-  step = each(1..4)
-  row = each(0..4)
-  slipped = each(0..4)
-  slip = each(-1, 1)
-  var text = ""
-  for y in 0..4 {
-    var line = ""
-    for index in 0..4 {
-      x = 1 + step * (2 * index + y % 2)
-      line = if (y, index) == (row, slipped) {
-        line.pad_end(x + slip) + "X"
-      } else {
-        line.pad_end(x) + "R"
-      }
-    }
-
-    text.add("{line}\n")
-  }
-
-  position = 2 + step * (2 * slipped + row % 2) + slip
-  expect error_of(text).starts_with("line {row + 1}, character {position}: X is out of line. ")
-}
-
-test "a packed drawing's dots help to find a slip, and are blamed if no letter is" {
-  layout = "packed: first column high"
-  expect error_of("{layout}\n. . R . .\n.  . B G .\n. . R R .")
-    .starts_with("line 3, character 6: B is out of line, with 1 other. ")
-  expect error_of("{layout}\nA B C\nD E  .")
-    .starts_with("line 3, character 6: a dot is out of line. ")
-}
-
-test "the limits on slipped letters apply to dots" {
-  layout = "packed: first column high"
-
-  // One that's typed in place of a space has slipped, but two show that a narrower spacing is
-  // meant.
-  expect error_of("{layout}\nA B C\nD.E F")
-    .starts_with("line 3, character 2: a dot is out of line. ")
-  expect beads_of("{layout}\nA B C\nD.E.F") == "A1,1 B1,3 C1,5 D3,1 E3,3 F3,5"
-
-  // They may be as many as the beads that join, but no more.
-  expect error_of("{layout}\nA B . .\n . .").contains("a dot is out of line, with 1 other. ")
-  expect beads_of("{layout}\nA B . .\n . . .") == "A1,1 B1,3"
-
-  // The chart is still in one piece.
-  expect beads_of("{layout}\nABC\n\n...\n\n...\n.") == "A1,1 B2,2 C1,3"
-}
-
-test "a dot isn't blamed for keeping a narrower spacing that the letters show is meant" {
-  expect beads_of("packed: first column high\nA B . F . .\n C D E .")
-    == "A1,1 B1,3 F1,7 C4,2 D4,4 E4,6"
-}
-
-test "dots don't outvote letters" {
-  expect error_of("packed: first column high\n{each("A B . . . .\n C D E .", "A B\n C D E")}")
-    .starts_with("line 2, character 1: A is out of line, with 1 other. ")
-}
-
-test "a letter that's typed in place of a space is out of line" {
-  expect error_of("packed: first column high\nR G R G\nG RBG R\nR G R G")
-    .starts_with("line 3, character 4: B is out of line. ")
-}
-
-test "two letters that are squeezed in show that a narrower spacing is meant" {
-  expect beads_of("packed: first column high\nR G R G\nGBR GBR\nR G R G")
-    .contains(" G3,1 B4,2 R3,3 G3,5 B4,6 R3,7 ")
-}
-
-test "a line that's squeezed in shows that the blank lines above it are empty rows" {
-  expect beads_of("packed: first column high\nRR\n\nRR R\n\nRRR\n\nRRRR\nGGGG\nRRRR")
-    .contains(" G15,1 G16,2 G15,3 G16,4 ")
-}
-
-test "one row of spangles beside a band isn't taken for a slip, though it would join the band" {
-  (spangles, band) = ("G...".repeat(5) + "G", "R".repeat(17))
-  (drawing, rows) = each(("{spangles}\n\n{band}\n{band}", 8), ("{band}\n{band}\n\n{spangles}", 7))
-  expect read_chart("packed: first column high\n{drawing}").height() == rows
-}
-
-test "dots in a packed drawing's empty places show that its beads are meant to be loose" {
-  layout = "packed: first column high"
-  expect error_of("{layout}\nA B C\nD E  F").contains("F is out of line")
-  expect beads_of("{layout}\nA.B.C.\nD.E..F") == "A1,1 B1,3 C1,5 D3,1 E3,3 F4,6"
-}
-
-test "loose beads haven't slipped if the usual spacing wouldn't join them either" {
-  expect beads_of("A   B   C D") == "A1,1 B1,5 C1,9 D1,11"
-  expect beads_of("A B\n\nC D\n\nE F") == "A1,1 B1,3 C3,1 D3,3 E5,1 F5,3"
-  expect beads_of("A   B   C\n D   E") == "A1,1 B1,5 C1,9 D2,2 E2,6"
 }
 
 table Piece | text: Str {

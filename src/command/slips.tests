@@ -1,4 +1,4 @@
-// Tests what the command says of a slip.
+// Tests what the command says of a slip. The rule itself is tested in src/slips.tests.
 import server/scenarios { run_command }
 import ./tool { check_refused, with_tool }
 
