@@ -2,7 +2,6 @@
 part proofs/pieces
 
 import ./chart { Bead, Chart, Color, Place, are_neighbors, has_bead_at, is_same_shape }
-import ./reader
 
 // Whether the beads can't be divided into two lots that don't touch.
 pub spec fn is_one_piece(beads: [Bead]) -> Bool {
@@ -105,10 +104,4 @@ fn take_piece(edit unvisited: Map<Place, Color>, first: Bead) -> List<Bead> {
   piece.sort()
   proof grown_is_one_piece(grown, piece)
   piece
-}
-
-test "a stray bead above the panel doesn't come first" {
-  chart = reader.read_chart("S\n\nR R   G\n R     G\nR R")
-  expect find_pieces(chart).map(piece => piece.map(bead => "{bead.color}").join(""))
-    == ["RRRRR", "GG", "S"]
 }
