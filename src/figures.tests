@@ -4,7 +4,7 @@ import ./chart { Chart }
 import ./pieces { find_pieces }
 import ./plan { plan_pair }
 import ./reader { read_chart }
-import ./shapes { Extent, Percent, counted, every_chart, ragged_chart }
+import ./shapes { DensePercent, Extent, followed, ragged_chart, small_charts }
 
 fn figures_of(tally: Tally) -> Figures {
   Figures { longest: tally.longest, loose: tally.loose, threads: tally.threads }
@@ -14,14 +14,14 @@ fn figures_of(tally: Tally) -> Figures {
 fn check_figures(chart: Chart, choice: Size, capacity: Capacity? = none) {
   pieces = find_pieces(chart)
   pair = plan_pair(chart, pieces.map(piece => :bead(piece[choice % piece.size].place)), capacity)
-  tallies = counted(pair.panel)
+  tallies = followed(pair.panel).tallies
   expect tallies.size == pieces.size
   for index, tally in tallies {
     start = Place { row: tally.start.row, column: tally.start.column }
     expect Mesh(pieces[index]).figures_from(start, capacity) == figures_of(tally)
   }
 
-  expect counted(pair.partner).map(figures_of) == tallies.map(figures_of)
+  expect followed(pair.partner).tallies.map(figures_of) == tallies.map(figures_of)
 }
 
 test "a bridge counts as loose, and a straight edge doesn't" {
@@ -38,8 +38,7 @@ test "a bridge counts as loose, and a straight edge doesn't" {
 
 test "the figures are those of the instructions, for every small shape and start" {
   set_time_limit(120s)
-  (rows, columns) = each((4, 5), (5, 4), (3, 7))
-  for chart in every_chart(rows, columns) {
+  for chart in small_charts() {
     for choice in 0..find_pieces(chart)[0].size { check_figures(chart, choice) }
   }
 }
@@ -48,7 +47,7 @@ test "the figures are those of the instructions, for ragged shapes" (
   seed: u64,
   rows: Extent,
   columns: Extent,
-  filled: Percent,
+  filled: DensePercent,
   choice: Size,
 ) {
   check_figures(ragged_chart(seed, rows, columns, filled), choice)

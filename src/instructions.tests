@@ -1,8 +1,8 @@
-import ./beader { Spot, follow }
+import ./beader { Spot }
 import ./chart { Chart }
 import ./plan { Pair, plan_pair }
 import ./reader { read_chart }
-import ./shapes { Extent, Percent, every_chart, ragged_chart }
+import ./shapes { DensePercent, Extent, followed, ragged_chart, small_charts }
 
 fn touch(a: Spot, b: Spot) -> Bool {
   (a.row - b.row).abs() == 1 and (a.column - b.column).abs() == 1
@@ -25,7 +25,7 @@ fn group_sizes(spots: [Spot]) -> Map<Spot, Int> {
 fn check_followed(plan: Plan) {
   drawn = Map.of(plan.chart.beads, bead => (spot_of(bead), bead.color))
   spots = drawn.keys()
-  made = follow(write_instructions(plan), (spots[0].row + spots[0].column) % 2)
+  made = followed(plan)
   expect made.beads == drawn
   expect made.beads.keys() == plan.order.map(bead => spot_of(bead))
 
@@ -100,15 +100,14 @@ fn check_pair(chart: Chart, pair: Pair) {
 
 test "following the instructions makes the chart, for every small shape" {
   set_time_limit(120s)
-  (rows, columns) = each((4, 5), (5, 4), (3, 7))
-  for index, chart in every_chart(rows, columns) { check_chart(chart, index + 1) }
+  for index, chart in small_charts() { check_chart(chart, index + 1) }
 }
 
 test "following the instructions makes the chart, for ragged shapes" (
   seed: u64,
   rows: Extent,
   columns: Extent,
-  filled: Percent,
+  filled: DensePercent,
   start: Size,
 ) {
   check_chart(ragged_chart(seed, rows, columns, filled), start)

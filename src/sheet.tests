@@ -4,6 +4,7 @@ import random
 import ./beader { Spot, follow }
 import ./plan { plan_pair }
 import ./reader { read_chart }
+import ./shapes { Percent, SheetExtent }
 
 type Shape = Map<Spot, Char>
 
@@ -141,13 +142,10 @@ fn remove_piece(edit shape: Shape, first: Spot) -> Int {
   before - shape.size
 }
 
-type Extent = Int where 2 <= it <= 24
-type Percent = Int where 0 <= it <= 100
-
 test "the whole sheet reads back as the chart that was typed" (
   seed: u64,
-  rows: Extent,
-  columns: Extent,
+  rows: SheetExtent,
+  columns: SheetExtent,
   filled: Percent,
 ) {
   check_sheet(ragged_shape(seed, rows, columns, filled))

@@ -1,15 +1,10 @@
 // Compares the instructions for a short thread with the usual ones, marked up by a plain model.
-import ./beader { Beader, WorkedRow, follow }
+import ./beader { Beader, WorkedRow }
 import ./chart { Chart }
 import ./instructions { write_instructions }
 import ./plan { Plan, plan_pair }
 import ./reader { read_chart }
-import ./shapes { Extent, Length, Percent, every_chart, ragged_chart }
-
-fn followed(plan: Plan) -> Beader {
-  corner = plan.chart.beads[0].place
-  follow(write_instructions(plan), (corner.row + corner.column) % 2)
-}
+import ./shapes { DensePercent, Extent, Length, followed, ragged_chart, small_charts }
 
 // Goes down the usual instructions with a pencil. The beads of each row, and where its thread comes
 // out, are as a beader found them.
@@ -95,15 +90,14 @@ test "the count begins again at each thread that the sheet already calls for" {
 
 test "only the changes of thread differ, for every small shape" {
   set_time_limit(120s)
-  (rows, columns) = each((4, 5), (5, 4), (3, 7))
-  for index, chart in every_chart(rows, columns) { check_chart(chart, 1 + index % 7, index) }
+  for index, chart in small_charts() { check_chart(chart, 1 + index % 7, index) }
 }
 
 test "only the changes of thread differ, for ragged shapes" (
   seed: u64,
   rows: Extent,
   columns: Extent,
-  filled: Percent,
+  filled: DensePercent,
   capacity: Length,
   choice: Size,
 ) {

@@ -4,11 +4,12 @@ import ./chart { Chart }
 import ./comparison { write_comparison }
 import ./pieces { find_pieces }
 import ./plan { plan_pair }
-import ./shapes { Length, Percent, counted, every_chart, ragged_chart }
+import ./shapes { DensePercent, Length, SmallExtent, followed, ragged_chart, small_charts }
 
 // Returns each start that a piece was seen to have, best first.
 fn tried_starts(chart: Chart, capacity: Capacity?) -> List<List<Tally>> {
-  sheets = chart.beads.map(bead => counted(plan_pair(chart, [:bead(bead.place)], capacity).panel))
+  sheets =
+    chart.beads.map(bead => followed(plan_pair(chart, [:bead(bead.place)], capacity).panel).tallies)
   List.filled_by(sheets[0].size, piece => {
     Set.of(sheets.map(tallies => tallies[piece]))
       .keys()
@@ -18,9 +19,10 @@ fn tried_starts(chart: Chart, capacity: Capacity?) -> List<List<Tally>> {
 
 fn check_starts(chart: Chart, capacity: Capacity? = none) {
   tried = tried_starts(chart, capacity)
-  expect counted(plan_pair(chart, [:best], capacity).panel) == tried.map(starts => starts[0])
+  expect followed(plan_pair(chart, [:best], capacity).panel).tallies
+    == tried.map(starts => starts[0])
 
-  usual = counted(plan_pair(chart, [], capacity).panel)
+  usual = followed(plan_pair(chart, [], capacity).panel).tallies
   var wanted: List<Text> = ["Piece Start Longest Loose Threads"]
   for index, starts in tried {
     for it in starts {
@@ -36,32 +38,28 @@ fn check_starts(chart: Chart, capacity: Capacity? = none) {
 
 test "the best start and the table agree with the sheets, for every small shape" {
   set_time_limit(120s)
-  (rows, columns) = each((4, 5), (5, 4), (3, 7))
-  for chart in every_chart(rows, columns) { check_starts(chart) }
+  for chart in small_charts() { check_starts(chart) }
 }
-
-type Extent = Int where 1 <= it <= 11
 
 test "the best start and the table agree with the sheets, for ragged shapes" (
   seed: u64,
-  rows: Extent,
-  columns: Extent,
-  filled: Percent,
+  rows: SmallExtent,
+  columns: SmallExtent,
+  filled: DensePercent,
 ) {
   check_starts(ragged_chart(seed, rows, columns, filled))
 }
 
 test "they agree with the sheets for a short thread too, for every small shape" {
   set_time_limit(120s)
-  (rows, columns) = each((4, 5), (5, 4), (3, 7))
-  for index, chart in every_chart(rows, columns) { check_starts(chart, 1 + index % 7) }
+  for index, chart in small_charts() { check_starts(chart, 1 + index % 7) }
 }
 
 test "they agree with the sheets for a short thread too, for ragged shapes" (
   seed: u64,
-  rows: Extent,
-  columns: Extent,
-  filled: Percent,
+  rows: SmallExtent,
+  columns: SmallExtent,
+  filled: DensePercent,
   capacity: Length,
 ) {
   check_starts(ragged_chart(seed, rows, columns, filled), capacity)
