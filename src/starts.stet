@@ -15,9 +15,16 @@ pub type Choice =
   | bead(Place)  // The stretch that has this bead, for the bead's piece.
   | best         // The best start, for each piece that no other choice is for.
 
-pub type Refusal =
+pub type StartError =
   | no_such_row(top: Int, bottom: Int)  // These are the rows that the panel has.
   | no_such_bead(Place)
+
+pub fn StartError.message(self) -> Text {
+  match self {
+    :no_such_row(top, bottom) => "--start has to be a row of the panel, from {top} to {bottom}"
+    :no_such_bead(place) => "there is no bead at row {place.row}, column {place.column}"
+  }
+}
 
 // Whether a bead names a start. It's in a stretch with the row below, or else touches nothing, and
 // the stretch has no more of its row to the left.
@@ -86,8 +93,8 @@ pub fn choose_starts(pieces: [List<Bead>], choices: [Choice], capacity: Capacity
       :best => {}
       :row(row) => chosen[0] = start_in_row(pieces[0], row)
       :bead(place) => {
-        index =
-          pieces.find_where(piece => has_place(piece, place)) else fail Refusal.no_such_bead(place)
+        index = pieces.find_where(piece => has_place(piece, place))
+          else fail StartError.no_such_bead(place)
         chosen[index] = start_at(pieces[index], place)
       }
     }
@@ -152,7 +159,7 @@ fn start_in_row(piece: [Bead], row: Int) -> Place {
   proved require is_piece(piece)
 
   (top, bottom) = (piece[0].place.row, piece[piece.size - 1].place.row)
-  if not (top <= row <= bottom) { fail Refusal.no_such_row(top, bottom) }
+  if not (top <= row <= bottom) { fail StartError.no_such_row(top, bottom) }
   upper = if row == bottom and row > top { row - 1 } else { row }
   proof has_start_in_row(piece, upper)
   longest_start(piece, upper)
