@@ -2,7 +2,7 @@
 //
 // A lace or fringed collar has thousands of starts, which is too many to plan each in full. So this
 // makes a dry run, with beads as numbers and no record of what's picked up. It follows the rules of
-// passes.stet, parts.stet, thread.stet and spool.stet, and has to change when they do.
+// passes.stet, parts.stet, needle.stet and spool.stet, and has to change when they do.
 // figures.tests compares it with the printed instructions.
 import ./chart { Bead, Place }
 import ./passes { Growth, Side, heading_of }

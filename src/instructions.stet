@@ -1,8 +1,8 @@
 // Puts a plan's rows into words.
 import ./chart { Bead }
+import ./needle { Approach, Needle, Step }
 import ./passes { Side }
 import ./plan { Plan, Row, Section }
-import ./thread { Approach, Needle, Step }
 
 const page_width = 80
 

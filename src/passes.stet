@@ -48,7 +48,7 @@ pub spec fn picks_up(cells: [Cell], place: Place) -> Bool {
   any cell in cells { cell.is_new and cell.bead.place == place }
 }
 
-pub spec fn is_start(cells: [Cell]) -> Bool {
+pub spec fn are_starting_rows(cells: [Cell]) -> Bool {
   every cell in cells { cell.is_new }
 }
 
@@ -106,7 +106,7 @@ pub spec fn builds_on_parents(pass: Pass, passes: [Pass]) -> Bool {
 pub spec fn has_footing(pass: Pass, index: Int, passes: [Pass], beads: [Bead]) -> Bool {
   is_unbroken(pass.cells)
     and builds_on_parents(pass, passes)
-    and if is_start(pass.cells) {
+    and if are_starting_rows(pass.cells) {
       pass.sweep == index and pass.parents.size == 0 and finish_their_pieces(passes, index, beads)
     }
 }
@@ -378,7 +378,7 @@ fn Tracer.follow(self, from: Place, row: Int, side: Side) -> List<Place> {
 fn Tracer.add(edit self, take cells: List<Cell>, row: Int, growth: Growth, first_of_sweep: Int) {
   proved require @is_sound() and @is_zigzag(cells)
   proved require is_one_sweep(@passes, first_of_sweep, @passes.size)
-  proved require if is_start(cells) { first_of_sweep == @passes.size and @is_settled() }
+  proved require if are_starting_rows(cells) { first_of_sweep == @passes.size and @is_settled() }
   claim is_one_sweep(@passes, first_of_sweep, @passes.size)
   claim @is_sound() and @follows(old self)
   claim every place: Place {

@@ -2,15 +2,16 @@
 part proofs/plan, proofs/unsupported
 
 import ./chart { Bead, Chart, Color, Place, are_neighbors, count_color, has_bead_at }
+import ./needle { Approach, Step, are_held, beads_in }
 import ./order { find_unsupported, is_finished, is_supported }
 import ./parts { Origin, Outline, is_working_order, may_follow, passes_in }
 import ./passes {
-  Growth, Pass, Side, are_passes_of, find_passes, is_start, mirror_passes, new_beads, picks_up,
+  Growth, Pass, Side, are_passes_of, are_starting_rows, find_passes, mirror_passes, new_beads,
+  picks_up,
 }
 import ./pieces { is_one_piece }
 import ./spool { Capacity, change_threads, never_runs_out, rows_in }
 import ./starts { Choice }
-import ./thread { Approach, Step, are_held, beads_in }
 
 pub data Narrowing { side: Side, columns: Int }
 
@@ -152,8 +153,8 @@ fn write_sections(chart: Chart, all: [Pass]) -> List<Section> {
         number: pass.row,
         heading: pass.heading,
         narrowings: narrowings(outline, index, pass.heading),
-        approach: thread.approach(pass, parent, charted),
-        steps: thread.steps(pass, charted),
+        approach: needle.approach(pass, parent, charted),
+        steps: needle.steps(pass, charted),
       })
 
       spec added = beads_in(rows[rows.size - 1].steps)

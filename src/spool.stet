@@ -1,8 +1,9 @@
-// Changes the thread between rows, for a beader whose thread only holds so many beads.
+// Carries out `--thread`: changes the thread between rows, for a beader whose thread only holds so
+// many beads.
 part proofs/spool
 
+import ./needle { beads_in }
 import ./plan { Row, Section, beads_in_rows, beads_in_sections }
-import ./thread { beads_in }
 
 // The most beads that one thread can pick up.
 pub type Capacity = Int where it >= 1

@@ -70,7 +70,7 @@ proof fn mirroring_keeps_count(
 
 proof fn mirroring_keeps_zigzag(images: [Cell], cells: [Cell], width: Int) {
   require are_mirrored_cells(images, cells, width), is_unbroken(cells)
-  claim is_unbroken(images) and is_start(images) == is_start(cells)
+  claim is_unbroken(images) and are_starting_rows(images) == are_starting_rows(cells)
   claim every image in images {
     any cell in cells {
       image.is_new == cell.is_new and is_image(image.bead, cell.bead, width)

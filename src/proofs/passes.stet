@@ -164,7 +164,7 @@ spec fn Tracer.can_add(self, pass: Pass) -> Bool {
         index < pass.sweep or pass.parents.has(index)
       }
     })
-    and if is_start(pass.cells) {
+    and if are_starting_rows(pass.cells) {
       pass.sweep == @passes.size and pass.parents.size == 0 and @is_settled()
     }
 }

@@ -95,7 +95,7 @@ proof fn starts_after_finished_work(
   require is_work_of(picked, worked, all),
     are_passes_of(all, charted),
     may_follow(index, worked, all)
-  require 0 <= index < all.size, is_start(all[index].cells)
+  require 0 <= index < all.size, are_starting_rows(all[index].cells)
   claim is_finished(picked, charted)
 
   prove passes.has_footing(all[index], index, all, charted)
@@ -123,7 +123,7 @@ proof fn joins_next_pass(
     work_is_in_place(picked, worked, all, charted)
   }
 
-  if is_start(all[index].cells) {
+  if are_starting_rows(all[index].cells) {
     starts_after_finished_work(picked, worked, all, index, charted)
   }
 
@@ -133,7 +133,7 @@ proof fn joins_next_pass(
 proof fn joins_held_beads(picked: [Bead], added: [Bead], cells: [passes.Cell], charted: [Bead]) {
   require joins_all_it_can(picked, charted), are_held(added, cells)
   require every cell in cells { cell.is_new or has_bead_at(picked, cell.bead.place) }
-  require if is_start(cells) { is_finished(picked, charted) }
+  require if are_starting_rows(cells) { is_finished(picked, charted) }
   claim joins_all_it_can(picked + added, charted)
 }
 

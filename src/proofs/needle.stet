@@ -1,6 +1,6 @@
 // Why each bead of a pass has something to hold it: a run of new beads is strung from an end that
 // meets finished work, unless it's the whole pass.
-part of thread
+part of needle
 
 spec fn are_runs_of(runs: [List<Cell>], cells: [Cell]) -> Bool {
   (every run in runs {

@@ -1,8 +1,9 @@
 // Works out what the needle does in one pass, and how it gets there from the pass before.
-part proofs/thread
+// Changing the thread for `--thread` comes afterward, in spool.stet.
+part proofs/needle
 
 import ./chart { Bead, Place, are_neighbors }
-import ./passes { Cell, Pass, Side, is_start, is_unbroken, new_beads }
+import ./passes { Cell, Pass, Side, are_starting_rows, is_unbroken, new_beads }
 
 // The bead that the thread comes out of, and on which side.
 pub data Needle { place: Place, side: Side }
@@ -35,7 +36,7 @@ pub spec fn are_held(beads: [Bead], cells: [Cell]) -> Bool {
   every index, bead in beads {
     (any earlier in 0..index { are_neighbors(beads[earlier].place, bead.place) })
       or touches_finished_bead(bead, cells)
-      or (index == 0 and is_start(cells))
+      or (index == 0 and are_starting_rows(cells))
   }
 }
 
@@ -142,7 +143,8 @@ fn straight_edge(pass: Pass, run: [Cell], charted: Set<Place>) -> Place? {
 
 fn in_working_order(pass: Pass) -> List<Cell> {
   claim if is_unbroken(pass.cells) { is_unbroken(result) }
-  claim (every cell in result { pass.cells.has(cell) }) and is_start(result) == is_start(pass.cells)
+  claim (every cell in result { pass.cells.has(cell) })
+    and are_starting_rows(result) == are_starting_rows(pass.cells)
   claim every bead: Bead {
     new_beads(result).count_of(bead) == new_beads(pass.cells).count_of(bead)
   }
