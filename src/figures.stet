@@ -1,9 +1,22 @@
 // Counts how much loose work, and how many threads, a piece takes from a given start.
 //
 // A lace or fringed collar has thousands of starts, which is too many to plan each in full. So this
-// makes a dry run, with beads as numbers and no record of what's picked up. It follows the rules of
-// passes.stet, parts.stet, needle.stet and spool.stet, and has to change when they do.
-// figures.tests compares it with the printed instructions.
+// makes a dry run, with beads as numbers and no record of what's picked up. It follows the
+// planner's rules, and has to change when they do. figures.tests compares it with the printed
+// instructions.
+//
+//   Here                    In the planner
+//   Mesh.figures_from       passes.stet  Tracer.add_piece
+//   DryRun.finish_sweep     passes.stet  Tracer.sweep
+//   DryRun.has_room_beside  passes.stet  Tracer.has_room_beside
+//   DryRun.along            passes.stet  Tracer.follow
+//   DryRun.add_pass         passes.stet  Tracer.zigzag and Tracer.add
+//                           needle.stet  action_for
+//   DryRun.count_widening   needle.stet  straight_edge
+//   choose_heading          passes.stet  choose_headings
+//   working_order           parts.stet   Outline.working_order and Outline.release_children
+//   Sketch.begins_on        needle.stet  way_to
+//   count_short_threads     spool.stet   work_row
 import ./chart { Bead, Place }
 import ./passes { Growth, Side, heading_of }
 import ./spool { Capacity }
@@ -53,10 +66,12 @@ pub fn Mesh.figures_from(self, start: Place, capacity: Capacity? = none) -> Figu
     run.finish_sweep(replace(edit run.overhangs, []))
   }
 
+  order = working_order(run.passes, choose_heading(run.passes))
+
   // Counting beads would slow every start down by a twentieth, so it's only done for a capacity.
   threads = match capacity {
-    none => count_threads(run.passes, (_, carries_on) => carries_on)
-    some(most) => count_short_threads(run.passes, run.picked_by, most)
+    none => count_threads(order)
+    some(most) => count_short_threads(order, run.beads_by_pass(), most)
   }
 
   Figures { ..run.figures, threads }
@@ -126,6 +141,9 @@ fn DryRun.along(self, bead: Int, is_in_row: Bool, side: Side) -> Size? {
 }
 
 // Works the zigzag through a bead of the row behind, from left to right.
+//
+// It's `inline` because a lace or a fringe has a pass for every few beads, and calling it for each
+// made the dry run take about a quarter longer.
 inline fn DryRun.add_pass(edit self, through: Int) {
   var bead = through, is_in_row = false
   while @along(bead, is_in_row, :left) is some(next) { (bead, is_in_row) = (next, not is_in_row) }
@@ -180,42 +198,77 @@ fn DryRun.count_loose(edit self, columns: Int) {
   @figures.loose += columns
 }
 
-fn count_short_threads(passes: [Sketch], picked_by: [Size?], capacity: Capacity) -> Int {
-  var beads = List.filled(passes.size, 0), used = 0
-  for picker in picked_by {
+fn DryRun.beads_by_pass(self) -> List<Int> {
+  var beads = List.filled(@passes.size, 0)
+  for picker in @picked_by {
     beads[picker else panic("every bead has been picked up")] += 1
   }
 
-  count_threads(passes, (index, carries_on) => {
-    is_kept = carries_on and used + beads[index] <= capacity
-    used = if is_kept { used + beads[index] } else { beads[index] }
-    is_kept
-  })
+  beads
 }
 
-// Goes through the passes in working order. `keeps_thread` is given each one's index, and whether
-// it begins on the one before.
-fn count_threads(passes: [Sketch], keeps_thread: fn(Int, Bool) -> Bool) -> Int {
+// Returns the way that the starting rows run. It's whichever leaves fewer rows ending on a bead of
+// their own, or else right. Both ways are counted in one go, for speed.
+fn choose_heading(passes: [Sketch]) -> Side {
   start_row = passes[0].row
-  start = [Side.right, Side.left].min_by(side => passes.count(pass => {
-    pass.end(heading_of(pass.row, start_row, side)).is_in_row
-  })) else panic("there are two sides")
+  var if_right = 0, if_left = 0
+  for pass in passes {
+    heading = heading_of(pass.row, start_row, :right)
+    if_right += Int(pass.end(heading).is_in_row)
+    if_left += Int(pass.end(heading.opposite()).is_in_row)
+  }
 
-  var waiting = passes.map(pass => pass.parents), ready = List<Int>(), previous = 0, threads = 0
+  if if_left < if_right { :left } else { :right }
+}
+
+// Whether the pass at `index` picked up the first finished bead that this one goes through.
+fn Sketch.begins_on(self, index: Int, heading: Side) -> Bool {
+  @end(heading.opposite()).parent == index
+}
+
+// A pass, and whether it can carry on with the thread of the one that's worked just before it.
+data Visit { index: Int, carries_on: Bool }
+
+// `start` is the way that the starting rows run. Keeping a heading in each Sketch, as the planner
+// does in each Pass, was up to a tenth slower.
+fn working_order(passes: [Sketch], start: Side) -> List<Visit> {
+  start_row = passes[0].row
+  var order = List<Visit>(), waiting = passes.map(pass => pass.parents)
+  var ready = List<Int>(), previous = 0
+  order.reserve(passes.size)
   for root in 0..passes.size {
-    if passes[root].parents == 0 { ready.push(root) }
+    if passes[root].parents > 0 { continue }
+
+    ready.push(root)
     while ready.pop() is some(index) {
       pass = passes[index]
       heading = heading_of(pass.row, start_row, start)
-      if not keeps_thread(index, pass.end(heading.opposite()).parent == previous) { threads += 1 }
+      order.push(Visit { index, carries_on: pass.begins_on(previous, heading) })
       previous = index
 
       // The child that's nearest to the needle goes on top.
-      for at in 0..pass.children {
-        child = pass.first_child + if heading is :right { at } else { pass.children - 1 - at }
+      var child = pass.first_child + if heading is :right { 0 } else { pass.children - 1 }
+      for _ in 0..pass.children {
         waiting[child] -= 1
         if waiting[child] == 0 { ready.push(child) }
+        child += heading.step
       }
+    }
+  }
+
+  order
+}
+
+fn count_threads(order: [Visit]) -> Int { order.count(visit => not visit.carries_on) }
+
+// `beads` has how many each pass picks up.
+fn count_short_threads(order: [Visit], beads: [Int], capacity: Capacity) -> Int {
+  var threads = 0, used = 0
+  for visit in order {
+    used += beads[visit.index]
+    if not visit.carries_on or used > capacity {
+      threads += 1
+      used = beads[visit.index]
     }
   }
 

@@ -1,5 +1,8 @@
 // Works out what the needle does in one pass, and how it gets there from the pass before.
 // Changing the thread for `--thread` comes afterward, in spool.stet.
+//
+// figures.stet repeats the rules for a Widen, a Bridge and a new thread in a quick dry run, so
+// change it when you change them.
 part proofs/needle
 
 import ./chart { Bead, Place, are_neighbors }

@@ -3,6 +3,8 @@
 // A part is a run of passes that neither splits nor joins, such as one point of a hem or one side
 // of an opening. Each is finished before the next is begun, so that a thread lasts as long as it
 // can.
+//
+// figures.stet repeats the working order in a quick dry run, so change it when you change that.
 part proofs/parts
 
 import ./passes { Pass, Side, have_earlier_parents }

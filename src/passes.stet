@@ -7,6 +7,8 @@
 //
 // A piece is swept downward from its starting rows. Whatever that can't reach, such as the second
 // lobe of a heart, is swept upward from the finished work, and so on until nothing is left.
+//
+// figures.stet repeats these rules in a quick dry run, so change it when you change them.
 part proofs/passes, proofs/mirror
 
 import ./chart { Bead, Chart, Color, Place, are_neighbors, has_bead_at, have_own_places }

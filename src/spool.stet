@@ -1,5 +1,7 @@
 // Carries out `--thread`: changes the thread between rows, for a beader whose thread only holds so
 // many beads.
+//
+// figures.stet repeats this rule in a quick dry run, so change it when you change the rule.
 part proofs/spool
 
 import ./needle { beads_in }
