@@ -38,6 +38,14 @@ test "a packed drawing's first column may be all dots" {
   expect beads_of("packed: first column high\n.AB\n.C.") == "A2,1 B1,2 C4,1"
 }
 
+test "a margin of spaces isn't among a packed drawing's columns" {
+  expect beads_of("packed: first column high\n AB\n C") == "A1,1 B2,2 C3,1"
+}
+
+test "a title with no # can become beads" {
+  expect beads_of("packed: first column high\nCuff\nRGRG").starts_with("C1,1 u2,2 f1,3 f2,4 R3,1 ")
+}
+
 test "a packed drawing isn't guessed at" {
   expect error_of(each("ABC\nDEF", "A B C\nD E F")).contains("add 'packed: first column high'")
   expect error_of("packed: yes\nA").starts_with("line 1: a chart may have one layout line")

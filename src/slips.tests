@@ -338,3 +338,9 @@ test "the limits on slipped letters apply to dots" {
   // The chart is still in one piece.
   expect beads_of("{layout}\nABC\n\n...\n\n...\n.") == "A1,1 B2,2 C1,3"
 }
+
+test "a packed strap with spangles down its left is refused, unless the gap has dots" {
+  layout = "packed: first column high\n"
+  expect error_of(layout + "G RR\n".repeat(12)).starts_with("line 2, character 4: R is out of line")
+  expect read_chart(layout + "G.RR\n".repeat(12)).beads.size == 36
+}

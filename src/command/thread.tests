@@ -1,7 +1,7 @@
 // Tests --thread through the command.
 import server/scenarios { CommandResult, run_command }
 import ./charts { band_and_diamond, crest, diamond, odd_band, strap }
-import ./tool { check_refused, with_tool, work }
+import ./tool { check_refused, strands, with_tool, work }
 
 // All that a run prints, but for where each row's thread comes from, and where it ends.
 fn apart_from_threads(arguments: Str, chart: Str) -> CommandResult {
@@ -225,6 +225,15 @@ test "--thread leaves the rest of the sheet, the message and the exit code alone
   with_tool(() => {
     expect apart_from_threads("--thread {each(1, 5, 16)} {start}", chart)
       == apart_from_threads(start, chart)
+  })
+}
+
+test "best can begin with rows that don't fit on the thread, and gives no warning" with scenarios {
+  with_tool(() => {
+    expect strands("--start best --thread 3", diamond)[0]
+      == "Rows 2+3 --> String from column 1: 2G R 2G"
+    result = run_command("--start best --thread 3", input: diamond)
+    expect result.exit_code == 0 and result.stderr == ""
   })
 }
 
