@@ -49,9 +49,9 @@
 
 - A bead is held only by one in the next column, half a bead up or down, and not by the one straight
   above it.
-- The panel is the chart's largest piece, or the first of equals to be typed. Each other piece is
-  reported by the first bead that's strung for it, wherever it starts. That bead is still picked up
-  and counted, and its piece has its own instructions.
+- If several pieces are the largest, the panel is the first of them to be typed. Each other piece is
+  reported by the first bead that's strung for it, wherever it starts, and that bead is still
+  counted.
 - The starting rows run whichever way leaves fewer rows ending on a bead of their own, which makes
   for an awkward turn, or else left to right.
 - An overhang that nothing above it holds is strung with the row below, as a widening. What rises

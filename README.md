@@ -1,29 +1,20 @@
 # beadorder
 
-Reads a staggered (peyote) bead chart, and prints a sheet to work from: the color counts, the order
-in which to pick up the beads, with every turn, widening, narrowing and separate point, and the same
-again for the mirrored partner on the costume's other side.
+beadorder tells a beader the order in which to pick up the beads of a shaped panel. It's for
+staggered (peyote) charts, whose columns stand like bricks on end. Each working row adds only every
+other bead and runs opposite to the row before, so such a chart can't simply be read across.
 
-    stet release -o out/beadorder
-    out/beadorder examples/crest.txt
-    out/beadorder examples/crest.txt --start 9
-    out/beadorder examples/crest.txt --start best
-    out/beadorder examples/crest.txt --compare
-    out/beadorder examples/crest.txt --thread 16
+You type the chart as letters in a text file, and beadorder prints a sheet to work from. The sheet
+has the color counts and the instructions, with every turn, widening, narrowing and separate point.
+It then does the same for the mirrored partner, which goes on the costume's other side.
 
-With no file, it reads standard input. Each piece starts from its top rows, unless you
-[choose a start](#choosing-where-to-start). A thread is taken to last as long as it's needed, unless
-you [say how much it holds](#changing-thread).
+Much of the program is proved correct, and the rest is tested. [How sure it is](#how-sure-it-is)
+says which is which.
 
-It exits with 0, or with 1 if the sheet reports unsupported beads. A chart or an option that's wrong
-gives 2 and no sheet, and a sheet that couldn't be written gives 3. If a pipe is closed early, as by
-`head`, it stops quietly with 141.
+## An example
 
-## Drawing a chart
-
-Each letter is a bead, and `r` is a different color from `R`. Each line is half a bead lower than
-the one before, so its letters go halfway between those above. Any regular spacing will do, and a
-space or a dot means no bead. Comments and color names are optional.
+This chart is in examples/diamond.txt. Each letter is a bead, and each line is half a bead lower
+than the one before.
 
     # A small diamond
     G = gold
@@ -34,7 +25,40 @@ space or a dot means no bead. Comments and color names are optional.
       G   G
         G
 
-Its instructions are below. The sheet explains the terms, and draws the chart with these numbers.
+From the top of the project, the first command builds the program, and the second runs it.
+
+    stet release -o out/beadorder
+    out/beadorder examples/diamond.txt
+
+It prints this sheet. The arrows show which way each row runs, and the rows and columns in the
+instructions are those of the drawing above them.
+
+    9 beads in 5 columns and 5 rows
+
+    Color   Panel  Partner  Both
+    G gold      8        8    16
+    R ruby      1        1     2
+    Total       9        9    18
+
+    String     Pick the beads up all together. They settle into a zigzag.
+    Stitch     Pick up one bead, go through the next that sticks out, and repeat.
+    Edge bead  Pick it up, and catch the thread that runs down the edge.
+    Turn       Work back the other way, from where the thread comes out.
+    Odd turn   Catch the nearest thread, and go back through the last bead.
+    Widen      String new columns out from the edge. To come back, skip the last
+               bead, and go back through the rest and the bead they hang from.
+    Bridge     String across a gap, and go through the finished bead beyond it.
+    3R         Three beads of color R, one after another.
+
+    PANEL
+    =====
+
+          1 2 3 4 5
+      1       G
+      2     G   G
+      3   G   R   G
+      4     G   G
+      5       G
 
     Part 1: the start, rows 1 to 5, worked downward
       Rows 1+2  -->  String from column 2: 3G
@@ -50,13 +74,59 @@ Its instructions are below. The sheet explains the terms, and draws the chart wi
                      Stitch from column 3: G
                      Fasten off.
 
-A chart can also be packed, with a bead of every column on each line. Say whether its first column
-stands half a bead `high` or `low` of the second. This is the same diamond:
+    MIRRORED PARTNER
+    ================
+
+          1 2 3 4 5
+      1       G
+      2     G   G
+      3   G   R   G
+      4     G   G
+      5       G
+
+    Part 1: the start, rows 1 to 5, worked downward
+      Rows 1+2  <--  String from column 4: 3G
+      Row 3     -->  Turn.
+                     Widen left by 1 column and come back, from column 1: G
+                     Stitch from column 3: R
+                     Widen right by 1 column, from column 5: G
+      Row 4     <--  Odd turn.
+                     Stitch from column 4: 2G
+      Row 5     -->  Narrow the left edge by 1 column.
+                     Narrow the right edge by 1 column.
+                     Weave through, coming out right of row 4, column 2.
+                     Stitch from column 3: G
+                     Fasten off.
+
+There are two larger charts to try in examples/. With no file, the program reads standard input.
+
+Beads that hang together make a *piece*, and the largest piece is the *panel*. If a chart has other
+pieces, the sheet gives instructions for them too, and lists the first bead of each as
+*unsupported*, since nothing holds it. Each piece starts from its top rows, unless you
+[choose a start](#choosing-where-to-start). A thread is taken to last as long as it's needed, unless
+you [say how much it holds](#changing-thread).
+
+The program exits with 0, or with 1 if the sheet reports unsupported beads. It exits with 2 and
+prints no sheet if the chart or an option is wrong, and with 3 if the sheet couldn't be written. If
+a pipe is closed early, as by `head`, it stops quietly with 141.
+
+## Drawing a chart
+
+A bead is a letter from A to Z or a to z, and `r` is a different color from `R`. In a *staggered*
+chart like the one above, each line's letters go halfway between those of the line before. Any
+regular spacing will do, and a space or a dot means no bead. Comments and color names are optional.
+
+A chart can also be *packed*, with a bead of every column on each line. It then needs a layout line,
+which says whether its first column stands half a bead `high` or `low` of the second. This is the
+same diamond:
 
     packed: first column high
     .GGG.
     GGRGG
     ..G..
+
+A margin of dots counts among a packed chart's columns, so it can change which of them are high. A
+margin of spaces doesn't.
 
 ### Comments, notes and names
 
@@ -66,6 +136,8 @@ anything but a letter or a dot. In a packed chart, its `#` also needs a space on
 other `#` is refused, like any symbol that isn't a bead. The rule has a limit: a `#` that's meant as
 a bead loses the rest of its line if it comes first on that line, or passes for a note, as in packed
 `RR # RR`.
+
+Begin a title with `#` too. Without one, it can become beads, as `Cuff` does above packed `RGRG`.
 
 A color's name, such as `R = ruby`, begins at the left margin or at the drawing's left edge, which
 is its leftmost letter or dot. Anywhere else it's refused, since it could be a bead with a note. The
@@ -98,19 +170,14 @@ Each start has three figures, counted from its own piece's instructions, for one
 The better start has the smaller Longest, then the smaller Loose, then fewer Threads, then the
 smaller row, and then the smaller column. `--compare` prints them all in place of the sheet, with
 the sheet's exit codes, and takes no `--start`. Pieces are numbered in the sheet's order, each has
-its starts best first, and `default` marks the one that it has with no `--start`. This is
-examples/collar.txt:
+its starts best first, and `default` marks the one that it has with no `--start`. This is what
+`out/beadorder examples/diamond.txt --compare` prints:
 
     Piece  Start  Longest  Loose  Threads
-        1    4,2        1      2        3
-        1    5,3        1      4        3
-        1    6,4        1      6        3
-        1    3,1        4      5        3
-        1    3,7        4      5        3
-        1    2,2        4      6        3
-        1    2,8        4      6        3
-        1    1,1        4      7        2  default
-        1    1,9        4      7        2
+        1    2,2        0      0        2
+        1    3,1        0      0        2
+        1    1,3        1      2        1  default
+        1    4,2        1      2        2
 
 `best` and `--compare` try every start, so their time grows with a piece's beads times its starts.
 A solid collar of 10,000 beads takes a moment, and a lace or fringed one about two seconds.
@@ -125,7 +192,8 @@ goes through.
 
 Where a row would take the thread past N beads, the row before ends with "Fasten off." The row's
 own Turn, Odd turn or Weave through becomes a New thread, which comes out of the same bead, on the
-side where that line would have left it. This is the diamond with `--thread 6`:
+side where that line would have left it. With `--thread 6`, these are the instructions for the
+diamond's panel:
 
     Part 1: the start, rows 1 to 5, worked downward
       Rows 1+2  -->  String from column 2: 3G
@@ -150,6 +218,9 @@ From any one start, nothing else on the sheet changes. But the extra threads cou
 Threads figure, so give `--compare` the same `--thread` as your sheet. Where starts tie on Longest
 and Loose, `--start best` can then choose a different one than it does without `--thread`.
 
+`best` doesn't look at whether the starting rows fit on the thread. So `--start best --thread N` can
+begin with rows of more than N beads, with no warning, as the diamond does with `--thread 3`.
+
 ## Letters and dots that are out of line
 
 A chart with a slipped letter is refused. The message gives the first such letter's line and
@@ -171,7 +242,8 @@ a fringe, a narrower spacing is taken as meant.
 In a double-spaced chart, a blank line too many or too few puts the letters on one side of it out of
 line, and the side with fewer is named.
 
-The rule has limits:
+The rule has these limits:
+
 - It misses a slip that lands where a bead could be, that leaves the chart in one piece, or that
   moves about half of the chart. It takes two letters typed in place of spaces, or a line typed in
   place of a blank one, for a narrower spacing. In a chart of only a few lines, it can miss a whole
@@ -179,12 +251,18 @@ The rule has limits:
   few in a chart that would be in many pieces anyway.
 - It can refuse a chart that's mostly loose beads or separate strips, if most of them happen to keep
   a wider spacing. To have that read as it is, draw it packed, with a dot in every empty place.
+- It refuses a packed strap with spangles down its left, such as twelve lines of `G RR`. With a dot
+  in the gap, as `G.RR`, the strap is read.
 
 ## How sure it is
 
-**Proved,** for every run that finishes. The program first makes a *plan* for each side, which is
-its own list of the rows and the beads in each, and then writes that out as instructions. The proofs
-cover the plan, but not the writing out.
+The program first makes a *plan* for each side, which is its own list of the rows and the beads in
+each, and then writes that out as instructions. The proofs cover the plan, but not the writing out.
+Nobody has yet tried a sheet with real beads.
+
+### What is proved
+
+The compiler has proved that these hold for every chart, in every run that finishes.
 
 - **Reading keeps every letter.** In a chart that's accepted, each letter of the drawing is one bead
   of its color, in a place of its own, and there are no other beads. The beads lie as their letters
@@ -213,17 +291,22 @@ cover the plan, but not the writing out.
 - **The list of unsupported beads** has each of them once, with its color, row and column, and no
   others.
 
-**Only tested:**
+### What is only tested
 
-- **The printed instructions.** That includes the letters, counts and columns in them, "Fasten off."
-  and "New thread", the headings, and that the turns and edge changes really hold the beads.
-- **Pointing out a slipped letter or dot,** and the other reasons for refusing a chart.
-- **Reading the layout line, notes, color names and the options,** and which values are refused.
-- **Where the work begins:** which start a `--start` names, that the plan begins at the start that
-  was named or chosen, and that the panel is the largest piece.
-- **Laying the sheet out:** its first line, lining up the table and the ruler, and putting each
-  side's drawing and list under its heading. The same goes for the `--compare` table.
-- **The exit codes,** and that the program doesn't crash or run forever.
+Tests try these on many charts, but nothing proves them.
+
+- **The printed instructions are right.** That includes the letters, counts and columns in them,
+  "Fasten off." and "New thread", the headings, and that the turns and edge changes really hold the
+  beads.
+- **A slipped letter or dot is pointed out,** within the limits above. The other reasons for
+  refusing a chart are only tested too.
+- **The layout line, notes, color names and options are read properly,** and wrong values are
+  refused.
+- **The work begins where it should.** A `--start` finds the start that it names, the plan begins at
+  the start that was named or chosen, and the panel is the largest piece.
+- **The sheet is laid out properly.** Its first line is right, the table and the ruler line up, and
+  each side's drawing and list are under its heading. The same goes for the `--compare` table.
+- **The exit codes are right,** and the program doesn't crash or run forever.
 
 No rule is left to a check at run time. These are the main tests:
 
@@ -237,6 +320,5 @@ No rule is left to a check at run time. These are the main tests:
 - Generated charts are typed out, and their whole sheets are read back and compared with what was
   typed: the first line, the color table, and each side's drawing, list and instructions.
 
-Nobody has yet tried a sheet with real beads.
-
-`stet prove --list-claims` lists the claims. Their lemmas are in src/proofs/.
+To check all of this, run `stet prove --thorough` and then `stet test --thorough --scripts`.
+`stet prove --list-claims` lists the claims, whose lemmas are in src/proofs/.
