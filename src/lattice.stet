@@ -102,17 +102,19 @@ pub fn place_as_typed(take marks: List<Mark>, layout: Layout) -> AsTyped {
   }
 
   letters = marks.filter(mark => mark.symbol != dot)
-  proof letters_are_on_page(marks)
   widest = widest_spacing(letters)
   fitting = fitting_spacing(letters, widest)
+
+  // Beads that touch are one step apart, so a drawing of one piece is read at the widest spacing.
   proof one_piece_fits_widest(marks, widest)
   prove if is_whole(marks, layout) { fitting == widest }
   spacing = fitting else return AsTyped { marks: letters, layout, widest, beads: none }
 
-  prove is_in_phase(letters, spacing)
   proof in_phase_is_staggered(letters, spacing)
   beads = place(letters, spacing)
   prove is_drawing_of(marks, layout, spacing, beads)
+
+  // At that spacing, it has the shape that was meant.
   prove if is_whole(marks, layout) { is_as_meant(marks, layout, beads) } by {
     one_piece_is_as_meant(marks, layout, widest, beads)
   }

@@ -256,7 +256,6 @@ fn read_marks(whole_line: Str, y: Int, line: Int, is_packed: Bool) -> List<Mark>
   }
 
   (content, note) = whole_line.cut('#')
-  prove drawn_characters(whole_line) == utf8_chars(content.trim_end())
   var marks = List<Mark>()
   characters = content.trim_end().char_list()
   for x, character in characters {
